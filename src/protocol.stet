@@ -1,0 +1,18 @@
+// Parses the first line of a request. README.md describes the protocol.
+import ./serials { Serial }
+
+pub const max_line_size = 4_096
+
+pub type EditCount = Int where 0 <= it <= 10_000
+
+pub type Request = update(base: Serial, count: EditCount)
+
+pub fn parse(line: Str) -> Request? {
+  match line.split(' ').list()[..] {
+    ["UPDATE", base, count] =>
+      :update(try parse_serial(base), try EditCount.of(try count.parse_digits(10)))
+    else => none
+  }
+}
+
+fn parse_serial(word: Str) -> Serial? { Serial.of(try word.parse_digits(10)) }
