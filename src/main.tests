@@ -1,17 +1,41 @@
 // These tests run the real main on a simulated network, disk and clock.
 import tasks
 import server/scenarios { close, power_loss, set_disk_fault, start, write_bytes }
+import ./client { send, sign_in }
 
 with scenarios
 
+// Runs `scenario` with the connections "registry" and "ns1" signed in.
 fn with_server(scenario: fn()) {
-  scenarios.run(main, settings: ["--listen", "127.0.0.1:8090"], scenario)
+  scenarios.run(main, settings: client.settings.map(setting => setting[..]), () => {
+    for connection in ["registry", "ns1"] { sign_in(connection) }
+    scenario()
+  })
 }
 
-// Sends lines on the named connection, which stays open. Returns the reply, which is empty if
-// there wasn't one.
-fn send(connection: Str, request: Str) -> Text {
-  write_bytes(connection, "{request}\n", 10s).bytes().utf8_lossy().trim_end()
+// ## Signing in
+
+test "a caller without the right token for its role is turned away" {
+  with_server(() => {
+    first_line = each(
+      "UPDATE 0 0",
+      "AUTH publisher",
+      "AUTH publisher guess",
+      "AUTH publisher ns1-0123456789abcdef",
+      "AUTH secondary registry-0123456789abcdef",
+    )
+    reply = write_bytes("stranger", "{first_line}\nUPDATE 0 0\n", 1s)
+    expect reply.bytes() == "ERR denied\n"
+    expect reply.is_closed()
+    expect send("registry", "UPDATE 0 0") == "OK 1"
+  })
+}
+
+test "a secondary can't change the zone" {
+  with_server(() => {
+    expect send("ns1", "UPDATE 0 1\n+ a 60 NS x") == "ERR denied"
+    expect send("registry", "UPDATE 0 1\n+ a 60 NS x") == "OK 1"
+  })
 }
 
 // ## Updates
@@ -23,8 +47,9 @@ test "each update gets the next serial, and survives a power failure" {
 
     power_loss()
     start([])
-    expect send("later", "UPDATE 2 1\n- a 60 NS x") == "ERR missing 1"
-    expect send("later", "UPDATE 2 1\n- b 60 NS x") == "OK 3"
+    sign_in("registry-later")
+    expect send("registry-later", "UPDATE 2 1\n- a 60 NS x") == "ERR missing 1"
+    expect send("registry-later", "UPDATE 2 1\n- b 60 NS x") == "OK 3"
   })
 }
 
@@ -40,8 +65,9 @@ test "a refused update changes nothing" {
     expect send("registry", "UPDATE 0 1\n+ a 60 NS x") == "ERR unsaved"
     set_disk_fault(:ok)
 
-    _ = write_bytes("dropped", "UPDATE 0 2\n+ a 60 NS x\n+ b 60 NS x", 1s)
-    close("dropped")
+    sign_in("registry-dropped")
+    _ = write_bytes("registry-dropped", "UPDATE 0 2\n+ a 60 NS x\n+ b 60 NS x", 1s)
+    close("registry-dropped")
     expect send("registry", "UPDATE 0 1\n+ a 60 NS x") == "OK 1"
   })
 }
@@ -52,12 +78,14 @@ test "a bad line closes the connection, and the lines after it aren't run" {
     reply = write_bytes("registry", "{bad}\nUPDATE 0 0\n", 1s)
     expect reply.bytes() == "ERR syntax\n"
     expect reply.is_closed()
-    expect send("other", "UPDATE 0 0") == "OK 1"
+    sign_in("registry-other")
+    expect send("registry-other", "UPDATE 0 0") == "OK 1"
   })
 }
 
 test "of several updates to one serial at once, just one is published" {
   with_server(() => {
+    for i in 0..3 { sign_in("registry-{i}") }
     replies = simulate(only: [], () => {
       tasks.map_index(3, i => send("registry-{i}", "UPDATE 0 1\n+ a 60 NS x{i}"))
     })

@@ -1,4 +1,5 @@
 // Parses the first line of a request. README.md describes the protocol.
+import ./access { Role }
 import ./serials { Serial }
 
 pub const max_line_size = 4_096
@@ -6,6 +7,12 @@ pub const max_line_size = 4_096
 pub type EditCount = Int where 0 <= it <= 10_000
 
 pub type Request = update(base: Serial, count: EditCount)
+
+// Parses the line that every connection begins with, into a role and a token.
+pub fn parse_sign_in(line: Str) -> (Role, Text)? {
+  ["AUTH", role, token] = line.split(' ').list()[..] else return none
+  (try Role.from_name(role), token)
+}
 
 pub fn parse(line: Str) -> Request? {
   match line.split(' ').list()[..] {

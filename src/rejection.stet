@@ -3,6 +3,8 @@ import ./serials { Serial }
 
 pub type Rejection =
   | syntax              // A line can't be understood.
+  | denied              // The token is wrong, or the caller's role doesn't allow the request.
+  | busy                // The server can't take the caller now.
   | stale(now: Serial)  // An update was written for another serial.
   | exists(line: Int)   // An update adds a record that's already there.
   | missing(line: Int)  // An update removes a record that isn't there.
@@ -11,9 +13,14 @@ pub type Rejection =
 pub fn Rejection.reply(self) -> Text {
   match self {
     :syntax => "ERR syntax\n"
+    :denied => "ERR denied\n"
+    :busy => "ERR busy\n"
     :stale(now) => "ERR stale {now}\n"
     :exists(line) => "ERR exists {line}\n"
     :missing(line) => "ERR missing {line}\n"
     :crowded(line) => "ERR crowded {line}\n"
   }
 }
+
+// After these, the caller isn't signed in, or there's no telling where its next request begins.
+pub fn Rejection.ends_connection(self) -> Bool { self is :syntax | :denied | :busy }

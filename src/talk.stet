@@ -3,28 +3,37 @@ import error
 import net
 import server/listener
 import server/rules
+import ./access { Caller, Credentials, Publisher }
 import ./protocol { EditCount }
 import ./records { Edit }
 import ./rejection { Rejection }
 import ./serials { Serial }
 import ./state { database }
 
+const signed_in_idle_timeout = 5m
+
 pub const options: listener.Options = listener.Options {
-  idle_timeout: 5m,
+  idle_timeout: 10s,
   request_read_timeout: 2m,
   shutdown_timeout: 4s,
   files_per_connection: 0,
 }
 
-pub fn handle_connection(edit connection: listener.Connection) {
+pub fn handle_connection(edit connection: listener.Connection, credentials: Credentials) {
+  connection.mark_idle()  // A shutdown doesn't wait for a connection that is between requests.
+  caller = sign_in(edit connection, credentials) catch Rejection(reason) {
+    return connection.send(reason.reply())
+  }
+
+  connection.send("OK\n")
+  connection.idle_timeout = signed_in_idle_timeout
   loop {
-    connection.mark_idle()  // A shutdown doesn't wait for a connection that is between requests.
-    reply = respond(edit connection) catch e {
+    connection.mark_idle()
+    reply = respond(edit connection, caller) catch e {
       match e {
         listener.EndReason(reason) => fail reason
         Rejection(reason) => {
-          // After a bad line, there's no telling where the next request begins.
-          if reason is :syntax { return connection.send(reason.reply()) }
+          if reason.ends_connection() { return connection.send(reason.reply()) }
           reason.reply()
         }
         error.Error(failure) => {
@@ -38,9 +47,17 @@ pub fn handle_connection(edit connection: listener.Connection) {
   }
 }
 
-fn respond(edit connection: listener.Connection) -> Text {
+fn sign_in(edit connection: listener.Connection, credentials: Credentials) -> Caller {
+  (role, token) = protocol.parse_sign_in(read_line(edit connection)) else fail Rejection.denied
+  credentials.sign_in(connection.socket, role, token)
+}
+
+fn respond(edit connection: listener.Connection, caller: Caller) -> Text {
   match protocol.parse(read_line(edit connection)) else fail Rejection.syntax {
-    :update(base, count) => update(base, read_edits(edit connection, count))
+    :update(base, count) => {
+      publisher = caller.as_publisher()
+      update(publisher, base, read_edits(edit connection, count))
+    }
   }
 }
 
@@ -57,7 +74,7 @@ fn read_edits(edit connection: listener.Connection, count: EditCount) -> List<Ed
   edits
 }
 
-fn update(base: Serial, edits: [Edit]) -> Text {
+fn update(_publisher: Publisher, base: Serial, edits: [Edit]) -> Text {
   database.change(rules.no_caller(), (state, _) => {
     state.zone.publish(base, edits)
     "OK {state.zone.serial()}\n"
@@ -67,7 +84,7 @@ fn update(base: Serial, edits: [Edit]) -> Text {
 // The listener calls this whenever a connection ends, unless handle_connection returned normally.
 pub fn send_goodbye(socket: net.Conn, reason: listener.EndReason) {
   match reason {
-    :full => _ = Net.write(socket, "ERR busy\n")
+    :full => _ = Net.write(socket, Rejection.busy.reply())
     :too_long => _ = Net.write(socket, Rejection.syntax.reply())
     :draining | :idle | :stopped(_) | :closed | :aborted => {}
   }

@@ -1,0 +1,40 @@
+// Who may do what. Publishers change the zone, and secondaries copy it.
+import net
+import server/auth_throttle
+import server/config
+import ./rejection { Rejection }
+
+pub type Role = publisher | secondary
+
+pub type Credentials { publishers: config.Tokens, secondaries: config.Tokens }
+
+// Only signing in makes one of these.
+pub check Caller { role: Role, name: Text }
+
+// Each of these is a permission, which the commands that need it take as a parameter.
+pub check Publisher {}
+
+pub fn read_credentials() -> Credentials {
+  Credentials {
+    publishers: config.tokens_from_env("PUBLISHERS"),
+    secondaries: config.tokens_from_env("SECONDARIES"),
+  }
+}
+
+pub fn Credentials.sign_in(self, socket: net.Conn, role: Role, token: Str) -> Caller {
+  tokens = match role {
+    :publisher => @publishers
+    :secondary => @secondaries
+  }
+
+  match auth_throttle.verify_token_text(socket, token, tokens) {
+    :valid(name) => Caller { role, name }
+    :invalid => fail Rejection.denied
+    :try_later => fail Rejection.busy
+  }
+}
+
+pub fn Caller.as_publisher(self) -> Publisher {
+  if @role is not :publisher { fail Rejection.denied }
+  Publisher {}
+}
