@@ -4,14 +4,17 @@ import net
 import system
 import tasks
 import server/listener
+import server/rules
 import server/saved_state
 import ./access { Credentials }
+import ./serials { Serial }
 import ./state { database }
 import ./talk
 
 data Options is cli.Cli {
-  listen: net.Address,  // where publishers and secondaries connect
-  data: cli.File?,      // the folder that holds the zone (data by default)
+  listen: net.Address,       // where publishers and secondaries connect
+  data: cli.File?,           // the folder that holds the zone (data by default)
+  first_serial: Serial = 0,  // the serial of the empty zone, if the folder is new
 }
 
 fn run_listener(address: net.Address, credentials: Credentials) {
@@ -32,6 +35,7 @@ fn main() {
   credentials = access.read_credentials()
   data: Path = options.data?.path() else "data"
   with saved_state.Store = database.open_in(data) {
+    database.change(rules.no_caller(), (state, _) => state.zone.begin_at(options.first_serial))
     database.upkeep().run(() => run_listener(options.listen, credentials))
   }
 }

@@ -6,12 +6,14 @@ import ./client { send, sign_in }
 with scenarios
 
 // Runs `scenario` with the connections "registry" and "ns1" signed in.
-fn with_server(scenario: fn()) {
-  scenarios.run(main, settings: client.settings.map(setting => setting[..]), () => {
+fn with_flags(flags: [Str], scenario: fn()) {
+  scenarios.run(main, settings: client.settings.map(setting => setting[..]) + flags, () => {
     for connection in ["registry", "ns1"] { sign_in(connection) }
     scenario()
   })
 }
+
+fn with_server(scenario: fn()) { with_flags([], scenario) }
 
 // ## Signing in
 
@@ -91,5 +93,26 @@ test "of several updates to one serial at once, just one is published" {
     })
 
     expect replies.sorted() == ["ERR stale 1", "ERR stale 1", "OK 1"]
+  })
+}
+
+test "the status has the zone's serial, checksum and size" {
+  with_server(() => {
+    expect send("ns1", "STATUS") == "OK 0 0000000000000000 0"
+    expect send("registry", "UPDATE 0 2\n+ a 60 NS x\n+ b 60 NS y") == "OK 1"
+    expect send("registry", "UPDATE 1 1\n- b 60 NS y") == "OK 2"
+
+    // The checksum is the start of what sha256sum prints for "a 60 NS x".
+    expect send("ns1", "STATUS") == "OK 2 11f5b543544bdff3 12"
+  })
+}
+
+test "serials wrap around, and a restart doesn't go back to the first" {
+  with_flags(["--first-serial", "4294967295"], () => {
+    expect send("registry", "UPDATE 4294967295 0") == "OK 0"
+    power_loss()
+    start([])
+    sign_in("registry-later")
+    expect send("registry-later", "UPDATE 0 0") == "OK 1"
   })
 }

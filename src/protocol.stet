@@ -6,7 +6,7 @@ pub const max_line_size = 4_096
 
 pub type EditCount = Int where 0 <= it <= 10_000
 
-pub type Request = update(base: Serial, count: EditCount)
+pub type Request = status | update(base: Serial, count: EditCount)
 
 // Parses the line that every connection begins with, into a role and a token.
 pub fn parse_sign_in(line: Str) -> (Role, Text)? {
@@ -16,6 +16,7 @@ pub fn parse_sign_in(line: Str) -> (Role, Text)? {
 
 pub fn parse(line: Str) -> Request? {
   match line.split(' ').list()[..] {
+    ["STATUS"] => :status
     ["UPDATE", base, count] =>
       :update(try parse_serial(base), try EditCount.of(try count.parse_digits(10)))
     else => none

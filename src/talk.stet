@@ -8,7 +8,7 @@ import ./protocol { EditCount }
 import ./records { Edit }
 import ./rejection { Rejection }
 import ./serials { Serial }
-import ./state { database }
+import ./state { database, State }
 
 const signed_in_idle_timeout = 5m
 
@@ -54,6 +54,7 @@ fn sign_in(edit connection: listener.Connection, credentials: Credentials) -> Ca
 
 fn respond(edit connection: listener.Connection, caller: Caller) -> Text {
   match protocol.parse(read_line(edit connection)) else fail Rejection.syntax {
+    :status => status(database.state())
     :update(base, count) => {
       publisher = caller.as_publisher()
       update(publisher, base, read_edits(edit connection, count))
@@ -72,6 +73,11 @@ fn read_edits(edit connection: listener.Connection, count: EditCount) -> List<Ed
   }
 
   edits
+}
+
+fn status(state: State) -> Text {
+  zone = state.zone
+  "OK {zone.serial()} {zone.summary.checksum.hex(16)} {zone.summary.size}\n"
 }
 
 fn update(_publisher: Publisher, base: Serial, edits: [Edit]) -> Text {

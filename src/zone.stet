@@ -1,5 +1,6 @@
 // The zone: each name's records. Other modules can only change it by publishing an update.
 import server/store
+import ./differences { Checksum }
 import ./records { Edit, Name, Record }
 import ./rejection { Rejection }
 import ./serials { serial_of, Serial, Version }
@@ -10,14 +11,29 @@ const max_records_per_name = 256
 // A name's records, in no particular order. None is there twice.
 data RecordSet { records: List<Record> }
 
+// What's known about the whole zone at one version.
+pub data Summary {
+  size: Size = 0,  // How many bytes its records take in a full copy.
+  checksum: Checksum = 0,
+}
+
 pub type Zone {
+  has_begun: Bool = false,
   pub readonly version: Version = 0,
+  pub readonly summary: Summary = Summary {},
   names: store.Table<Name, RecordSet> = store.Table(),
 }
 
 pub Zone is store.Tables
 
 pub fn Zone.new() -> Zone { Zone {} }
+
+// Gives a new zone its first serial, and leaves any other alone.
+pub fn Zone.begin_at(edit self, first: Serial) {
+  if @has_begun { return }
+  @has_begun = true
+  @version = first
+}
 
 pub fn Zone.serial(self) -> Serial { serial_of(@version) }
 
@@ -27,8 +43,12 @@ fn Zone.records_now(self, name: Name) -> List<Record> { @names.get(name)?.record
 pub fn Zone.publish(edit self, base: Serial, edits: [Edit]) {
   if base != @serial() { fail Rejection.stale(@serial()) }
   edited = @edited_names(edits)
+  @has_begun = true
   @version += 1
   for name, records in edited {
+    difference = differences.between(name, @records_now(name), records)
+    @summary.size += difference.growth()
+    @summary.checksum = difference.checksum_after(@summary.checksum)
     if records.is_empty() { @names.remove(name) } else { @names.put(name, RecordSet { records }) }
   }
 }

@@ -1,0 +1,36 @@
+// The net change to one name's records, and what it does to the zone's size and checksum.
+import sha256
+import ./records { Name, Record }
+
+// The sum of the hashes of a zone's records, which wraps. It doesn't depend on their order, so both
+// sides can keep it up to date as records come and go. It catches accidents, and not forgeries.
+pub type Checksum = u64
+
+pub data Difference { name: Name, removed: List<Record>, added: List<Record> }
+
+pub fn between(name: Name, before: [Record], after: [Record]) -> Difference {
+  Difference {
+    name,
+    removed: before.filter(record => not after.has(record)),
+    added: after.filter(record => not before.has(record)),
+  }
+}
+
+// How many bytes these records take in a page, where each is a line "+ NAME RECORD".
+fn size_of(name: Name, records: [Record]) -> Int {
+  records.sum(record => name.size + record.size + "+  \n".size)
+}
+
+// How many bytes it adds to a full copy, which may be negative.
+pub fn Difference.growth(self) -> Int { size_of(@name, @added) - size_of(@name, @removed) }
+
+pub fn Difference.checksum_after(self, before: Checksum) -> Checksum {
+  var checksum = before
+  for record in @removed { checksum = checksum -% hash(@name, record) }
+  for record in @added { checksum = checksum +% hash(@name, record) }
+  checksum
+}
+
+fn hash(name: Name, record: Record) -> Checksum {
+  sha256.sha256("{name} {record}").be64(0) else panic("a digest has 32 bytes")
+}
