@@ -1,6 +1,6 @@
-// The zone: each name's records. Other modules can only change it by publishing an update.
+// The zone and its history. Other modules can only change it through the methods here.
 import server/store
-import ./differences { Checksum }
+import ./differences { Checksum, Difference }
 import ./records { Edit, Name, Record }
 import ./rejection { Rejection }
 import ./serials { serial_of, Serial, Version }
@@ -17,11 +17,24 @@ pub data Summary {
   checksum: Checksum = 0,
 }
 
+data PastIndexes { by_version: store.Index<(Version, Name)> }
+
+PastIndexes is store.Indexes<(Name, Version), RecordSet> {
+  fn add_keys(edit self, key: (Name, Version), _before: RecordSet) {
+    @by_version.add((key.1, key.0))
+  }
+}
+
 pub type Zone {
   has_begun: Bool = false,
   pub readonly version: Version = 0,
   pub readonly summary: Summary = Summary {},
   names: store.Table<Name, RecordSet> = store.Table(),
+
+  // The history reaches back to this version.
+  pub readonly oldest: Version = 0,
+  // A row for each name that a version changed, with the records that it had just before.
+  past: store.Table<(Name, Version), RecordSet, store.InMemory, PastIndexes> = store.Table(),
 }
 
 pub Zone is store.Tables
@@ -33,11 +46,52 @@ pub fn Zone.begin_at(edit self, first: Serial) {
   if @has_begun { return }
   @has_begun = true
   @version = first
+  @oldest = first
 }
 
 pub fn Zone.serial(self) -> Serial { serial_of(@version) }
 
+// ## Reading
+
+// Whether the zone can still be read as it was at this version.
+pub fn Zone.holds(self, version: Version) -> Bool { @oldest <= version <= @version }
+
 fn Zone.records_now(self, name: Name) -> List<Record> { @names.get(name)?.records else [] }
+
+// Returns the first version after `since` that changed this name.
+fn Zone.next_change(self, name: Name, since: Version) -> Version? {
+  @past.all().under(name).after((name, since)).limit(1).keys().first()?.1
+}
+
+fn Zone.records_at(self, name: Name, version: Version) -> List<Record> {
+  require @holds(version)
+
+  changed = @next_change(name, version) else return @records_now(name)
+  before = @past.get((name, changed)) else panic("next_change found this row")
+  before.records
+}
+
+// Returns the first name after `after` that's in the zone or in its history.
+fn Zone.next_name(self, after: Name?) -> Name? {
+  present = @names.all().after(after).limit(1).keys()
+  past = @past.all().after(after).limit(1).keys().map(key => key.0)
+  (present + past).min()
+}
+
+// Visits each name that has records at `version`, in order, until `visit` returns false. It begins
+// after the name `after`, or with none at the first.
+pub fn Zone.walk_names(self, version: Version, after: Name?, visit: fn(Difference) -> Bool) {
+  require @holds(version)
+
+  var last = after
+  while @next_name(last) is some(name) {
+    added = @records_at(name, version)
+    if not added.is_empty() and not visit(Difference { name, removed: [], added }) { return }
+    last = name
+  }
+}
+
+// ## Publishing
 
 // Makes the edits in order, as one new version. `base` is the serial that they were written for.
 pub fn Zone.publish(edit self, base: Serial, edits: [Edit]) {
@@ -45,12 +99,19 @@ pub fn Zone.publish(edit self, base: Serial, edits: [Edit]) {
   edited = @edited_names(edits)
   @has_begun = true
   @version += 1
-  for name, records in edited {
-    difference = differences.between(name, @records_now(name), records)
-    @summary.size += difference.growth()
-    @summary.checksum = difference.checksum_after(@summary.checksum)
-    if records.is_empty() { @names.remove(name) } else { @names.put(name, RecordSet { records }) }
-  }
+  for name, records in edited { @set_records(name, records) }
+}
+
+// Gives a name its records in the version that's being published.
+fn Zone.set_records(edit self, name: Name, records: List<Record>) {
+  before = @records_now(name)
+  difference = differences.between(name, before, records)
+  if difference.is_empty() { return }
+
+  @summary.size += difference.growth()
+  @summary.checksum = difference.checksum_after(@summary.checksum)
+  @past.insert((name, @version), RecordSet { records: before })
+  if records.is_empty() { @names.remove(name) } else { @names.put(name, RecordSet { records }) }
 }
 
 // Returns the records that the edits would leave under each name that they mention.
