@@ -13,6 +13,7 @@ pub check Caller { role: Role, name: Text }
 
 // Each of these is a permission, which the commands that need it take as a parameter.
 pub check Publisher {}
+pub check Secondary { pub name: Text }
 
 pub fn read_credentials() -> Credentials {
   Credentials {
@@ -37,4 +38,9 @@ pub fn Credentials.sign_in(self, socket: net.Conn, role: Role, token: Str) -> Ca
 pub fn Caller.as_publisher(self) -> Publisher {
   if @role is not :publisher { fail Rejection.denied }
   Publisher {}
+}
+
+pub fn Caller.as_secondary(self) -> Secondary {
+  if @role is not :secondary { fail Rejection.denied }
+  Secondary { name: @name }
 }

@@ -1,4 +1,6 @@
 // How the tests call the server, on a simulated network.
+import codec
+import sha256
 import server/scenarios { write_bytes }
 
 pub const settings: List<Text> = [
@@ -19,4 +21,43 @@ pub fn sign_in(connection: Str) {
   (caller, _) = connection.cut('-')
   role = if caller == "registry" { "publisher" } else { "secondary" }
   expect send(connection, "AUTH {role} {caller}-0123456789abcdef") == "OK"
+}
+
+// Publishes the lines as one update, at whatever serial the zone has.
+pub fn publish(lines: [Str]) {
+  status = send("registry", "STATUS")
+  heading = "UPDATE {status.split(' ').list()[1]} {lines.size}"
+  expect send("registry", ([heading[..]] + lines).join("\n")).starts_with("OK ")
+}
+
+// The reply to OPEN.
+pub data Offer { kind: Text, id: Text, serial: Text, checksum: Text, size: Int }
+
+pub fn open(connection: Str, request: Str = "OPEN") -> Offer {
+  reply = send(connection, request)
+  [kind, id, serial, checksum, size] = reply.split(' ').list()[..] else panic("no offer: {reply}")
+  Offer { kind, id, serial, checksum, size: size.to_int() else panic("no size") }
+}
+
+pub data Page { lines: List<Text>, is_last: Bool }
+
+// Fetches a page, and checks its heading and its digest.
+pub fn fetch(connection: Str, offer: Offer, after: Str) -> Page {
+  reply = send(connection, "PAGE {offer.id} {after}")
+  (checked, some(trailer)) = reply.cut_last('\n') else panic("no page: {reply}")
+  expect trailer == "CHECK {codec.hex(sha256.sha256("{checked}\n"))}"
+
+  lines = checked.lines()
+  (heading, ending) = lines[0].cut_last(' ')
+  expect heading == "PAGE {offer.id} {offer.serial} {after} {lines.size - 1}"
+  expect ending is some("more" | "last")
+  Page { lines: lines[1..].map(line => copy line), is_last: ending == "last" }
+}
+
+// Returns the lines of each page that follows the name `after`.
+pub fn fetch_rest(connection: Str, offer: Offer, after: Str = ".") -> List<List<Text>> {
+  page = fetch(connection, offer, after)
+  if page.is_last { return [page.lines] }
+  last_line = page.lines.last() else panic("only the last page may be empty")
+  [page.lines] + fetch_rest(connection, offer, last_line.split(' ').list()[1])
 }

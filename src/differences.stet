@@ -23,6 +23,14 @@ fn size_of(name: Name, records: [Record]) -> Int {
   records.sum(record => name.size + record.size + "+  \n".size)
 }
 
+// How many bytes `write` adds.
+pub fn Difference.size(self) -> Int { size_of(@name, @removed) + size_of(@name, @added) }
+
+pub fn Difference.write(self, edit out: Text) {
+  for record in @removed { out.add("- {@name} {record}\n") }
+  for record in @added { out.add("+ {@name} {record}\n") }
+}
+
 // How many bytes it adds to a full copy, which may be negative.
 pub fn Difference.growth(self) -> Int { size_of(@name, @added) - size_of(@name, @removed) }
 

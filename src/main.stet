@@ -7,23 +7,26 @@ import server/listener
 import server/rules
 import server/saved_state
 import ./access { Credentials }
+import ./commands { Settings }
+import ./pages { PageSize }
 import ./serials { Serial }
 import ./state { database }
 import ./talk
 
 data Options is cli.Cli {
-  listen: net.Address,       // where publishers and secondaries connect
-  data: cli.File?,           // the folder that holds the zone (data by default)
-  first_serial: Serial = 0,  // the serial of the empty zone, if the folder is new
+  listen: net.Address,           // where publishers and secondaries connect
+  data: cli.File?,               // the folder that holds the zone (data by default)
+  first_serial: Serial = 0,      // the serial of the empty zone, if the folder is new
+  page_size: PageSize = 65_536,  // how many bytes of records fit in a page
 }
 
-fn run_listener(address: net.Address, credentials: Credentials) {
+fn run_listener(address: net.Address, credentials: Credentials, settings: Settings) {
   has_listened = listener.serve(
     address.host,
     address.port,
     talk.options,
     port => Console.line("listening on {address.line_with_port(port)}"),
-    connection => talk.handle_connection(edit connection, credentials),
+    connection => talk.handle_connection(edit connection, credentials, settings),
     talk.send_goodbye,
   )
   if not has_listened { tasks.quit(1) }
@@ -33,9 +36,10 @@ fn main() {
   system.private_file_modes()  // so that this machine's other users can't read the zone
   options = cli.read<Options>("zone-catch-up")
   credentials = access.read_credentials()
+  settings = Settings { page_size: options.page_size }
   data: Path = options.data?.path() else "data"
   with saved_state.Store = database.open_in(data) {
     database.change(rules.no_caller(), (state, _) => state.zone.begin_at(options.first_serial))
-    database.upkeep().run(() => run_listener(options.listen, credentials))
+    database.upkeep().run(() => run_listener(options.listen, credentials, settings))
   }
 }

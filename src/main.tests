@@ -1,7 +1,7 @@
 // These tests run the real main on a simulated network, disk and clock.
 import tasks
 import server/scenarios { close, power_loss, set_disk_fault, start, write_bytes }
-import ./client { send, sign_in }
+import ./client { fetch, fetch_rest, open, publish, send, sign_in }
 
 with scenarios
 
@@ -37,6 +37,17 @@ test "a secondary can't change the zone" {
   with_server(() => {
     expect send("ns1", "UPDATE 0 1\n+ a 60 NS x") == "ERR denied"
     expect send("registry", "UPDATE 0 1\n+ a 60 NS x") == "OK 1"
+  })
+}
+
+test "a publisher can't open a transfer, and a secondary can't touch another's" {
+  with_server(() => {
+    offer = open("ns1")
+    sign_in("ns2")
+    expect send("ns2", "PAGE {offer.id} .") == "ERR gone"
+    expect send("ns2", "CLOSE {offer.id}") == "OK"
+    expect send("registry", each("OPEN", "PAGE {offer.id} .", "CLOSE {offer.id}")) == "ERR denied"
+    expect fetch_rest("ns1", offer) == [[]]
   })
 }
 
@@ -98,12 +109,12 @@ test "of several updates to one serial at once, just one is published" {
 
 test "the status has the zone's serial, checksum and size" {
   with_server(() => {
-    expect send("ns1", "STATUS") == "OK 0 0000000000000000 0"
+    expect send("ns1", "STATUS") == "OK 0 0000000000000000 0 0"
     expect send("registry", "UPDATE 0 2\n+ a 60 NS x\n+ b 60 NS y") == "OK 1"
     expect send("registry", "UPDATE 1 1\n- b 60 NS y") == "OK 2"
 
     // The checksum is the start of what sha256sum prints for "a 60 NS x".
-    expect send("ns1", "STATUS") == "OK 2 11f5b543544bdff3 12"
+    expect send("ns1", "STATUS") == "OK 2 11f5b543544bdff3 12 0"
   })
 }
 
@@ -114,5 +125,56 @@ test "serials wrap around, and a restart doesn't go back to the first" {
     start([])
     sign_in("registry-later")
     expect send("registry-later", "UPDATE 0 0") == "OK 1"
+  })
+}
+
+// ## Full copies
+
+test "a page is filled with whole names, and a name that's too large gets its own" {
+  with_flags(["--page-size", "24"], () => {
+    publish(["+ e 60 NS x", "+ a 60 NS x", "+ d 60 NS x", "+ e 60 NS y", "+ b 60 NS x"])
+    publish(["+ c 60 NS x", "+ c 60 NS y", "+ c 60 NS z"])
+    offer = open("ns1")
+    expect (offer.kind, offer.serial, offer.size) == ("FULL", "2", 96)
+    expect fetch_rest("ns1", offer) == [
+      ["+ a 60 NS x", "+ b 60 NS x"],
+      ["+ c 60 NS x", "+ c 60 NS y", "+ c 60 NS z"],
+      ["+ d 60 NS x"],
+      ["+ e 60 NS x", "+ e 60 NS y"],
+    ]
+  })
+}
+
+test "a transfer resumes at its own serial, after updates and a power failure" {
+  with_flags(["--page-size", "1"], () => {
+    publish(["+ a 60 NS x", "+ b 60 NS x", "+ d 60 NS x"])
+    offer = open("ns1")
+    first = fetch("ns1", offer, ".")
+    publish(["- a 60 NS x", "- b 60 NS x", "+ c 60 NS x", "+ d 60 NS y", "+ e 60 NS x"])
+
+    power_loss()
+    start([])
+    sign_in("ns1-later")
+    expect fetch("ns1-later", offer, ".") == first
+    expect fetch_rest("ns1-later", offer, "a") == [["+ b 60 NS x"], ["+ d 60 NS x"]]
+  })
+}
+
+test "a closed transfer is gone, and closing it again does no harm" {
+  with_server(() => {
+    offer = open("ns1")
+    for _ in 0..2 { expect send("ns1", "CLOSE {offer.id}") == "OK" }
+    expect send("ns1", "PAGE {offer.id} .") == "ERR gone"
+  })
+}
+
+test "a secondary's ninth transfer ends its first, and nobody else's" {
+  with_server(() => {
+    sign_in("ns2")
+    other = open("ns2")
+    offers = List.filled_by(9, _ => open("ns1"))
+    expect send("ns1", "PAGE {offers[0].id} .") == "ERR gone"
+    for offer in offers[1..] { expect fetch("ns1", offer, ".").is_last }
+    expect fetch("ns2", other, ".").is_last
   })
 }

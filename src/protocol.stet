@@ -1,12 +1,18 @@
 // Parses the first line of a request. README.md describes the protocol.
 import ./access { Role }
+import ./records { Name }
 import ./serials { Serial }
 
 pub const max_line_size = 4_096
 
 pub type EditCount = Int where 0 <= it <= 10_000
 
-pub type Request = status | update(base: Serial, count: EditCount)
+pub type Request =
+  | status
+  | update(base: Serial, count: EditCount)
+  | open
+  | page(id: Text, after: Name?)
+  | close(id: Text)
 
 // Parses the line that every connection begins with, into a role and a token.
 pub fn parse_sign_in(line: Str) -> (Role, Text)? {
@@ -19,6 +25,10 @@ pub fn parse(line: Str) -> Request? {
     ["STATUS"] => :status
     ["UPDATE", base, count] =>
       :update(try parse_serial(base), try EditCount.of(try count.parse_digits(10)))
+    ["OPEN"] => :open
+    ["PAGE", id, "."] => :page(id, none)
+    ["PAGE", id, after] => :page(id, try records.parse_name(after))
+    ["CLOSE", id] => :close(id)
     else => none
   }
 }

@@ -9,6 +9,7 @@ pub type Rejection =
   | exists(line: Int)   // An update adds a record that's already there.
   | missing(line: Int)  // An update removes a record that isn't there.
   | crowded(line: Int)  // An update gives a name too many records.
+  | gone                // The caller has no open transfer with that id.
 
 pub fn Rejection.reply(self) -> Text {
   match self {
@@ -19,6 +20,7 @@ pub fn Rejection.reply(self) -> Text {
     :exists(line) => "ERR exists {line}\n"
     :missing(line) => "ERR missing {line}\n"
     :crowded(line) => "ERR crowded {line}\n"
+    :gone => "ERR gone\n"
   }
 }
 

@@ -1,9 +1,10 @@
 // All that the server saves, and the rules that every change to it has to follow.
 import server/saved_state
 import server/store
+import ./transfers { Transfers }
 import ./zone { Zone }
 
-pub type State { pub zone: Zone = Zone.new() }
+pub type State { pub zone: Zone = Zone.new(), pub transfers: Transfers = Transfers.new() }
 
 pub State is store.Tables
 

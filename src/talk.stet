@@ -1,14 +1,12 @@
-// Handles one connection. A change gets its reply only once it's on disk.
+// Handles one connection: it signs the caller in, and then reads and answers each request.
 import error
 import net
 import server/listener
-import server/rules
-import ./access { Caller, Credentials, Publisher }
+import ./access { Caller, Credentials }
+import ./commands { Settings }
 import ./protocol { EditCount }
 import ./records { Edit }
 import ./rejection { Rejection }
-import ./serials { Serial }
-import ./state { database, State }
 
 const signed_in_idle_timeout = 5m
 
@@ -19,7 +17,11 @@ pub const options: listener.Options = listener.Options {
   files_per_connection: 0,
 }
 
-pub fn handle_connection(edit connection: listener.Connection, credentials: Credentials) {
+pub fn handle_connection(
+  edit connection: listener.Connection,
+  credentials: Credentials,
+  settings: Settings,
+) {
   connection.mark_idle()  // A shutdown doesn't wait for a connection that is between requests.
   caller = sign_in(edit connection, credentials) catch Rejection(reason) {
     return connection.send(reason.reply())
@@ -29,7 +31,7 @@ pub fn handle_connection(edit connection: listener.Connection, credentials: Cred
   connection.idle_timeout = signed_in_idle_timeout
   loop {
     connection.mark_idle()
-    reply = respond(edit connection, caller) catch e {
+    reply = respond(edit connection, caller, settings) catch e {
       match e {
         listener.EndReason(reason) => fail reason
         Rejection(reason) => {
@@ -52,13 +54,16 @@ fn sign_in(edit connection: listener.Connection, credentials: Credentials) -> Ca
   credentials.sign_in(connection.socket, role, token)
 }
 
-fn respond(edit connection: listener.Connection, caller: Caller) -> Text {
+fn respond(edit connection: listener.Connection, caller: Caller, settings: Settings) -> Text {
   match protocol.parse(read_line(edit connection)) else fail Rejection.syntax {
-    :status => status(database.state())
+    :status => commands.status()
     :update(base, count) => {
       publisher = caller.as_publisher()
-      update(publisher, base, read_edits(edit connection, count))
+      commands.update(publisher, base, read_edits(edit connection, count))
     }
+    :open => commands.open(caller.as_secondary())
+    :page(id, after) => commands.page(caller.as_secondary(), id, after, settings)
+    :close(id) => commands.close(caller.as_secondary(), id)
   }
 }
 
@@ -73,18 +78,6 @@ fn read_edits(edit connection: listener.Connection, count: EditCount) -> List<Ed
   }
 
   edits
-}
-
-fn status(state: State) -> Text {
-  zone = state.zone
-  "OK {zone.serial()} {zone.summary.checksum.hex(16)} {zone.summary.size}\n"
-}
-
-fn update(_publisher: Publisher, base: Serial, edits: [Edit]) -> Text {
-  database.change(rules.no_caller(), (state, _) => {
-    state.zone.publish(base, edits)
-    "OK {state.zone.serial()}\n"
-  })
 }
 
 // The listener calls this whenever a connection ends, unless handle_connection returned normally.

@@ -1,0 +1,35 @@
+// The transfers that are open. They're saved, so one can be resumed even after a restart.
+import server/store
+import ./access { Secondary }
+import ./plans { Plan }
+import ./rejection { Rejection }
+
+const max_per_secondary = 8
+
+data Transfer { plan: Plan }
+
+// The key is the secondary's name and the transfer's id. Ids sort by when they were made.
+pub type Transfers { open: store.Table<(Text, Text), Transfer> = store.Table() }
+
+pub Transfers is store.Tables
+
+pub fn Transfers.new() -> Transfers { Transfers {} }
+
+pub fn Transfers.count(self) -> Size { @open.size() }
+
+// A secondary that crashes may forget its ids. So that it's never locked out by them, a new
+// transfer takes the place of its oldest once it has too many.
+pub fn Transfers.add(edit self, owner: Secondary, id: Str, plan: Plan) {
+  if @open.count_under(owner.name) >= max_per_secondary {
+    _ = @open.remove_range(:under(owner.name), limit: 1)
+  }
+
+  @open.insert((owner.name, id), Transfer { plan })
+}
+
+pub fn Transfers.plan(self, owner: Secondary, id: Str) -> Plan {
+  transfer = @open.get((owner.name, id)) else fail Rejection.gone
+  transfer.plan
+}
+
+pub fn Transfers.close(edit self, owner: Secondary, id: Str) { @open.remove((owner.name, id)) }
