@@ -3,7 +3,7 @@ import cores
 import server/rules
 import ./access { Publisher, Secondary }
 import ./pages { PageSize }
-import ./plans
+import ./plans { Plan, Replica }
 import ./records { Edit, Name }
 import ./rejection { Rejection }
 import ./serials { serial_of, Serial }
@@ -24,15 +24,22 @@ pub fn update(_publisher: Publisher, base: Serial, edits: [Edit]) -> Text {
   })
 }
 
-pub fn open(secondary: Secondary) -> Text {
+pub fn open(secondary: Secondary, replica: Replica?) -> Text {
+  // Measuring a difference can take a while, so it's done on a snapshot, where nobody waits for it.
+  snapshot = database.state()
+  plan = cores.compute(() => plans.choose(snapshot.zone, replica)) else fail Rejection.busy
+  if plan.is_up_to_date() { return "CURRENT {describe_target(plan)}\n" }
+
   database.change(rules.no_caller(), (state, tx) => {
     tx.allow_when_full()  // A zone that can't grow can still be copied.
     id = tx.new_id()
-    plan = plans.full_copy(state.zone)
     state.transfers.add(secondary, id, plan)
-    "FULL {id} {serial_of(plan.target)} {plan.checksum.hex(16)} {plan.size}\n"
+    kind = if plan.base is none { "FULL" } else { "DIFF" }
+    "{kind} {id} {describe_target(plan)} {plan.size}\n"
   })
 }
+
+fn describe_target(plan: Plan) -> Text { "{serial_of(plan.target)} {plan.checksum.hex(16)}" }
 
 pub fn page(secondary: Secondary, id: Str, after: Name?, settings: Settings) -> Text {
   state = database.state()

@@ -178,3 +178,71 @@ test "a secondary's ninth transfer ends its first, and nobody else's" {
     expect fetch("ns2", other, ".").is_last
   })
 }
+
+// ## Differences
+
+// Makes the zone large enough that a small difference is worth sending.
+const padding = "+ padding 60 TXT {"x".repeat(200)}"
+
+test "a difference has just the net changes, across a wrap, with each name's together" {
+  with_flags(["--first-serial", "4294967293", "--page-size", "1"], () => {
+    publish([padding, "+ a 60 NS x", "+ back 60 NS x", "+ z 60 NS x"])
+    publish(["+ brief 60 NS x", "- back 60 NS x", "- z 60 NS x"])
+    publish(["- a 60 NS x", "+ z 60 NS brief"])
+    publish(["- brief 60 NS x", "+ back 60 NS x", "- z 60 NS brief", "+ z 60 NS y"])
+
+    offer = open("ns1", "OPEN 4294967294")
+    publish(["+ a 60 NS x", "+ z 60 NS late"])
+    expect (offer.kind, offer.serial, offer.size) == ("DIFF", "1", 36)
+    expect fetch_rest("ns1", offer) == [["- z 60 NS x", "+ z 60 NS y"], ["- a 60 NS x"]]
+  })
+}
+
+test "changes that all cancel out leave one empty page" {
+  with_server(() => {
+    publish(["+ a 60 NS x"])
+    publish(["- a 60 NS x"])
+    offer = open("ns1", "OPEN 0")
+    expect (offer.kind, offer.serial, offer.size) == ("DIFF", "2", 0)
+    expect fetch_rest("ns1", offer) == [[]]
+  })
+}
+
+test "the full copy is sent once it's smaller by a byte" {
+  with_server(() => {
+    (server, kind) = each(("x", "DIFF"), ("xx", "FULL"))
+    publish(["+ a 60 NS x", "+ b 60 NS {server}"])
+    publish(["- b 60 NS {server}"])
+    offer = open("ns1", "OPEN 1")
+    expect (offer.kind, offer.size) == (kind, 12)
+  })
+}
+
+test "a caller that's up to date opens nothing" {
+  with_server(() => {
+    expect send("ns1", each("OPEN 0", "OPEN 0 0000000000000000")) == "CURRENT 0 0000000000000000"
+    expect send("ns1", "STATUS") == "OK 0 0000000000000000 0 0"
+  })
+}
+
+test "a copy that the registry never published is replaced in full" {
+  with_server(() => {
+    publish([padding])
+    first = open("ns1")
+    publish(["+ a 60 NS x"])
+    expect open("ns1", "OPEN 1 {first.checksum}").kind == "DIFF"
+    for replica in ["3", "4294967295", "1 0123456789abcdef", "2 {first.checksum}"] {
+      expect open("ns1", "OPEN {replica}").kind == "FULL"
+    }
+  })
+}
+
+test "a difference can't be resumed from a name that has no place in it" {
+  with_server(() => {
+    publish([padding])
+    publish(["+ a 60 NS x"])
+    offer = open("ns1", "OPEN 1")
+    publish(["+ late 60 NS x"])
+    expect send("ns1", "PAGE {offer.id} {each("padding", "late", "unknown")}") == "ERR cursor"
+  })
+}

@@ -1,21 +1,58 @@
-// What a transfer sends.
+// What a transfer sends, and the choice between a difference and a full copy.
 import ./differences { Checksum, Difference }
 import ./records { Name }
-import ./serials { Version }
+import ./serials { Serial, Version }
 import ./zone { Zone }
+
+// What a secondary says about the copy that it has.
+pub data Replica { serial: Serial, checksum: Checksum? = none }
 
 // The pages aren't stored. They're worked out from the history, and come out the same each time.
 pub data Plan {
+  base: Version?,  // where a difference starts, or none for a full copy
   target: Version,
   checksum: Checksum,  // of the zone at `target`
   size: Size,          // of the record lines in all of the pages
 }
 
+pub fn Plan.is_up_to_date(self) -> Bool { @base == @target }
+
 pub fn full_copy(zone: Zone) -> Plan {
-  Plan { target: zone.version, checksum: zone.summary.checksum, size: zone.summary.size }
+  Plan {
+    base: none,
+    target: zone.version,
+    checksum: zone.summary.checksum,
+    size: zone.summary.size,
+  }
+}
+
+// Returns the plan that sends the fewest bytes. A tie goes to the difference.
+pub fn choose(zone: Zone, replica: Replica?) -> Plan {
+  full = full_copy(zone)
+  base = base_for(zone, replica else return full) else return full
+  var size = 0
+  zone.walk_changes(base, zone.version, none, difference => {
+    size += difference.size()
+    size <= full.size
+  })
+
+  if size <= full.size { Plan { ..full, base, size } } else { full }
+}
+
+// Returns the version that the replica is a copy of, if the history reaches it.
+fn base_for(zone: Zone, replica: Replica) -> Version? {
+  base = try serials.version_of(replica.serial, zone.oldest, zone.version)
+  if replica.checksum is some(checksum) and checksum != zone.summary_at(base).checksum {
+    return none
+  }
+
+  base
 }
 
 // Visits what's sent for each name after `after`, until `visit` returns false.
 pub fn Plan.walk(self, zone: Zone, after: Name?, visit: fn(Difference) -> Bool) {
-  zone.walk_names(@target, after, visit)
+  match @base {
+    some(base) => zone.walk_changes(base, @target, after, visit)
+    none => zone.walk_names(@target, after, visit)
+  }
 }

@@ -1,5 +1,8 @@
 // Parses the first line of a request. README.md describes the protocol.
+import codec
 import ./access { Role }
+import ./differences { Checksum }
+import ./plans { Replica }
 import ./records { Name }
 import ./serials { Serial }
 
@@ -10,7 +13,7 @@ pub type EditCount = Int where 0 <= it <= 10_000
 pub type Request =
   | status
   | update(base: Serial, count: EditCount)
-  | open
+  | open(replica: Replica?)
   | page(id: Text, after: Name?)
   | close(id: Text)
 
@@ -25,7 +28,10 @@ pub fn parse(line: Str) -> Request? {
     ["STATUS"] => :status
     ["UPDATE", base, count] =>
       :update(try parse_serial(base), try EditCount.of(try count.parse_digits(10)))
-    ["OPEN"] => :open
+    ["OPEN"] => :open(none)
+    ["OPEN", serial] => :open(Replica { serial: try parse_serial(serial) })
+    ["OPEN", serial, checksum] =>
+      :open(Replica { serial: try parse_serial(serial), checksum: try parse_checksum(checksum) })
     ["PAGE", id, "."] => :page(id, none)
     ["PAGE", id, after] => :page(id, try records.parse_name(after))
     ["CLOSE", id] => :close(id)
@@ -34,3 +40,8 @@ pub fn parse(line: Str) -> Request? {
 }
 
 fn parse_serial(word: Str) -> Serial? { Serial.of(try word.parse_digits(10)) }
+
+fn parse_checksum(word: Str) -> Checksum? {
+  if word.size != 16 { return none }
+  (try codec.from_hex(word)).be64(0)
+}

@@ -2,14 +2,15 @@
 import ./serials { Serial }
 
 pub type Rejection =
-  | syntax              // A line can't be understood.
-  | denied              // The token is wrong, or the caller's role doesn't allow the request.
-  | busy                // The server can't take the caller now.
+  | syntax  // A line can't be understood.
+  | denied  // The token is wrong, or the caller's role doesn't allow the request.
+  | busy  // The server can't take the caller now.
   | stale(now: Serial)  // An update was written for another serial.
-  | exists(line: Int)   // An update adds a record that's already there.
+  | exists(line: Int)  // An update adds a record that's already there.
   | missing(line: Int)  // An update removes a record that isn't there.
   | crowded(line: Int)  // An update gives a name too many records.
-  | gone                // The caller has no open transfer with that id.
+  | gone  // The caller has no open transfer with that id.
+  | cursor  // A page can't begin after that name, since it has no place in the difference.
 
 pub fn Rejection.reply(self) -> Text {
   match self {
@@ -21,6 +22,7 @@ pub fn Rejection.reply(self) -> Text {
     :missing(line) => "ERR missing {line}\n"
     :crowded(line) => "ERR crowded {line}\n"
     :gone => "ERR gone\n"
+    :cursor => "ERR cursor\n"
   }
 }
 

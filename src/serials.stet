@@ -10,5 +10,19 @@ pub type Version = Int where it >= 0
 
 pub fn serial_of(version: Version) -> Serial { u32(version % serial_count) }
 
+// Returns the latest version in `oldest..=newest` that has this serial. Serials are never compared
+// for order, so it doesn't matter where they wrap.
+pub fn version_of(serial: Serial, oldest: Version, newest: Version) -> Version? {
+  age = Int(serial_of(newest) -% serial)
+  if age <= newest - oldest { newest - age } else { none }
+}
+
 expect serial_of(serial_count - 1) == 4_294_967_295
 expect serial_of(serial_count) == 0
+
+test "a serial is found on either side of a wrap" {
+  (oldest, newest) = (serial_count - 2, serial_count + 1)
+  expect version_of(4_294_967_294, oldest, newest) == oldest
+  expect version_of(1, oldest, newest) == newest
+  expect version_of(each(4_294_967_293, 2, 1 << 31), oldest, newest) is none
+}

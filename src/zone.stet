@@ -35,6 +35,8 @@ pub type Zone {
   pub readonly oldest: Version = 0,
   // A row for each name that a version changed, with the records that it had just before.
   past: store.Table<(Name, Version), RecordSet, store.InMemory, PastIndexes> = store.Table(),
+  // A row for each version that's held, apart from the newest.
+  past_summaries: store.Table<Version, Summary> = store.Table(),
 }
 
 pub Zone is store.Tables
@@ -55,6 +57,13 @@ pub fn Zone.serial(self) -> Serial { serial_of(@version) }
 
 // Whether the zone can still be read as it was at this version.
 pub fn Zone.holds(self, version: Version) -> Bool { @oldest <= version <= @version }
+
+pub fn Zone.summary_at(self, version: Version) -> Summary {
+  require @holds(version)
+
+  if version == @version { return @summary }
+  @past_summaries.get(version) else panic("each version that's held has a summary")
+}
 
 fn Zone.records_now(self, name: Name) -> List<Record> { @names.get(name)?.records else [] }
 
@@ -91,6 +100,35 @@ pub fn Zone.walk_names(self, version: Version, after: Name?, visit: fn(Differenc
   }
 }
 
+// Visits each name whose records differ between `base` and `target`, until `visit` returns false.
+// Names come in the order of their first change after `base`, so the cost depends on how much has
+// changed, and not on the size of the zone or of the rest of its history.
+//
+// It begins after the name `after`, which has to be one that changed, or with none at the first.
+pub fn Zone.walk_changes(
+  self,
+  base: Version,
+  target: Version,
+  after: Name?,
+  visit: fn(Difference) -> Bool,
+) {
+  require @holds(base), @holds(target)
+
+  var changes = @past.all_by(it => it.by_version).after(base).through(target)
+  if after is some(last) {
+    changed = @next_change(last, base) else fail Rejection.cursor
+    if changed > target { fail Rejection.cursor }
+    changes = changes.after((changed, last))
+  }
+
+  for row in take changes {
+    (name, changed) = row.key()
+    if @next_change(name, base) != changed { continue }  // Its first change has covered it.
+    difference = differences.between(name, row.value().records, @records_at(name, target))
+    if not difference.is_empty() and not visit(difference) { return }
+  }
+}
+
 // ## Publishing
 
 // Makes the edits in order, as one new version. `base` is the serial that they were written for.
@@ -98,6 +136,7 @@ pub fn Zone.publish(edit self, base: Serial, edits: [Edit]) {
   if base != @serial() { fail Rejection.stale(@serial()) }
   edited = @edited_names(edits)
   @has_begun = true
+  @past_summaries.insert(@version, @summary)
   @version += 1
   for name, records in edited { @set_records(name, records) }
 }
