@@ -8,8 +8,9 @@ import ./records { Edit, Name }
 import ./rejection { Rejection }
 import ./serials { serial_of, Serial }
 import ./state { database }
+import ./zone { Retention }
 
-pub data Settings { page_size: PageSize }
+pub data Settings { page_size: PageSize, retention: Retention }
 
 pub fn status() -> Text {
   state = database.state()
@@ -24,10 +25,11 @@ pub fn update(_publisher: Publisher, base: Serial, edits: [Edit]) -> Text {
   })
 }
 
-pub fn open(secondary: Secondary, replica: Replica?) -> Text {
+pub fn open(secondary: Secondary, replica: Replica?, settings: Settings) -> Text {
   // Measuring a difference can take a while, so it's done on a snapshot, where nobody waits for it.
   snapshot = database.state()
-  plan = cores.compute(() => plans.choose(snapshot.zone, replica)) else fail Rejection.busy
+  plan = cores.compute(() => plans.choose(snapshot.zone, replica, settings.retention))
+    else fail Rejection.busy
   if plan.is_up_to_date() { return "CURRENT {describe_target(plan)}\n" }
 
   database.change(rules.no_caller(), (state, tx) => {

@@ -19,7 +19,7 @@ pub fn between(name: Name, before: [Record], after: [Record]) -> Difference {
 pub fn Difference.is_empty(self) -> Bool { @removed.is_empty() and @added.is_empty() }
 
 // How many bytes these records take in a page, where each is a line "+ NAME RECORD".
-fn size_of(name: Name, records: [Record]) -> Int {
+pub fn size_of(name: Name, records: [Record]) -> Int {
   records.sum(record => name.size + record.size + "+  \n".size)
 }
 

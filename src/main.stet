@@ -12,12 +12,15 @@ import ./pages { PageSize }
 import ./serials { Serial }
 import ./state { database }
 import ./talk
+import ./zone { Retention }
 
 data Options is cli.Cli {
-  listen: net.Address,           // where publishers and secondaries connect
-  data: cli.File?,               // the folder that holds the zone (data by default)
-  first_serial: Serial = 0,      // the serial of the empty zone, if the folder is new
-  page_size: PageSize = 65_536,  // how many bytes of records fit in a page
+  listen: net.Address,             // where publishers and secondaries connect
+  data: cli.File?,                 // the folder that holds the zone (data by default)
+  first_serial: Serial = 0,        // the serial of the empty zone, if the folder is new
+  page_size: PageSize = 65_536,    // how many bytes of records fit in a page
+  keep_serials: Size = 100_000,    // how many serials back a difference may start
+  keep_bytes: Size = 268_435_456,  // roughly how much memory that history may take
 }
 
 fn run_listener(address: net.Address, credentials: Credentials, settings: Settings) {
@@ -36,7 +39,11 @@ fn main() {
   system.private_file_modes()  // so that this machine's other users can't read the zone
   options = cli.read<Options>("zone-catch-up")
   credentials = access.read_credentials()
-  settings = Settings { page_size: options.page_size }
+  settings = Settings {
+    page_size: options.page_size,
+    retention: Retention { serials: options.keep_serials, bytes: options.keep_bytes },
+  }
+
   data: Path = options.data?.path() else "data"
   with saved_state.Store = database.open_in(data) {
     database.change(rules.no_caller(), (state, _) => state.zone.begin_at(options.first_serial))

@@ -246,3 +246,14 @@ test "a difference can't be resumed from a name that has no place in it" {
     expect send("ns1", "PAGE {offer.id} {each("padding", "late", "unknown")}") == "ERR cursor"
   })
 }
+
+// ## History
+
+test "a caller older than the retained history gets a full copy" {
+  // Each of these limits has room for the last two updates, and not for three.
+  with_flags(each(["--keep-serials", "2"], ["--keep-bytes", "800"]), () => {
+    for line in [padding, "+ a 60 NS x", "+ b 60 NS x", "+ c 60 NS x"] { publish([line]) }
+    expect open("ns1", "OPEN 2").kind == "DIFF"
+    expect open("ns1", "OPEN 1").kind == "FULL"
+  })
+}

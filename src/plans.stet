@@ -2,7 +2,7 @@
 import ./differences { Checksum, Difference }
 import ./records { Name }
 import ./serials { Serial, Version }
-import ./zone { Zone }
+import ./zone { Retention, Zone }
 
 // What a secondary says about the copy that it has.
 pub data Replica { serial: Serial, checksum: Checksum? = none }
@@ -27,9 +27,9 @@ pub fn full_copy(zone: Zone) -> Plan {
 }
 
 // Returns the plan that sends the fewest bytes. A tie goes to the difference.
-pub fn choose(zone: Zone, replica: Replica?) -> Plan {
+pub fn choose(zone: Zone, replica: Replica?, retention: Retention) -> Plan {
   full = full_copy(zone)
-  base = base_for(zone, replica else return full) else return full
+  base = base_for(zone, replica else return full, retention) else return full
   var size = 0
   zone.walk_changes(base, zone.version, none, difference => {
     size += difference.size()
@@ -39,9 +39,10 @@ pub fn choose(zone: Zone, replica: Replica?) -> Plan {
   if size <= full.size { Plan { ..full, base, size } } else { full }
 }
 
-// Returns the version that the replica is a copy of, if the history reaches it.
-fn base_for(zone: Zone, replica: Replica) -> Version? {
+// Returns the version that the replica is a copy of, if the retained history reaches it.
+fn base_for(zone: Zone, replica: Replica, retention: Retention) -> Version? {
   base = try serials.version_of(replica.serial, zone.oldest, zone.version)
+  if not zone.retains(base, retention) { return none }
   if replica.checksum is some(checksum) and checksum != zone.summary_at(base).checksum {
     return none
   }

@@ -61,7 +61,7 @@ fn respond(edit connection: listener.Connection, caller: Caller, settings: Setti
       publisher = caller.as_publisher()
       commands.update(publisher, base, read_edits(edit connection, count))
     }
-    :open(replica) => commands.open(caller.as_secondary(), replica)
+    :open(replica) => commands.open(caller.as_secondary(), replica, settings)
     :page(id, after) => commands.page(caller.as_secondary(), id, after, settings)
     :close(id) => commands.close(caller.as_secondary(), id)
   }

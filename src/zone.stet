@@ -8,6 +8,9 @@ import ./serials { serial_of, Serial, Version }
 // A name is never split between pages, so this bounds the size of a page.
 const max_records_per_name = 256
 
+// Roughly the memory that a row of history takes besides its records.
+const history_row_overhead = 300
+
 // A name's records, in no particular order. None is there twice.
 data RecordSet { records: List<Record> }
 
@@ -15,7 +18,11 @@ data RecordSet { records: List<Record> }
 pub data Summary {
   size: Size = 0,  // How many bytes its records take in a full copy.
   checksum: Checksum = 0,
+  history_written: Size = 0,  // Roughly how many bytes of history all versions so far have added.
 }
+
+// How far back a new difference may start. It has to be within both limits.
+pub data Retention { serials: Size, bytes: Size }
 
 data PastIndexes { by_version: store.Index<(Version, Name)> }
 
@@ -63,6 +70,14 @@ pub fn Zone.summary_at(self, version: Version) -> Summary {
 
   if version == @version { return @summary }
   @past_summaries.get(version) else panic("each version that's held has a summary")
+}
+
+// Whether a new difference may start at this version. Older history may be held for a transfer
+// that's open, but it isn't offered, or callers could take turns to hold it forever.
+pub fn Zone.retains(self, version: Version, retention: Retention) -> Bool {
+  @holds(version)
+    and @version - version <= retention.serials
+    and @summary.history_written - @summary_at(version).history_written <= retention.bytes
 }
 
 fn Zone.records_now(self, name: Name) -> List<Record> { @names.get(name)?.records else [] }
@@ -149,6 +164,7 @@ fn Zone.set_records(edit self, name: Name, records: List<Record>) {
 
   @summary.size += difference.growth()
   @summary.checksum = difference.checksum_after(@summary.checksum)
+  @summary.history_written += history_row_overhead + differences.size_of(name, before)
   @past.insert((name, @version), RecordSet { records: before })
   if records.is_empty() { @names.remove(name) } else { @names.put(name, RecordSet { records }) }
 }
