@@ -10,12 +10,13 @@ import ./serials { serial_of, Serial }
 import ./state { database }
 import ./zone { Retention }
 
-pub data Settings { page_size: PageSize, retention: Retention }
+pub data Settings { page_size: PageSize, retention: Retention, transfer_time: Duration }
 
 pub fn status() -> Text {
   state = database.state()
-  summary = state.zone.summary
-  "OK {state.zone.serial()} {summary.checksum.hex(16)} {summary.size} {state.transfers.count()}\n"
+  zone = state.zone
+  contents = "{zone.serial()} {zone.summary.checksum.hex(16)} {zone.summary.size}"
+  "OK {contents} {serial_of(zone.oldest)} {state.transfers.count()}\n"
 }
 
 pub fn update(_publisher: Publisher, base: Serial, edits: [Edit]) -> Text {
@@ -28,14 +29,14 @@ pub fn update(_publisher: Publisher, base: Serial, edits: [Edit]) -> Text {
 pub fn open(secondary: Secondary, replica: Replica?, settings: Settings) -> Text {
   // Measuring a difference can take a while, so it's done on a snapshot, where nobody waits for it.
   snapshot = database.state()
-  plan = cores.compute(() => plans.choose(snapshot.zone, replica, settings.retention))
+  chosen = cores.compute(() => plans.choose(snapshot.zone, replica, settings.retention))
     else fail Rejection.busy
-  if plan.is_up_to_date() { return "CURRENT {describe_target(plan)}\n" }
+  if chosen.is_up_to_date() { return "CURRENT {describe_target(chosen)}\n" }
 
   database.change(rules.no_caller(), (state, tx) => {
     tx.allow_when_full()  // A zone that can't grow can still be copied.
     id = tx.new_id()
-    state.transfers.add(secondary, id, plan)
+    plan = state.open_transfer(secondary, id, chosen, tx.now + settings.transfer_time)
     kind = if plan.base is none { "FULL" } else { "DIFF" }
     "{kind} {id} {describe_target(plan)} {plan.size}\n"
   })

@@ -12,15 +12,19 @@ import ./pages { PageSize }
 import ./serials { Serial }
 import ./state { database }
 import ./talk
+import ./upkeep
 import ./zone { Retention }
 
+type TransferTime = Duration where it >= 1s
+
 data Options is cli.Cli {
-  listen: net.Address,             // where publishers and secondaries connect
-  data: cli.File?,                 // the folder that holds the zone (data by default)
-  first_serial: Serial = 0,        // the serial of the empty zone, if the folder is new
-  page_size: PageSize = 65_536,    // how many bytes of records fit in a page
-  keep_serials: Size = 100_000,    // how many serials back a difference may start
-  keep_bytes: Size = 268_435_456,  // roughly how much memory that history may take
+  listen: net.Address,               // where publishers and secondaries connect
+  data: cli.File?,                   // the folder that holds the zone (data by default)
+  first_serial: Serial = 0,          // the serial of the empty zone, if the folder is new
+  page_size: PageSize = 65_536,      // how many bytes of records fit in a page
+  keep_serials: Size = 100_000,      // how many serials back a difference may start
+  keep_bytes: Size = 268_435_456,    // roughly how much memory that history may take
+  transfer_time: TransferTime = 6h,  // how long a transfer may stay open
 }
 
 fn run_listener(address: net.Address, credentials: Credentials, settings: Settings) {
@@ -31,6 +35,7 @@ fn run_listener(address: net.Address, credentials: Credentials, settings: Settin
     port => Console.line("listening on {address.line_with_port(port)}"),
     connection => talk.handle_connection(edit connection, credentials, settings),
     talk.send_goodbye,
+    background: () => upkeep.run(settings.retention),
   )
   if not has_listened { tasks.quit(1) }
 }
@@ -42,6 +47,7 @@ fn main() {
   settings = Settings {
     page_size: options.page_size,
     retention: Retention { serials: options.keep_serials, bytes: options.keep_bytes },
+    transfer_time: options.transfer_time,
   }
 
   data: Path = options.data?.path() else "data"

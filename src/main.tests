@@ -1,6 +1,6 @@
 // These tests run the real main on a simulated network, disk and clock.
 import tasks
-import server/scenarios { close, power_loss, set_disk_fault, start, write_bytes }
+import server/scenarios { close, power_loss, set_disk_fault, start, wait, write_bytes }
 import ./client { fetch, fetch_rest, open, publish, send, sign_in }
 
 with scenarios
@@ -109,12 +109,12 @@ test "of several updates to one serial at once, just one is published" {
 
 test "the status has the zone's serial, checksum and size" {
   with_server(() => {
-    expect send("ns1", "STATUS") == "OK 0 0000000000000000 0 0"
+    expect send("ns1", "STATUS") == "OK 0 0000000000000000 0 0 0"
     expect send("registry", "UPDATE 0 2\n+ a 60 NS x\n+ b 60 NS y") == "OK 1"
     expect send("registry", "UPDATE 1 1\n- b 60 NS y") == "OK 2"
 
     // The checksum is the start of what sha256sum prints for "a 60 NS x".
-    expect send("ns1", "STATUS") == "OK 2 11f5b543544bdff3 12 0"
+    expect send("ns1", "STATUS") == "OK 2 11f5b543544bdff3 12 0 0"
   })
 }
 
@@ -221,7 +221,7 @@ test "the full copy is sent once it's smaller by a byte" {
 test "a caller that's up to date opens nothing" {
   with_server(() => {
     expect send("ns1", each("OPEN 0", "OPEN 0 0000000000000000")) == "CURRENT 0 0000000000000000"
-    expect send("ns1", "STATUS") == "OK 0 0000000000000000 0 0"
+    expect send("ns1", "STATUS") == "OK 0 0000000000000000 0 0 0"
   })
 }
 
@@ -255,5 +255,60 @@ test "a caller older than the retained history gets a full copy" {
     for line in [padding, "+ a 60 NS x", "+ b 60 NS x", "+ c 60 NS x"] { publish([line]) }
     expect open("ns1", "OPEN 2").kind == "DIFF"
     expect open("ns1", "OPEN 1").kind == "FULL"
+  })
+}
+
+// Gives the server time to trim, and returns the oldest serial that it still holds.
+fn oldest_held() -> Text {
+  wait(2s)
+  status = send("registry", "STATUS")
+  status.split(' ').list()[4]
+}
+
+test "history is trimmed to the window, except for what an open transfer needs" {
+  with_flags(["--keep-serials", "1"], () => {
+    for line in [padding, "+ a 60 NS x"] { publish([line]) }
+    difference = open("ns1", "OPEN 1")
+    full = open("ns1")
+    for line in ["- a 60 NS x", "+ b 60 NS x", "+ c 60 NS x"] { publish([line]) }
+    expect oldest_held() == "1"
+    expect fetch_rest("ns1", difference) == [["+ a 60 NS x"]]
+
+    // What's only held for another transfer isn't offered.
+    expect open("ns1", "OPEN 1").kind == "FULL"
+
+    expect send("ns1", "CLOSE {difference.id}") == "OK"
+    expect oldest_held() == "2"
+    expect fetch_rest("ns1", full) == [["+ a 60 NS x", padding]]
+
+    expect send("ns1", "CLOSE {full.id}") == "OK"
+    expect oldest_held() == "4"
+  })
+}
+
+test "an abandoned transfer expires, and lets its history go" {
+  with_flags(["--keep-serials", "0", "--transfer-time", "1m"], () => {
+    offer = open("ns1")
+    publish(["+ a 60 NS x"])
+    wait(55s)
+    expect oldest_held() == "0"
+    wait(5s)
+    expect oldest_held() == "1"
+    expect send("ns1", "PAGE {offer.id} .") == "ERR gone"
+  })
+}
+
+test "a caller whose history is trimmed while its request waits gets a full copy" {
+  with_flags(["--keep-serials", "1"], () => {
+    for line in [padding, "+ a 60 NS x"] { publish([line]) }
+    expect oldest_held() == "1"
+
+    // On a slow disk, the trim that follows this update has begun but isn't yet saved.
+    set_disk_fault(:slow(3s))
+    publish(["+ b 60 NS x"])
+    wait(1.5s)
+    expect send("ns1", "STATUS").ends_with(" 1 0")
+    offer = open("ns1", "OPEN 1")
+    expect (offer.kind, offer.serial) == ("FULL", "3")
   })
 }

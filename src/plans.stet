@@ -17,6 +17,9 @@ pub data Plan {
 
 pub fn Plan.is_up_to_date(self) -> Bool { @base == @target }
 
+// The oldest version that the pages are made from.
+pub fn Plan.oldest_needed(self) -> Version { @base else @target }
+
 pub fn full_copy(zone: Zone) -> Plan {
   Plan {
     base: none,
@@ -48,6 +51,12 @@ fn base_for(zone: Zone, replica: Replica, retention: Retention) -> Version? {
   }
 
   base
+}
+
+// The history may be trimmed between choosing a plan and opening its transfer. The caller is then
+// older than the retained history after all.
+pub fn Plan.or_full_copy(self, zone: Zone) -> Plan {
+  if zone.holds(@oldest_needed()) { self } else { full_copy(zone) }
 }
 
 // Visits what's sent for each name after `after`, until `visit` returns false.

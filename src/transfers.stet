@@ -3,10 +3,11 @@ import server/store
 import ./access { Secondary }
 import ./plans { Plan }
 import ./rejection { Rejection }
+import ./serials { Version }
 
 const max_per_secondary = 8
 
-data Transfer { plan: Plan }
+data Transfer { plan: Plan, expires: Moment }
 
 // The key is the secondary's name and the transfer's id. Ids sort by when they were made.
 pub type Transfers { open: store.Table<(Text, Text), Transfer> = store.Table() }
@@ -19,12 +20,12 @@ pub fn Transfers.count(self) -> Size { @open.size() }
 
 // A secondary that crashes may forget its ids. So that it's never locked out by them, a new
 // transfer takes the place of its oldest once it has too many.
-pub fn Transfers.add(edit self, owner: Secondary, id: Str, plan: Plan) {
+pub fn Transfers.add(edit self, owner: Secondary, id: Str, plan: Plan, expires: Moment) {
   if @open.count_under(owner.name) >= max_per_secondary {
     _ = @open.remove_range(:under(owner.name), limit: 1)
   }
 
-  @open.insert((owner.name, id), Transfer { plan })
+  @open.insert((owner.name, id), Transfer { plan, expires })
 }
 
 pub fn Transfers.plan(self, owner: Secondary, id: Str) -> Plan {
@@ -33,3 +34,18 @@ pub fn Transfers.plan(self, owner: Secondary, id: Str) -> Plan {
 }
 
 pub fn Transfers.close(edit self, owner: Secondary, id: Str) { @open.remove((owner.name, id)) }
+
+// The oldest version that any open transfer needs.
+pub fn Transfers.oldest_needed(self) -> Version? {
+  @open.all().values().map(transfer => transfer.plan.oldest_needed()).min()
+}
+
+pub fn Transfers.any_expired(self, now: Moment) -> Bool {
+  @open.all().values().any(transfer => transfer.expires <= now)
+}
+
+pub fn Transfers.close_expired(edit self, now: Moment) {
+  for (key, transfer) in @open.all().to_list() {
+    if transfer.expires <= now { @open.remove(key) }
+  }
+}

@@ -187,3 +187,16 @@ fn Zone.edited_names(self, edits: [Edit]) -> Map<Name, List<Record>> {
 
   edited
 }
+
+// ## Trimming
+
+// Forgets how the zone was at its oldest version. Returns how many rows that removed.
+pub fn Zone.forget_oldest(edit self) -> Size {
+  require @oldest < @version
+
+  @past_summaries.remove(@oldest)
+  @oldest += 1
+  keys = @past.all_by(it => it.by_version).through(@oldest).keys()
+  for key in keys { @past.remove(key) }
+  keys.size + 1
+}

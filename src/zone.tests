@@ -45,3 +45,14 @@ test "edits that cancel out within an update leave no history" {
   expect zone.version == 2
   expect zone.past.size() == 1
 }
+
+test "trimming frees the history, and leaves later versions as they were" {
+  var zone = zone_after(["+ a 1 NS x, + b 1 NS x", "- a 1 NS x", "+ b 1 NS y"])
+  _ = zone.forget_oldest()
+  expect not zone.holds(0)
+  expect zone.listing(1) == ["a 1 NS x", "b 1 NS x"]
+
+  for _ in 0..2 { _ = zone.forget_oldest() }
+  expect zone.listing(3) == ["b 1 NS x", "b 1 NS y"]
+  expect (zone.names.size(), zone.past.size(), zone.past_summaries.size()) == (1, 0, 0)
+}

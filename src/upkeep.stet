@@ -1,0 +1,22 @@
+// The background work of ending abandoned transfers, and trimming the history that nothing needs.
+import tasks
+import server/rules
+import ./state { database }
+import ./zone { Retention }
+
+const interval = 1s
+
+pub fn run(retention: Retention) {
+  while tasks.sleep(interval) is :woke {
+    tidy(retention) catch e { Log.line("can't trim the history, and will try again: {e}") }
+  }
+}
+
+fn tidy(retention: Retention) {
+  while not tasks.is_canceled() and database.state().needs_tidying(Clock.now(), retention) {
+    database.change(rules.no_caller(), (state, tx) => {
+      tx.allow_when_full()  // This is what makes room.
+      state.tidy(tx.now, retention)
+    })
+  }
+}
