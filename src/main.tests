@@ -1,6 +1,8 @@
 // These tests run the real main on a simulated network, disk and clock.
 import tasks
-import server/scenarios { close, power_loss, set_disk_fault, start, wait, write_bytes }
+import server/scenarios {
+  checkpoint, close, power_loss, send_sigterm, set_disk_fault, start, wait, write_bytes,
+}
 import ./client { fetch, fetch_rest, open, publish, send, sign_in }
 
 with scenarios
@@ -310,5 +312,81 @@ test "a caller whose history is trimmed while its request waits gets a full copy
     expect send("ns1", "STATUS").ends_with(" 1 0")
     offer = open("ns1", "OPEN 1")
     expect (offer.kind, offer.serial) == ("FULL", "3")
+  })
+}
+
+// ## Races and failures
+
+test "secondaries each get exactly their serial while the registry publishes and trims" {
+  with_flags(["--keep-serials", "1", "--page-size", "1"], () => {
+    // The zone at each serial has the names a, b and c, whose server is numbered with that serial.
+    publish(["+ a 60 NS x1", "+ b 60 NS x1", "+ c 60 NS x1"])
+    for i in 0..2 { sign_in("ns1-{i}") }
+    simulate(only: [], () => {
+      _ = tasks.all(
+        () => {
+          for serial in 1..4 {
+            publish(["a", "b", "c"].flat_map(name => renumber(name, serial)).map(line => line[..]))
+            wait(500ms)
+          }
+        },
+        () => tasks.map_index(2, i => {
+          wait(600ms * i)
+          offer = open("ns1-{i}")
+          wait(1s)
+          expect fetch_rest("ns1-{i}", offer).flat_map(page => page)
+            == ["a", "b", "c"].map(name => "+ {name} 60 NS x{offer.serial}")
+        }),
+      )
+    })
+  })
+}
+
+fn renumber(name: Str, serial: Int) -> List<Text> {
+  ["- {name} 60 NS x{serial}", "+ {name} 60 NS x{serial + 1}"]
+}
+
+// `simulate` runs each of these many times, with a crash, a power loss or a bad disk at each step.
+test "whatever fails, an update is published whole or not at all, and a confirmed one is kept" {
+  with_server(() => {
+    publish([padding, "+ a 60 NS x"])
+    reply = simulate(() => send("registry", "UPDATE 1 2\n- a 60 NS x\n+ b 60 NS x"))
+
+    sign_in("ns1-later")
+    full = open("ns1-later")
+    if full.serial == "1" {
+      expect reply != "OK 2" and fetch_rest("ns1-later", full) == [["+ a 60 NS x", padding]]
+    } else {
+      expect reply != "ERR unsaved" and fetch_rest("ns1-later", full) == [["+ b 60 NS x", padding]]
+      expect fetch_rest("ns1-later", open("ns1-later", "OPEN 1"))
+        == [["- a 60 NS x", "+ b 60 NS x"]]
+    }
+  })
+}
+
+test "whatever fails while history is trimmed, an open transfer can be finished" {
+  with_flags(["--keep-serials", "0"], () => {
+    publish(["+ a 60 NS x"])
+    earlier = open("ns1")
+    publish(["+ b 60 NS x"])
+    offer = open("ns1")
+    publish(["- a 60 NS x", "+ c 60 NS x"])
+    simulate(() => {
+      _ = send("ns1", "CLOSE {earlier.id}")
+      wait(1.5s)
+    })
+
+    sign_in("ns1-later")
+    expect fetch_rest("ns1-later", offer) == [["+ a 60 NS x", "+ b 60 NS x"]]
+  })
+}
+
+test "a shutdown doesn't wait for idle callers" {
+  with_server(() => {
+    since = checkpoint()
+    send_sigterm()
+    expect since.exit_codes() == [0]
+    elapsed_ms = checkpoint().at - since.at
+    expect elapsed_ms < 1_000
   })
 }
