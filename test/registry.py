@@ -1,0 +1,167 @@
+#!/usr/bin/env python3
+"""Runs the built server at a registry's size, against a secondary written from the protocol alone.
+
+PROGRAM is the server and PORT is a free port. Set NAMES for a larger zone.
+"""
+import concurrent.futures
+import contextlib
+import hashlib
+import os
+import socket
+import subprocess
+import time
+
+PORT = int(os.environ["PORT"])
+NAMES = int(os.environ.get("NAMES", 100_000))
+MAX_EDITS = 10_000
+SECONDARIES = [f"ns{i}" for i in range(20)]
+
+
+def token(caller):
+    return f"{caller}-0123456789abcdef"
+
+
+@contextlib.contextmanager
+def timed(what):
+    started = time.monotonic()
+    yield
+    print(f"{time.monotonic() - started:6.2f} s  {what}", flush=True)
+
+
+@contextlib.contextmanager
+def running_server():
+    environment = dict(
+        os.environ,
+        PUBLISHERS=f"registry:{token('registry')}",
+        SECONDARIES=",".join(f"{name}:{token(name)}" for name in SECONDARIES),
+    )
+    flags = ["--listen", f"127.0.0.1:{PORT}", "--first-serial", str(2**32 - 5)]
+    server = subprocess.Popen([os.environ["PROGRAM"], *flags], env=environment, stdout=subprocess.PIPE)
+    try:
+        with timed("start"):
+            assert server.stdout.readline().startswith(b"listening")
+        yield server
+    finally:
+        server.kill()
+        server.wait()
+
+
+class Caller:
+    def __init__(self, name):
+        self.stream = socket.create_connection(("127.0.0.1", PORT), timeout=120).makefile("rw", newline="\n")
+        role = "publisher" if name == "registry" else "secondary"
+        assert self.ask(f"AUTH {role} {token(name)}") == ["OK"]
+
+    def ask(self, *lines):
+        self.stream.write("\n".join(lines) + "\n")
+        self.stream.flush()
+        return self.stream.readline().split()
+
+    def publish(self, zone, lines):
+        serial = self.ask("STATUS")[1]
+        for start in range(0, len(lines), MAX_EDITS):
+            batch = lines[start : start + MAX_EDITS]
+            reply = self.ask(f"UPDATE {serial} {len(batch)}", *batch)
+            serial = str((int(serial) + 1) % 2**32)
+            assert reply == ["OK", serial], reply
+        apply(zone, lines)
+
+    def page(self, transfer, after):
+        """Returns the page's lines, and whether it's the last."""
+        heading = self.ask(f"PAGE {transfer.id} {after}")
+        assert heading[:4] == ["PAGE", transfer.id, transfer.serial, after], heading
+        lines = [self.stream.readline() for _ in range(int(heading[4]))]
+        digest = hashlib.sha256((" ".join(heading) + "\n" + "".join(lines)).encode())
+        assert self.stream.readline() == f"CHECK {digest.hexdigest()}\n"
+        return [line[:-1] for line in lines], heading[5] == "last"
+
+
+class Transfer:
+    def __init__(self, caller, serial, zone):
+        self.kind, self.id, self.serial, self.checksum, size = caller.ask(f"OPEN {serial}")
+        self.zone = set(zone) if self.kind == "DIFF" else set()
+        self.bytes_left = int(size)
+        self.after = "."
+
+    def step(self, caller):
+        lines, is_last = caller.page(self, self.after)
+        apply(self.zone, lines)
+        self.bytes_left -= sum(len(line) + 1 for line in lines)
+        if lines:
+            self.after = lines[-1].split()[1]
+        return not is_last
+
+    def finish(self, caller):
+        while self.step(caller):
+            pass
+        assert self.bytes_left == 0
+        assert caller.ask(f"CLOSE {self.id}") == ["OK"]
+        return self.zone
+
+
+def apply(zone, lines):
+    for line in lines:
+        assert line[0] == ("-" if line[2:] in zone else "+"), line
+        zone ^= {line[2:]}
+
+
+def checksum(zone):
+    total = sum(int.from_bytes(hashlib.sha256(record.encode()).digest()[:8], "big") for record in zone)
+    return f"{total % 2**64:016x}"
+
+
+def delegations(sign, numbers):
+    return [f"{sign} name{n}.example 86400 NS ns{i}.host{n % 977}.net" for n in numbers for i in (1, 2)]
+
+
+def longest_name(number):
+    return ".".join([f"{number:063}", "b" * 63, "c" * 63, "d" * 61])
+
+
+def longest_record(number):
+    return f"1 TXT {number:02042}"
+
+
+def main():
+    zone = set()
+    with running_server():
+        registry, ns0 = Caller("registry"), Caller("ns0")
+        with timed(f"publish {NAMES} names"):
+            registry.publish(zone, delegations("+", range(NAMES)))
+        first_zone = set(zone)
+        full = Transfer(ns0, 1 << 31, set())
+        assert full.kind == "FULL" and full.step(ns0)
+
+        with timed("publish 30,000 changes to names, of which 20,000 cancel out"):
+            brief = range(NAMES, NAMES + 10_000)
+            registry.publish(zone, delegations("+", brief) + delegations("-", range(10_000)))
+            registry.publish(zone, delegations("-", brief))
+
+    # That server was killed, with the full copy still open.
+    with running_server() as server:
+        registry, ns0 = Caller("registry"), Caller("ns0")
+        with timed("resume the full copy"):
+            assert full.finish(ns0) == first_zone
+        assert full.checksum == checksum(first_zone)
+
+        def catch_up(name):
+            caller = Caller(name)
+            transfer = Transfer(caller, f"{full.serial} {full.checksum}", first_zone)
+            return transfer.kind == "DIFF" and transfer.finish(caller) == zone
+
+        with timed(f"send a difference to {len(SECONDARIES)} secondaries at once"):
+            with concurrent.futures.ThreadPoolExecutor(len(SECONDARIES)) as pool:
+                assert all(pool.map(catch_up, SECONDARIES))
+
+        serial, earlier_zone = ns0.ask("STATUS")[1], set(zone)
+        with timed("publish the largest update, and the largest name"):
+            registry.publish(zone, [f"+ {longest_name(n)} {longest_record(0)}" for n in range(MAX_EDITS)])
+            registry.publish(zone, [f"+ {longest_name(0)} {longest_record(n)}" for n in range(1, 256)])
+        with timed("send those"):
+            assert Transfer(ns0, serial, earlier_zone).finish(ns0) == zone
+
+        server.terminate()
+        assert server.wait(30) == 0
+
+
+main()
