@@ -23,7 +23,7 @@ data Options is cli.Cli {
   first_serial: Serial = 0,          // the serial of the empty zone, if the folder is new
   page_size: PageSize = 65_536,      // how many bytes of records fit in a page
   keep_serials: Size = 100_000,      // how many serials back a difference may start
-  keep_bytes: Size = 268_435_456,    // roughly how much memory that history may take
+  keep_bytes: Size = 67_108_864,     // roughly how much memory that history may take
   transfer_time: TransferTime = 6h,  // how long a transfer may stay open
 }
 

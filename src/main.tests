@@ -253,7 +253,7 @@ test "a difference can't be resumed from a name that has no place in it" {
 
 test "a caller older than the retained history gets a full copy" {
   // Each of these limits has room for the last two updates, and not for three.
-  with_flags(each(["--keep-serials", "2"], ["--keep-bytes", "800"]), () => {
+  with_flags(each(["--keep-serials", "2"], ["--keep-bytes", "200"]), () => {
     for line in [padding, "+ a 60 NS x", "+ b 60 NS x", "+ c 60 NS x"] { publish([line]) }
     expect open("ns1", "OPEN 2").kind == "DIFF"
     expect open("ns1", "OPEN 1").kind == "FULL"

@@ -15,6 +15,7 @@ pub const options: listener.Options = listener.Options {
   request_read_timeout: 2m,
   shutdown_timeout: 4s,
   files_per_connection: 0,
+  memory_per_connection: 256 << 10,  // A page of the default size, and the copies made to send it.
 }
 
 pub fn handle_connection(
@@ -40,13 +41,18 @@ pub fn handle_connection(
         }
         error.Error(failure) => {
           Log.line("can't save a change: {failure}")
-          if failure.had_no_effect() { "ERR unsaved\n" } else { "ERR unconfirmed\n" }
+          reply_to_failure(failure)
         }
       }
     }
 
     connection.send(reply)
   }
+}
+
+fn reply_to_failure(failure: error.Error) -> Text {
+  if failure.status == 413 { return "ERR large\n" }  // It's more than one change may write.
+  if failure.had_no_effect() { "ERR unsaved\n" } else { "ERR unconfirmed\n" }
 }
 
 fn sign_in(edit connection: listener.Connection, credentials: Credentials) -> Caller {

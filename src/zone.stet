@@ -9,7 +9,7 @@ import ./serials { serial_of, Serial, Version }
 const max_records_per_name = 256
 
 // Roughly the memory that a row of history takes besides its records.
-const history_row_overhead = 300
+const history_row_overhead = 70
 
 // A name's records, in no particular order. None is there twice.
 data RecordSet { records: List<Record> }

@@ -160,6 +160,13 @@ def main():
         with timed("send those"):
             assert Transfer(ns0, serial, earlier_zone).finish(ns0) == zone
 
+        with timed("refuse an update that's too large to save"):
+            registry.publish(zone, [f"+ big{n} {longest_record(i)}" for n in range(70) for i in range(255)])
+            status = registry.ask("STATUS")
+            lines = [f"+ big{n} 1 NS x" for n in range(70)]
+            assert registry.ask(f"UPDATE {status[1]} {len(lines)}", *lines) == ["ERR", "large"]
+            assert registry.ask("STATUS")[:4] == status[:4]
+
         server.terminate()
         assert server.wait(30) == 0
 
