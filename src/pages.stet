@@ -14,6 +14,10 @@ pub type Page { entries: List<Difference> = [], size: Size = 0, is_last: Bool = 
 
 // Adds all of a name's lines or none of them. An empty page takes any name, however large.
 fn Page.try_add(edit self, entry: Difference, max_size: PageSize) -> Bool {
+  claim @entries == if result { old @entries + [entry] } else { old @entries }
+  claim if old @entries.is_empty() { result }
+  claim if result { @size <= max_size or @entries.size == 1 } else { not @is_last }
+
   size = @size + entry.size()
   if size > max_size and not @entries.is_empty() {
     @is_last = false

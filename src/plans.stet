@@ -31,6 +31,18 @@ pub fn full_copy(zone: Zone) -> Plan {
 
 // Returns the plan that sends the fewest bytes. A tie goes to the difference.
 pub fn choose(zone: Zone, replica: Replica?, retention: Retention) -> Plan {
+  claim if succeeds {
+    result.target == zone.version and result.size <= zone.summary.size
+  }
+
+  // A difference starts at the caller's own serial, and only within the retained history.
+  claim if succeeds and result.base is some(base) {
+    replica is some(given)
+      and base % 4_294_967_296 == given.serial
+      and zone.oldest <= base <= zone.version
+      and zone.version - base <= retention.serials
+  }
+
   full = full_copy(zone)
   base = base_for(zone, replica else return full, retention) else return full
   var size = 0

@@ -13,6 +13,16 @@ pub fn serial_of(version: Version) -> Serial { u32(version % serial_count) }
 // Returns the latest version in `oldest..=newest` that has this serial. Serials are never compared
 // for order, so it doesn't matter where they wrap.
 pub fn version_of(serial: Serial, oldest: Version, newest: Version) -> Version? {
+  // It's never a version with another serial, or one outside the range.
+  claim if result is some(found) {
+    oldest <= found <= newest and found % 4_294_967_296 == serial
+  }
+
+  // No version in the range is overlooked.
+  claim every version in oldest..=newest {
+    if version % 4_294_967_296 == serial { result is some(found) and found >= version }
+  }
+
   age = Int(serial_of(newest) -% serial)
   if age <= newest - oldest { newest - age } else { none }
 }
