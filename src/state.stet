@@ -20,6 +20,11 @@ pub State is saved_state.Stored {
   fn rules(before: State, after: State, edit tx: saved_state.Tx) {
     tx.guard_rule("the zone never goes back", after.zone.version >= before.zone.version)
     tx.guard_rule("open transfers have their history", after.zone.oldest <= after.oldest_needed())
+
+    // The proofs about the history start from this.
+    if not tx.skips_proof {
+      proved require if before.zone.is_valid() { after.zone.is_valid() }
+    }
   }
 }
 

@@ -1,4 +1,6 @@
 // The zone and its history. Other modules can only change it through the methods here.
+part zone_proofs
+
 import server/store
 import ./differences { Checksum, Difference }
 import ./records { Edit, Name, Record }
@@ -84,13 +86,30 @@ fn Zone.records_now(self, name: Name) -> List<Record> { @names.get(name)?.record
 
 // Returns the first version after `since` that changed this name.
 fn Zone.next_change(self, name: Name, since: Version) -> Version? {
+  claim if result is some(changed) {
+    changed > since
+      and @past.row((name, changed)) is not none
+      and @is_unchanged(name, since, changed - 1)
+  } else {
+    @is_unchanged(name, since, @version)
+  }
+
   @past.all().under(name).after((name, since)).limit(1).keys().first()?.1
 }
 
 fn Zone.records_at(self, name: Name, version: Version) -> List<Record> {
   require @holds(version)
+  claim if @is_valid() { result == @had(name, version) }
 
-  changed = @next_change(name, version) else return @records_now(name)
+  changed = @next_change(name, version) else {
+    proof quiet_versions_are_alike(self, name, version, @version)
+    return @records_now(name)
+  }
+
+  prove if @is_valid() { @had(name, version) == @had(name, changed - 1) } by {
+    quiet_versions_are_alike(self, name, version, changed - 1)
+  }
+
   before = @past.get((name, changed)) else panic("next_change found this row")
   before.records
 }
@@ -148,6 +167,18 @@ pub fn Zone.walk_changes(
 
 // Makes the edits in order, as one new version. `base` is the serial that they were written for.
 pub fn Zone.publish(edit self, base: Serial, edits: [Edit]) {
+  claim if succeeds { @version == old @version + 1 and @oldest == old @oldest }
+  claim if succeeds and (old self).is_valid() { @is_valid() }
+
+  // **Publishing.** Every earlier version reads as it did before.
+  claim every name: Name, version: Version {
+    if succeeds and (old self).is_valid() and version < @version {
+      @had(name, version) == (old self).had(name, version)
+    }
+  } by {
+    same_history(self, old self, name, version, old @version)
+  }
+
   if base != @serial() { fail Rejection.stale(@serial()) }
   edited = @edited_names(edits)
   @has_begun = true
@@ -193,10 +224,27 @@ fn Zone.edited_names(self, edits: [Edit]) -> Map<Name, List<Record>> {
 // Forgets how the zone was at its oldest version. Returns how many rows that removed.
 pub fn Zone.forget_oldest(edit self) -> Size {
   require @oldest < @version
+  claim @oldest == old @oldest + 1 and @version == old @version
+  claim if (old self).is_valid() { @is_valid() }
+
+  // **Trimming.** The versions that are left read as they did before.
+  claim every name: Name, version: Version {
+    if @holds(version) { @had(name, version) == (old self).had(name, version) }
+  } by {
+    same_history(self, old self, name, version, @version)
+  }
 
   @past_summaries.remove(@oldest)
   @oldest += 1
   keys = @past.all_by(it => it.by_version).through(@oldest).keys()
-  for key in keys { @past.remove(key) }
+  prove every key in keys { key.1 <= @oldest }
+  for key in keys {
+    invariant every other: (Name, Version) {
+      if other.1 > @oldest { @past.row(other) == (old @past).row(other) }
+    }
+
+    @past.remove(key)
+  }
+
   keys.size + 1
 }

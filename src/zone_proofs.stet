@@ -1,0 +1,54 @@
+// What the history means, and the lemmas that the claims in zone.stet rest on.
+part of zone
+
+// No history is from the future.
+pub spec fn Zone.is_valid(self) -> Bool {
+  (@has_begun or @version == 0) and every key: (Name, Version) {
+    if key.1 > @version { @past.row(key) is none }
+  }
+}
+
+pub proof fn a_new_zone_is_valid() { claim Zone.new().is_valid() }
+
+// The records that a name had at a version, found by undoing each later version in turn.
+pub spec fn Zone.had(self, name: Name, version: Version) -> [Record] {
+  decreases @version - version
+
+  if version >= @version { return @has_now(name) }
+  if @past.row((name, version + 1)) is some(before) {
+    before.records
+  } else {
+    @had(name, version + 1)
+  }
+}
+
+spec fn Zone.has_now(self, name: Name) -> [Record] {
+  if @names.row(name) is some(set) { set.records } else { [] }
+}
+
+spec fn Zone.is_unchanged(self, name: Name, since: Version, until: Version) -> Bool {
+  every version: Version {
+    if since < version <= until { @past.row((name, version)) is none }
+  }
+}
+
+proof fn quiet_versions_are_alike(zone: Zone, name: Name, since: Version, until: Version) {
+  require since <= until <= zone.version, zone.is_unchanged(name, since, until)
+  claim zone.had(name, since) == zone.had(name, until)
+  decreases until - since
+
+  if since < until { quiet_versions_are_alike(zone, name, since + 1, until) }
+}
+
+// Two zones that agree at `until`, and on the history that leads up to it, agree at `since`.
+proof fn same_history(a: Zone, b: Zone, name: Name, since: Version, until: Version) {
+  require since <= until <= min(a.version, b.version), a.had(name, until) == b.had(name, until)
+  require every version: Version {
+    if since < version <= until { a.past.row((name, version)) == b.past.row((name, version)) }
+  }
+
+  claim a.had(name, since) == b.had(name, since)
+  decreases until - since
+
+  if since < until { same_history(a, b, name, since + 1, until) }
+}
