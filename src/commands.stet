@@ -49,8 +49,9 @@ pub fn page(secondary: Secondary, id: Str, after: Name?, settings: Settings) -> 
   plan = state.transfers.plan(secondary, id)
 
   // One page may have to pass over a lot of history, and other callers mustn't wait for that.
-  cores.compute(() => pages.cut(state.zone, plan, after, settings.page_size).reply(id, plan, after))
-    else fail Rejection.busy
+  cores.compute(
+    () => plan.page(state.zone, after, settings.page_size).reply(id, serial_of(plan.target), after)
+  ) else fail Rejection.busy
 }
 
 pub fn close(secondary: Secondary, id: Str) -> Text {

@@ -1,5 +1,6 @@
 // What a transfer sends, and the choice between a difference and a full copy.
-import ./differences { Checksum, Difference }
+import ./differences { Checksum }
+import ./pages { Page, PageSize }
 import ./records { Name }
 import ./serials { Serial, Version }
 import ./zone { Retention, Zone }
@@ -45,13 +46,19 @@ pub fn choose(zone: Zone, replica: Replica?, retention: Retention) -> Plan {
 
   full = full_copy(zone)
   base = base_for(zone, replica else return full, retention) else return full
-  var size = 0
-  zone.walk_changes(base, zone.version, none, difference => {
-    size += difference.size()
-    size <= full.size
-  })
+  size = size_of_difference(zone, base, full.size) else return full
+  Plan { ..full, base, size }
+}
 
-  if size <= full.size { Plan { ..full, base, size } } else { full }
+// Measures the difference from `base` to the newest version. Returns none if it's over `limit`.
+fn size_of_difference(zone: Zone, base: Version, limit: Size) -> Size? {
+  var size = 0, after: Name? = none
+  loop {
+    page = zone.difference_page(base, zone.version, after, pages.max_page_size)
+    size += page.size
+    if size > limit { return none }
+    after = page.next_cursor() else return size
+  }
 }
 
 // Returns the version that the replica is a copy of, if the retained history reaches it.
@@ -71,10 +78,10 @@ pub fn Plan.or_full_copy(self, zone: Zone) -> Plan {
   if zone.holds(@oldest_needed()) { self } else { full_copy(zone) }
 }
 
-// Visits what's sent for each name after `after`, until `visit` returns false.
-pub fn Plan.walk(self, zone: Zone, after: Name?, visit: fn(Difference) -> Bool) {
+// Returns the page that follows the name `after`, or with none the first page.
+pub fn Plan.page(self, zone: Zone, after: Name?, max_size: PageSize) -> Page {
   match @base {
-    some(base) => zone.walk_changes(base, @target, after, visit)
-    none => zone.walk_names(@target, after, visit)
+    some(base) => zone.difference_page(base, @target, after, max_size)
+    none => zone.full_page(@target, after, max_size)
   }
 }

@@ -113,7 +113,8 @@ fn Model.fetch(edit self, edit state: State, index: Int) {
   owner = access.secondary("ns1")
   plan = state.transfers.plan(owner, progress.id)
   after = progress.names_seen.last().map(name => records.Name.of(name) else panic("a bad name"))
-  reply = pages.cut(state.zone, plan, after, @page_size).reply(progress.id, plan, after)
+  reply = plan.page(state.zone, after, @page_size)
+    .reply(progress.id, serials.serial_of(plan.target), after)
   lines = reply.lines()
   progress.apply(lines[1..lines.size - 1], @page_size)
   expect lines[0].starts_with(

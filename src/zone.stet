@@ -3,6 +3,7 @@ part zone_proofs
 
 import server/store
 import ./differences { Checksum, Difference }
+import ./pages { Page, PageSize }
 import ./records { Edit, Name, Record }
 import ./rejection { Rejection }
 import ./serials { serial_of, Serial, Version }
@@ -121,31 +122,35 @@ fn Zone.next_name(self, after: Name?) -> Name? {
   (present + past).min()
 }
 
-// Visits each name that has records at `version`, in order, until `visit` returns false. It begins
-// after the name `after`, or with none at the first.
-pub fn Zone.walk_names(self, version: Version, after: Name?, visit: fn(Difference) -> Bool) {
+// Returns the page of a full copy that follows the name `after`, or with none the first page.
+// Names come in order.
+pub fn Zone.full_page(self, version: Version, after: Name?, max_size: PageSize) -> Page {
   require @holds(version)
 
-  var last = after
+  var page = Page.new(), last = after
   while @next_name(last) is some(name) {
     added = @records_at(name, version)
-    if not added.is_empty() and not visit(Difference { name, removed: [], added }) { return }
+    if not added.is_empty()
+        and not page.try_add(Difference { name, removed: [], added }, max_size) {
+      break
+    }
+
     last = name
   }
+
+  page
 }
 
-// Visits each name whose records differ between `base` and `target`, until `visit` returns false.
+// Returns the page of a difference that follows the name `after`, or with none the first page.
 // Names come in the order of their first change after `base`, so the cost depends on how much has
 // changed, and not on the size of the zone or of the rest of its history.
-//
-// It begins after the name `after`, which has to be one that changed, or with none at the first.
-pub fn Zone.walk_changes(
+pub fn Zone.difference_page(
   self,
   base: Version,
   target: Version,
   after: Name?,
-  visit: fn(Difference) -> Bool,
-) {
+  max_size: PageSize,
+) -> Page {
   require @holds(base), @holds(target)
 
   var changes = @past.all_by(it => it.by_version).after(base).through(target)
@@ -155,12 +160,15 @@ pub fn Zone.walk_changes(
     changes = changes.after((changed, last))
   }
 
+  var page = Page.new()
   for row in take changes {
     (name, changed) = row.key()
     if @next_change(name, base) != changed { continue }  // Its first change has covered it.
     difference = differences.between(name, row.value().records, @records_at(name, target))
-    if not difference.is_empty() and not visit(difference) { return }
+    if not difference.is_empty() and not page.try_add(difference, max_size) { break }
   }
+
+  page
 }
 
 // ## Publishing

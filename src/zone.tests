@@ -10,13 +10,8 @@ fn zone_after(updates: [Str]) -> Zone {
 }
 
 fn Zone.listing(self, version: Version, after: Name? = none) -> List<Text> {
-  var lines = List<Text>()
-  @walk_names(version, after, entry => {
-    for record in entry.added { lines.push("{entry.name} {record}") }
-    true
-  })
-
-  lines
+  page = @full_page(version, after, pages.max_page_size)
+  page.entries.flat_map(entry => entry.added.map(record => "{entry.name} {record}"))
 }
 
 test "the zone can be read as it was at each version" {
@@ -33,7 +28,7 @@ test "the zone can be read as it was at each version" {
   expect zone.listing(4) == ["a 1 NS x", "b 1 NS z"]
 }
 
-test "a walk resumes after any name, even one that begins another or has since gone" {
+test "a full copy resumes after any name, even one that begins another or has since gone" {
   zone = zone_after(["+ a 1 NS x, + a.b 1 NS x, + ab 1 NS x", "- a 1 NS x, - a.b 1 NS x"])
   expect zone.listing(1, "a") == ["a.b 1 NS x", "ab 1 NS x"]
   expect zone.listing(1, "a.b") == ["ab 1 NS x"]
