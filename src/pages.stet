@@ -18,11 +18,16 @@ pub type Page {
 
 pub fn Page.new() -> Page { Page {} }
 
+pub spec fn Page.has(self, name: Name) -> Bool {
+  any entry in @entries { entry.name == name }
+}
+
 // Adds all of a name's lines or none of them. An empty page takes any name, however large.
 pub fn Page.try_add(edit self, entry: Difference, max_size: PageSize) -> Bool {
   claim @entries == if result { old @entries + [entry] } else { old @entries }
   claim if old @entries.is_empty() { result }
-  claim if result { @size <= max_size or @entries.size == 1 } else { not @is_last }
+  claim if result { @size <= max_size or @entries.size == 1 }
+  claim @is_last == (result and old @is_last)
 
   size = @size + entry.size()
   if size > max_size and not @entries.is_empty() {

@@ -117,6 +117,11 @@ fn Zone.records_at(self, name: Name, version: Version) -> List<Record> {
 
 // Returns the first name after `after` that's in the zone or in its history.
 fn Zone.next_name(self, after: Name?) -> Name? {
+  claim if result is some(next) { follows(next, after) }
+  claim every name: Name {
+    if follows(name, after) and precedes(name, result) { @is_unknown(name) }
+  }
+
   present = @names.all().after(after).limit(1).keys()
   past = @past.all().after(after).limit(1).keys().map(key => key.0)
   (present + past).min()
@@ -127,8 +132,48 @@ fn Zone.next_name(self, after: Name?) -> Name? {
 pub fn Zone.full_page(self, version: Version, after: Name?, max_size: PageSize) -> Page {
   require @holds(version)
 
+  // **Full copies.** What's sent for a name is exactly the records that it had at that version.
+  claim every entry in result.entries {
+    if @is_valid() {
+      entry.removed.is_empty() and entry.added == @had(entry.name, version)
+    }
+  }
+
+  // No name is left out, from the cursor as far as the page reaches.
+  claim every name: Name {
+    if @is_valid()
+        and follows(name, after)
+        and not @had(name, version).is_empty()
+        and not result.has(name) {
+      not result.is_last and every entry in result.entries { entry.name < name }
+    }
+  }
+
+  prove every name: Name {
+    if @is_unknown(name) { @had(name, version).is_empty() }
+  } by {
+    if @is_unknown(name) { quiet_versions_are_alike(self, name, version, @version) }
+  }
+
   var page = Page.new(), last = after
   while @next_name(last) is some(name) {
+    invariant page.is_last
+    invariant every entry in page.entries { not follows(entry.name, last) }
+    invariant every entry in page.entries {
+      if @is_valid() {
+        entry.removed.is_empty() and entry.added == @had(entry.name, version)
+      }
+    }
+
+    invariant every done: Name {
+      if @is_valid()
+          and follows(done, after)
+          and not follows(done, last)
+          and not @had(done, version).is_empty() {
+        page.has(done)
+      }
+    }
+
     added = @records_at(name, version)
     if not added.is_empty()
         and not page.try_add(Difference { name, removed: [], added }, max_size) {
@@ -153,6 +198,13 @@ pub fn Zone.difference_page(
 ) -> Page {
   require @holds(base), @holds(target)
 
+  // **Differences.** What's sent for a name is exactly its net change between the two versions.
+  claim if succeeds and @is_valid() {
+    every entry in result.entries {
+      entry.leads(@had(entry.name, base), @had(entry.name, target))
+    }
+  }
+
   var changes = @past.all_by(it => it.by_version).after(base).through(target)
   if after is some(last) {
     changed = @next_change(last, base) else fail Rejection.cursor
@@ -162,8 +214,18 @@ pub fn Zone.difference_page(
 
   var page = Page.new()
   for row in take changes {
+    invariant if @is_valid() {
+      every entry in page.entries {
+        entry.leads(@had(entry.name, base), @had(entry.name, target))
+      }
+    }
+
     (name, changed) = row.key()
     if @next_change(name, base) != changed { continue }  // Its first change has covered it.
+    prove if @is_valid() { @had(name, base) == row.value().records } by {
+      quiet_versions_are_alike(self, name, base, changed - 1)
+    }
+
     difference = differences.between(name, row.value().records, @records_at(name, target))
     if not difference.is_empty() and not page.try_add(difference, max_size) { break }
   }

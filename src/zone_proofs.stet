@@ -32,6 +32,20 @@ spec fn Zone.is_unchanged(self, name: Name, since: Version, until: Version) -> B
   }
 }
 
+// Neither the zone nor its history mentions this name.
+spec fn Zone.is_unknown(self, name: Name) -> Bool {
+  @names.row(name) is none and every version: Version { @past.row((name, version)) is none }
+}
+
+// In these two, none is no bound at all.
+spec fn follows(name: Name, bound: Name?) -> Bool {
+  if bound is some(other) { name > other } else { true }
+}
+
+spec fn precedes(name: Name, bound: Name?) -> Bool {
+  if bound is some(other) { name < other } else { true }
+}
+
 proof fn quiet_versions_are_alike(zone: Zone, name: Name, since: Version, until: Version) {
   require since <= until <= zone.version, zone.is_unchanged(name, since, until)
   claim zone.had(name, since) == zone.had(name, until)
