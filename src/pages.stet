@@ -15,6 +15,8 @@ pub type Page {
   pub readonly size: Size = 0,
   pub readonly is_last: Bool = true,
 }
+  // So there's always a name to resume from.
+  claim @is_last or not @entries.is_empty()
 
 pub fn Page.new() -> Page { Page {} }
 

@@ -27,7 +27,10 @@ pub data Summary {
 // How far back a new difference may start. It has to be within both limits.
 pub data Retention { serials: Size, bytes: Size }
 
-data PastIndexes { by_version: store.Index<(Version, Name)> }
+// Where a change to a name comes in the history.
+type Place = (Version, Text)
+
+data PastIndexes { by_version: store.Index<Place> }
 
 PastIndexes is store.Indexes<(Name, Version), RecordSet> {
   fn add_keys(edit self, key: (Name, Version), _before: RecordSet) {
@@ -139,6 +142,9 @@ pub fn Zone.full_page(self, version: Version, after: Name?, max_size: PageSize) 
     }
   }
 
+  // No name from an earlier page comes again.
+  claim every entry in result.entries { follows(entry.name, after) }
+
   // No name is left out, from the cursor as far as the page reaches.
   claim every name: Name {
     if @is_valid()
@@ -158,7 +164,11 @@ pub fn Zone.full_page(self, version: Version, after: Name?, max_size: PageSize) 
   var page = Page.new(), last = after
   while @next_name(last) is some(name) {
     invariant page.is_last
-    invariant every entry in page.entries { not follows(entry.name, last) }
+    invariant after is none or (after is some(first) and not follows(first, last))
+    invariant every entry in page.entries {
+      follows(entry.name, after) and not follows(entry.name, last)
+    }
+
     invariant every entry in page.entries {
       if @is_valid() {
         entry.removed.is_empty() and entry.added == @had(entry.name, version)
@@ -186,6 +196,22 @@ pub fn Zone.full_page(self, version: Version, after: Name?, max_size: PageSize) 
   page
 }
 
+// Returns the first change that comes after `place` in the history.
+fn Zone.change_after(self, place: Place) -> (Name, Version)? {
+  claim if result is some((name, changed)) {
+    (changed, name) > place and @past.row((name, changed)) is not none
+  }
+
+  claim every name: Name, changed: Version {
+    if (changed, name) > place
+        and (if result is some(next) { (changed, name) < (next.1, next.0) } else { true }) {
+      @past.row((name, changed)) is none
+    }
+  }
+
+  @past.all_by(it => it.by_version).after(place).limit(1).keys().first()
+}
+
 // Returns the page of a difference that follows the name `after`, or with none the first page.
 // Names come in the order of their first change after `base`, so the cost depends on how much has
 // changed, and not on the size of the zone or of the rest of its history.
@@ -196,7 +222,7 @@ pub fn Zone.difference_page(
   after: Name?,
   max_size: PageSize,
 ) -> Page {
-  require @holds(base), @holds(target)
+  require @holds(base), @holds(target), base <= target
 
   // **Differences.** What's sent for a name is exactly its net change between the two versions.
   claim if succeeds and @is_valid() {
@@ -205,28 +231,62 @@ pub fn Zone.difference_page(
     }
   }
 
-  var changes = @past.all_by(it => it.by_version).after(base).through(target)
+  // No name from an earlier page comes again.
+  claim if succeeds {
+    every entry in result.entries { @place_of(entry.name, base) > @place_of(after, base) }
+  }
+
+  // No name that differs is left out, from the cursor as far as the page reaches.
+  claim every name: Name {
+    if succeeds
+        and @is_valid()
+        and @differs(name, base, target)
+        and @place_of(name, base) > @place_of(after, base)
+        and not result.has(name) {
+      not result.is_last
+        and every entry in result.entries { @place_of(entry.name, base) < @place_of(name, base) }
+    }
+  }
+
+  prove every name: Name {
+    if @differs(name, base, target) { @first_change(name, base) <= target }
+  } by {
+    if @first_change(name, base) > target { quiet_versions_are_alike(self, name, base, target) }
+  }
+
+  var place: Place = (base + 1, "")
   if after is some(last) {
     changed = @next_change(last, base) else fail Rejection.cursor
     if changed > target { fail Rejection.cursor }
-    changes = changes.after((changed, last))
+    place = (changed, last)
   }
 
+  prove place == @place_of(after, base)
   var page = Page.new()
-  for row in take changes {
+  while @change_after(place) is some((name, changed)) and changed <= target {
+    invariant page.is_last and place.0 > base and place >= @place_of(after, base)
+    invariant every entry in page.entries {
+      @place_of(after, base) < @place_of(entry.name, base) <= place
+    }
+
+    invariant every done: Name {
+      if @is_valid()
+          and @differs(done, base, target)
+          and @place_of(after, base) < @place_of(done, base) <= place {
+        page.has(done)
+      }
+    }
+
     invariant if @is_valid() {
       every entry in page.entries {
         entry.leads(@had(entry.name, base), @had(entry.name, target))
       }
     }
 
-    (name, changed) = row.key()
+    place = (changed, name)
     if @next_change(name, base) != changed { continue }  // Its first change has covered it.
-    prove if @is_valid() { @had(name, base) == row.value().records } by {
-      quiet_versions_are_alike(self, name, base, changed - 1)
-    }
-
-    difference = differences.between(name, row.value().records, @records_at(name, target))
+    prove changed == @first_change(name, base)
+    difference = differences.between(name, @records_at(name, base), @records_at(name, target))
     if not difference.is_empty() and not page.try_add(difference, max_size) { break }
   }
 

@@ -26,7 +26,7 @@ spec fn Zone.has_now(self, name: Name) -> [Record] {
   if @names.row(name) is some(set) { set.records } else { [] }
 }
 
-spec fn Zone.is_unchanged(self, name: Name, since: Version, until: Version) -> Bool {
+spec fn Zone.is_unchanged(self, name: Name, since: Version, until: Int) -> Bool {
   every version: Version {
     if since < version <= until { @past.row((name, version)) is none }
   }
@@ -44,6 +44,28 @@ spec fn follows(name: Name, bound: Name?) -> Bool {
 
 spec fn precedes(name: Name, bound: Name?) -> Bool {
   if bound is some(other) { name < other } else { true }
+}
+
+// The first version after `since` that changed this name, or else one that's still to come.
+spec fn Zone.first_change(self, name: Name, since: Version) -> Int {
+  claim result > since and @is_unchanged(name, since, result - 1)
+  claim result > @version or @past.row((name, result)) is not none
+  decreases @version - since
+
+  if since >= @version or @past.row((name, since + 1)) is not none { return since + 1 }
+  @first_change(name, since + 1)
+}
+
+// Where a name comes in a difference from `base`. With none, it's the place before every name.
+spec fn Zone.place_of(self, name: Name?, base: Version) -> (Int, Str) {
+  if name is some(given) { (@first_change(given, base), given) } else { (base + 1, "") }
+}
+
+// Whether a name's records are different at the two versions.
+spec fn Zone.differs(self, name: Name, base: Version, target: Version) -> Bool {
+  any record: Record {
+    @had(name, base).has(record) != @had(name, target).has(record)
+  }
 }
 
 proof fn quiet_versions_are_alike(zone: Zone, name: Name, since: Version, until: Version) {
