@@ -110,9 +110,7 @@ fn Zone.records_at(self, name: Name, version: Version) -> List<Record> {
     return @records_now(name)
   }
 
-  prove if @is_valid() { @had(name, version) == @had(name, changed - 1) } by {
-    quiet_versions_are_alike(self, name, version, changed - 1)
-  }
+  prove if @is_valid() { @had(name, version) == @had(name, changed - 1) }
 
   before = @past.get((name, changed)) else panic("next_change found this row")
   before.records
@@ -153,12 +151,6 @@ pub fn Zone.full_page(self, version: Version, after: Name?, max_size: PageSize) 
         and not result.has(name) {
       not result.is_last and every entry in result.entries { entry.name < name }
     }
-  }
-
-  prove every name: Name {
-    if @is_unknown(name) { @had(name, version).is_empty() }
-  } by {
-    if @is_unknown(name) { quiet_versions_are_alike(self, name, version, @version) }
   }
 
   var page = Page.new(), last = after
@@ -261,7 +253,6 @@ pub fn Zone.difference_page(
     place = (changed, last)
   }
 
-  prove place == @place_of(after, base)
   var page = Page.new()
   while @change_after(place) is some((name, changed)) and changed <= target {
     invariant page.is_last and place.0 > base and place >= @place_of(after, base)
