@@ -52,7 +52,12 @@ fn main() {
 
   data: Path = options.data?.path() else "data"
   with saved_state.Store = database.open_in(data) {
-    database.change(rules.no_caller(), (state, _) => state.zone.begin_at(options.first_serial))
+    // Only a new zone needs this write, so a server with a full disk can still start and send
+    // pages.
+    if not database.state().zone.has_begun {
+      database.change(rules.no_caller(), (state, _) => state.zone.begin_at(options.first_serial))
+    }
+
     database.upkeep().run(() => run_listener(options.listen, credentials, settings))
   }
 }

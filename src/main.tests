@@ -53,6 +53,14 @@ test "a publisher can't open a transfer, and a secondary can't touch another's" 
   })
 }
 
+test "a caller that doesn't sign in is soon dropped, while one that has may stay idle" {
+  with_server(() => {
+    expect write_bytes("stranger", "AUTH", 15s).is_closed()
+    wait(4m)
+    expect send("ns1", "STATUS").starts_with("OK ")
+  })
+}
+
 // ## Updates
 
 test "each update gets the next serial, and survives a power failure" {
@@ -378,6 +386,18 @@ test "whatever fails while history is trimmed, an open transfer can be finished"
 
     sign_in("ns1-later")
     expect fetch_rest("ns1-later", offer) == [["+ a 60 NS x", "+ b 60 NS x"]]
+  })
+}
+
+test "a server that restarts on a full disk still serves an open transfer" {
+  with_server(() => {
+    publish(["+ a 60 NS x"])
+    offer = open("ns1")
+    set_disk_fault(:full)
+    power_loss()
+    start([])
+    sign_in("ns1-later")
+    expect fetch_rest("ns1-later", offer) == [["+ a 60 NS x"]]
   })
 }
 

@@ -39,7 +39,7 @@ PastIndexes is store.Indexes<(Name, Version), RecordSet> {
 }
 
 pub type Zone {
-  has_begun: Bool = false,
+  pub readonly has_begun: Bool = false,
   pub readonly version: Version = 0,
   pub readonly summary: Summary = Summary {},
   names: store.Table<Name, RecordSet> = store.Table(),
