@@ -23,3 +23,27 @@
 5. While my transfer is open I can resume it, even after a restart. Its history is never trimmed.
 6. An update is published whole or not at all, and one that was confirmed is never lost.
 7. Only a publisher can change the zone, and only a secondary can read its records.
+
+## Other rules
+- Each update adds one to the serial, even if it's empty or its lines cancel out. Its lines apply in
+  order. A publisher can't choose the serial.
+- An update has at most 10,000 lines, a line 4,096 bytes, a record 2,048 bytes after its name, and a
+  name 256 records. An update is `large` if the names that it touches hold over about 64 MiB, before
+  and after together.
+- A name has letters, digits, `-`, `_` and `*`, within DNS's lengths. Its case and a final dot are
+  ignored. Names aren't checked against an origin.
+- Records are compared byte for byte, so a new TTL is a removal and an addition. A TTL has no
+  leading zeros, a type is in upper case, and data is printable ASCII that isn't interpreted. The
+  server makes no SOA record.
+- If the difference and the full copy are the same size, the difference is sent.
+- A serial from the future gets a full copy.
+- A full copy is in the byte order of its names. A difference is in the order that they first
+  changed, and a name's removals come before its additions. A transfer with nothing to send has one
+  empty page.
+- History that's held only for an open transfer isn't offered to new ones.
+- A transfer's time runs from when it was opened, by the machine's clock, and fetching pages doesn't
+  extend it. Expiry and trimming happen about once a second.
+- A secondary has at most eight open transfers, and a ninth closes its oldest. It can't see
+  another's. Closing a transfer that isn't open does nothing.
+- A caller may be silent for 10 seconds before it signs in, and for five minutes after. A request
+  has two minutes to arrive.
