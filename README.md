@@ -98,7 +98,7 @@ These take the store's tables on trust.
   full copy has exactly the records that the name had.
 - A page leaves out no name between its cursor and its end, the last page leaves out none after its
   cursor, and no name from an earlier page comes again. So a name's records are never split.
-- Publishing and trimming never alter a version that's still held.
+- Publishing and trimming never alter the records of a version that's still held.
 - A serial is matched with the latest held version that has it, wherever serials wrap. A difference
   only starts at the caller's serial, and at most `--keep-serials` back.
 
@@ -106,6 +106,7 @@ These take the store's tables on trust.
 or move the zone back.
 
 **Only tested:** that an update makes the edits it lists, the sizes and so the choice of the smaller
-transfer, checksums and digests, writing pages as text, `--keep-bytes`, that history does get
-trimmed, expiry, sign-in, and surviving crashes and bad disks. The tests compare random histories
-with a plain model, simulate faults and races, and run the built server with 100,000 names.
+transfer, checksums and digests, that each request gets its own transfer's page and that it's
+written correctly as text, `--keep-bytes`, that history does get trimmed, expiry, sign-in, and
+surviving crashes and bad disks. The tests compare random histories with a plain model, simulate
+faults and races, and run the built server with 100,000 names.

@@ -140,8 +140,9 @@ pub fn Zone.full_page(self, version: Version, after: Name?, max_size: PageSize) 
     }
   }
 
-  // No name from an earlier page comes again.
+  // Names come in order after the cursor, so none comes twice.
   claim every entry in result.entries { follows(entry.name, after) }
+  claim every i in 1..result.entries.size { result.entries[i - 1].name < result.entries[i].name }
 
   // No name is left out, from the cursor as far as the page reaches.
   claim every name: Name {
@@ -156,6 +157,7 @@ pub fn Zone.full_page(self, version: Version, after: Name?, max_size: PageSize) 
   var page = Page.new(), last = after
   while @next_name(last) is some(name) {
     invariant page.is_last
+    invariant every i in 1..page.entries.size { page.entries[i - 1].name < page.entries[i].name }
     invariant after is none or (after is some(first) and not follows(first, last))
     invariant every entry in page.entries {
       follows(entry.name, after) and not follows(entry.name, last)
@@ -223,10 +225,15 @@ pub fn Zone.difference_page(
     }
   }
 
-  // No name from an earlier page comes again.
+  // It only fails for a cursor that didn't change between them.
+  claim if fails and @is_valid() { after is some(name) and @first_change(name, base) > target }
+
+  // Names come in order after the cursor, so none comes twice.
   claim if succeeds {
     every entry in result.entries { @place_of(entry.name, base) > @place_of(after, base) }
   }
+
+  claim if succeeds { @are_in_place_order(result.entries, base) }
 
   // No name that differs is left out, from the cursor as far as the page reaches.
   claim every name: Name {
@@ -256,6 +263,7 @@ pub fn Zone.difference_page(
   var page = Page.new()
   while @change_after(place) is some((name, changed)) and changed <= target {
     invariant page.is_last and place.0 > base and place >= @place_of(after, base)
+    invariant @are_in_place_order(page.entries, base)
     invariant every entry in page.entries {
       @place_of(after, base) < @place_of(entry.name, base) <= place
     }

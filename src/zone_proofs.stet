@@ -61,6 +61,12 @@ spec fn Zone.place_of(self, name: Name?, base: Version) -> (Int, Str) {
   if name is some(given) { (@first_change(given, base), given) } else { (base + 1, "") }
 }
 
+spec fn Zone.are_in_place_order(self, entries: [Difference], base: Version) -> Bool {
+  every i in 1..entries.size {
+    @place_of(entries[i - 1].name, base) < @place_of(entries[i].name, base)
+  }
+}
+
 // Whether a name's records are different at the two versions.
 spec fn Zone.differs(self, name: Name, base: Version, target: Version) -> Bool {
   any record: Record {
