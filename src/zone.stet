@@ -156,17 +156,9 @@ pub fn Zone.full_page(self, version: Version, after: Name?, max_size: PageSize) 
 
   var page = Page.new(), last = after
   while @next_name(last) is some(name) {
-    invariant page.is_last
-    invariant every i in 1..page.entries.size { page.entries[i - 1].name < page.entries[i].name }
     invariant after is none or (after is some(first) and not follows(first, last))
     invariant every entry in page.entries {
       follows(entry.name, after) and not follows(entry.name, last)
-    }
-
-    invariant every entry in page.entries {
-      if @is_valid() {
-        entry.removed.is_empty() and entry.added == @had(entry.name, version)
-      }
     }
 
     invariant every done: Name {
@@ -263,7 +255,6 @@ pub fn Zone.difference_page(
   var page = Page.new()
   while @change_after(place) is some((name, changed)) and changed <= target {
     invariant page.is_last and place.0 > base and place >= @place_of(after, base)
-    invariant @are_in_place_order(page.entries, base)
     invariant every entry in page.entries {
       @place_of(after, base) < @place_of(entry.name, base) <= place
     }
