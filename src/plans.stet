@@ -30,8 +30,14 @@ pub fn full_copy(zone: Zone) -> Plan {
   }
 }
 
-// Returns the plan that sends the fewest bytes. A tie goes to the difference.
-pub fn choose(zone: Zone, replica: Replica?, retention: Retention) -> Plan {
+// Returns the plan that sends the fewest bytes. A tie goes to the difference, which is measured in
+// pages of `batch_size` so that it's never all in memory.
+pub fn choose(
+  zone: Zone,
+  replica: Replica?,
+  retention: Retention,
+  batch_size: PageSize = pages.max_page_size,
+) -> Plan {
   claim if succeeds {
     result.target == zone.version and result.size <= zone.summary.size
   }
@@ -46,15 +52,15 @@ pub fn choose(zone: Zone, replica: Replica?, retention: Retention) -> Plan {
 
   full = full_copy(zone)
   base = base_for(zone, replica else return full, retention) else return full
-  size = size_of_difference(zone, base, full.size) else return full
+  size = size_of_difference(zone, base, full.size, batch_size) else return full
   Plan { ..full, base, size }
 }
 
 // Measures the difference from `base` to the newest version. Returns none if it's over `limit`.
-fn size_of_difference(zone: Zone, base: Version, limit: Size) -> Size? {
+fn size_of_difference(zone: Zone, base: Version, limit: Size, batch_size: PageSize) -> Size? {
   var size = 0, after: Name? = none
   loop {
-    page = zone.difference_page(base, zone.version, after, pages.max_page_size)
+    page = zone.difference_page(base, zone.version, after, batch_size)
     size += page.size
     if size > limit { return none }
     after = page.next_cursor() else return size

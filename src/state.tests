@@ -4,8 +4,9 @@ import sim
 import ./pages
 import ./records { Edit }
 
-const names = ["a", "a.b", "ab", "c"]
-const contents = ["1 NS x", "1 NS longer", "2 NS x"]
+// Some names begin others, and each kind of character that a name may have is there.
+const names = ["a", "a.b", "ab", "c", "a-b", "*.a", "_a", "0", "a.a", "a0", "a_", "z.z.z"]
+const contents = ["1 NS x", "1 NS longer", "2 NS x", "1 NS X", "10 DS 1 2", "1 TXT - a  b"]
 
 // A zone as a secondary has it: a line "NAME RECORD" for each record.
 type Lines = Set<Text>
@@ -25,7 +26,9 @@ type Model {
   first_serial: u32,
   retention: Retention,
   page_size: pages.PageSize,
+  name_count: Int,  // How many of `names` this run draws from. With few, changes often cancel out.
   versions: List<Lines> = [Set()],
+  history_sizes: List<Int> = [0],  // How many bytes of history each version added.
   open: List<Progress> = [],
   opened: Int = 0,
   oldest: Int = 0,
@@ -43,36 +46,80 @@ fn checksum_of(lines: Lines) -> u64 {
   sum
 }
 
+fn name_in(line: Str) -> Text { line.cut(' ').0 }
+
+// The lines that only one of the two has.
+fn changes(a: Lines, b: Lines) -> Lines { a.difference(b).union(b.difference(a)) }
+
+fn names_in(lines: Lines) -> Set<Text> { Set.of(lines.map(line => name_in(line))) }
+
 fn Model.newest(self) -> Int { @versions.size - 1 }
 
 fn Model.serial(self, position: Int) -> u32 { u32.wrap(Int(@first_serial) + position) }
 
+// The oldest version that a new difference may start at.
+fn Model.oldest_retained(self) -> Int {
+  var base = @newest()
+  while base > 0
+      and @newest() - base < @retention.serials
+      and @history_sizes[base..].sum() <= @retention.bytes {
+    base -= 1
+  }
+
+  base
+}
+
+// Usually a few lines, and now and then enough to make the full copy the smaller transfer.
+fn Model.draw_lines(self) -> List<Text> {
+  count = Sim.below(if Sim.below(8) == 0 { 40 } else { 5 })
+  List.filled_by(count, _ => "{names[Sim.below(@name_count)]} {sim.one_of(contents)}")
+}
+
 // Adds each record that's missing, and removes each that's there.
-fn Model.publish(edit self, edit state: State, flips: [Int]) {
-  var lines = copy @versions[@newest()], edits = List<Edit>()
-  for flip in flips {
-    line = "{names[flip % names.size]} {contents[flip / names.size]}"
+fn Model.publish(edit self, edit state: State, flips: [Text]) {
+  before = @versions[@newest()]
+  var lines = copy before, edits = List<Edit>()
+  for line in flips {
     sign = if lines.has(line) { "-" } else { "+" }
     if sign == "-" { lines.swap_remove(line) } else { lines.add(line) }
     edits.push(records.parse_edit("{sign} {line}") else panic("a bad edit"))
   }
 
   state.zone.publish(@serial(@newest()), edits)
+  expect (state.zone.summary.size, state.zone.summary.checksum)
+    == (size_of(lines), checksum_of(lines))
+
+  // The history keeps all the records that each changed name had, and 70 bytes more.
+  changed = names_in(changes(before, lines))
+  kept = before.filter(line => changed.has(name_in(line)))
+  @history_sizes.push(size_of(kept) + 70 * changed.size)
   @versions.push(lines)
 }
 
-fn Model.begin(edit self, edit state: State, age: Int) {
+// What a caller says of its copy's checksum.
+type Check = omitted | right | of_newest | damaged
+
+// A secondary calls with the serial from `age` versions ago, which may be one that never was.
+fn Model.begin(edit self, edit state: State, age: Int, check: Check) {
   base = @newest() - age
   newest = @versions[@newest()]
-  replica = plans.Replica { serial: @serial(base) }
-  chosen = plans.choose(state.zone, replica, @retention)
-  expect chosen.is_up_to_date() == (age == 0)
-  if age == 0 or @open.size == 8 { return }
+  held: Lines = @versions.get(base) else Set()
+  checksum: u64? = match check {
+    :omitted => none
+    :right => checksum_of(held)
+    :of_newest => checksum_of(newest)
+    :damaged => checksum_of(held) ^ (u64(1) << Sim.below(64))
+  }
 
-  is_difference = base >= 0
-    and age <= @retention.serials
-    and size_of(newest.difference(@versions[base])) + size_of(@versions[base].difference(newest))
-      <= size_of(newest)
+  is_difference = @oldest_retained() <= base <= @newest()
+    and (checksum is none or checksum == checksum_of(held))
+    and size_of(changes(held, newest)) <= size_of(newest)
+  replica = plans.Replica { serial: @serial(base), checksum }
+  chosen = plans.choose(state.zone, replica, @retention, batch_size: 1 + Sim.below(100))
+  expect chosen == plans.choose(state.zone, replica, @retention)
+  expect chosen.is_up_to_date() == (is_difference and age == 0)
+  if chosen.is_up_to_date() or @open.size == 8 { return }
+
   @opened += 1
   (id, expires) = (@opened.zero_pad(4), @now + 10s)
   plan = state.open_transfer(access.secondary("ns1"), id, chosen, expires)
@@ -93,7 +140,7 @@ fn Progress.apply(edit self, lines: [Str], page_size: Int) {
     record = line[2..]
     expect line.starts_with(if @lines.has(record) { "- " } else { "+ " })
     if @lines.has(record) { @lines.swap_remove(record) } else { @lines.add(record) }
-    page_names.push(record.cut(' ').0)
+    page_names.push(name_in(record))
   }
 
   page_names.dedup()
@@ -129,8 +176,7 @@ fn Model.fetch(edit self, edit state: State, index: Int) {
   target = @versions[progress.target]
   start: Lines = if plan.base is none { Set() } else { @versions[progress.first_needed] }
   expect progress.lines == target
-  expect progress.bytes_seen
-    == size_of(target.difference(start)) + size_of(start.difference(target))
+  expect progress.bytes_seen == size_of(changes(start, target))
   expect (plan.checksum, plan.size) == (checksum_of(target), progress.bytes_seen)
   state.transfers.close(owner, progress.id)
   _ = @open.remove(index)
@@ -142,34 +188,35 @@ fn Model.pass_a_second(edit self, edit state: State) {
 
   now = @now
   @open.retain(progress => now < progress.expires)
-  wanted = @open.map(progress => progress.first_needed) + [@newest() - @retention.serials]
+  wanted = @open.map(progress => progress.first_needed) + [@oldest_retained()]
   @oldest = max(@oldest, wanted.min() else panic("the window is always there"))
   expect serials.serial_of(state.zone.oldest) == @serial(@oldest)
   expect state.transfers.count() == @open.size
 }
 
 type Short = Int where 0 <= it <= 20
+type NameCount = Int where 1 <= it <= 12
 
 test "overlapping transfers, updates and trims agree with the model" (
   before_wrap: Short,
   kept: Short,
+  kept_bytes: Short?,
   page_size: Short,
+  name_count: NameCount,
 ) {
   var state = State {}
   var model = Model {
     first_serial: u32.wrap(-before_wrap),
-    retention: Retention { serials: kept, bytes: 1 << 30 },
-    page_size: 1 + 3 * page_size,
+    retention: Retention { serials: kept, bytes: kept_bytes.map(n => n * 80) else (1 << 30) },
+    page_size: 1 + 5 * page_size,
+    name_count,
   }
 
   state.zone.begin_at(model.first_serial)
   for _ in 0..100 {
     match Sim.below(5) {
-      0 | 1 => {
-        flips = List.filled_by(Sim.below(5), _ => Sim.below(names.size * contents.size))
-        model.publish(edit state, flips)
-      }
-      2 => model.begin(edit state, Sim.below(8))
+      0 | 1 => model.publish(edit state, model.draw_lines())
+      2 => model.begin(edit state, Sim.below(9) - 1, sim.one_of(Check.all))
       3 if not model.open.is_empty() => model.fetch(edit state, Sim.below(model.open.size))
       else => model.pass_a_second(edit state)
     }
