@@ -2,25 +2,33 @@
 import sha256
 import sim
 import ./pages
-import ./records { Edit }
+import ./records { Edit, Name }
+import ./rejection { Rejection }
 
 // Some names begin others, and each kind of character that a name may have is there.
 const names = ["a", "a.b", "ab", "c", "a-b", "*.a", "_a", "0", "a.a", "a0", "a_", "z.z.z"]
 const contents = ["1 NS x", "1 NS longer", "2 NS x", "1 NS X", "10 DS 1 2", "1 TXT - a  b"]
+
+const secondaries = ["ns1", "ns10", "ns"]
 
 // A zone as a secondary has it: a line "NAME RECORD" for each record.
 type Lines = Set<Text>
 
 // An open transfer, and the copy that its pages have been applied to so far.
 type Progress {
+  owner: Text,
   id: Text,
   first_needed: Int,  // This and the next are positions in `Model.versions`.
   target: Int,
   lines: Lines,
+  names_due: List<Text>,  // All of the transfer's names, in order.
   names_seen: List<Text> = [],
   bytes_seen: Int = 0,
   expires: Moment,
 }
+
+// A plan that has been chosen on a snapshot, and whose transfer has yet to be opened.
+type Choice { plan: Plan, base: Int?, target: Int }
 
 type Model {
   first_serial: u32,
@@ -29,6 +37,7 @@ type Model {
   name_count: Int,  // How many of `names` this run draws from. With few, changes often cancel out.
   versions: List<Lines> = [Set()],
   history_sizes: List<Int> = [0],  // How many bytes of history each version added.
+  waiting: List<Choice> = [],
   open: List<Progress> = [],
   opened: Int = 0,
   oldest: Int = 0,
@@ -100,7 +109,7 @@ fn Model.publish(edit self, edit state: State, flips: [Text]) {
 type Check = omitted | right | of_newest | damaged
 
 // A secondary calls with the serial from `age` versions ago, which may be one that never was.
-fn Model.begin(edit self, edit state: State, age: Int, check: Check) {
+fn Model.choose(edit self, state: State, age: Int, check: Check) {
   base = @newest() - age
   newest = @versions[@newest()]
   held: Lines = @versions.get(base) else Set()
@@ -118,23 +127,63 @@ fn Model.begin(edit self, edit state: State, age: Int, check: Check) {
   chosen = plans.choose(state.zone, replica, @retention, batch_size: 1 + Sim.below(100))
   expect chosen == plans.choose(state.zone, replica, @retention)
   expect chosen.is_up_to_date() == (is_difference and age == 0)
-  if chosen.is_up_to_date() or @open.size == 8 { return }
+  if chosen.is_up_to_date() { return }
+  @waiting.push(Choice {
+    plan: chosen,
+    base: if is_difference { base } else { none },
+    target: @newest(),
+  })
+}
+
+// The names that a transfer sends: by name in a full copy, and else by when each first changed.
+fn Model.names_due(self, base: Int?, target: Int) -> List<Text> {
+  since = base else return names_in(@versions[target]).keys().sorted()
+  differing = names_in(changes(@versions[since], @versions[target]))
+  var due = List<Text>()
+  for version in since..target {
+    for name in names_in(changes(@versions[version], @versions[version + 1])).keys().sorted() {
+      if differing.has(name) { _ = due.push_unique(name) }
+    }
+  }
+
+  due
+}
+
+// Opens the transfer for a choice, which updates and trims may have overtaken.
+fn Model.begin(edit self, edit state: State, owner: Str) {
+  choice = @waiting.remove(Sim.below(@waiting.size))
+  is_held = (choice.base else choice.target) >= @oldest
+  base: Int? = if is_held { choice.base } else { none }
+  target = if is_held { choice.target } else { @newest() }
 
   @opened += 1
   (id, expires) = (@opened.zero_pad(4), @now + 10s)
-  plan = state.open_transfer(access.secondary("ns1"), id, chosen, expires)
-  expect (plan.base is not none) == is_difference
+  plan = state.open_transfer(access.secondary(owner), id, choice.plan, expires)
+  expect (plan.base is none) == (base is none)
+  if @open.count(progress => progress.owner == owner) == 8 {
+    evicted =
+      @open.remove(@open.find_where(progress => progress.owner == owner) else panic("it has 8"))
+    expect state.transfers.plan(access.secondary(owner), evicted.id) fails Rejection.gone
+  }
+
   @open.push(Progress {
+    owner,
     id,
-    first_needed: if is_difference { base } else { @newest() },
-    target: @newest(),
-    lines: if is_difference { @versions[base] } else { Set() },
+    first_needed: base else target,
+    target,
+    lines: if base is some(since) { @versions[since] } else { Set() },
+    names_due: @names_due(base, target),
     expires,
   })
 }
 
 // Applies a page's record lines as a strict secondary would.
 fn Progress.apply(edit self, lines: [Str], page_size: Int) {
+  for i in 1..lines.size {
+    is_same_name = name_in(lines[i - 1][2..]) == name_in(lines[i][2..])
+    expect not (is_same_name and lines[i - 1].starts_with("+") and lines[i].starts_with("-"))
+  }
+
   var page_names = List<Text>()
   for line in lines {
     record = line[2..]
@@ -149,6 +198,8 @@ fn Progress.apply(edit self, lines: [Str], page_size: Int) {
     @names_seen.push(name)
   }
 
+  expect @names_seen == @names_due.first_items(@names_seen.size)
+
   size = lines.sum(line => line.size + 1)
   expect size <= page_size or page_names.size == 1
   @bytes_seen += size
@@ -157,9 +208,13 @@ fn Progress.apply(edit self, lines: [Str], page_size: Int) {
 // Fetches the next page of an open transfer, and closes it after the last.
 fn Model.fetch(edit self, edit state: State, index: Int) {
   edit progress = @open[index]
-  owner = access.secondary("ns1")
+  owner = access.secondary(progress.owner)
+  stranger = access.secondary(sim.one_of(secondaries.filter(name => name != progress.owner)))
+  expect state.transfers.plan(stranger, progress.id) fails Rejection.gone
+  state.transfers.close(stranger, progress.id)
+
   plan = state.transfers.plan(owner, progress.id)
-  after = progress.names_seen.last().map(name => records.Name.of(name) else panic("a bad name"))
+  after = progress.names_seen.last().map(name => Name.of(name) else panic("a bad name"))
   reply = plan.page(state.zone, after, @page_size)
     .reply(progress.id, serials.serial_of(plan.target), after)
   lines = reply.lines()
@@ -194,6 +249,22 @@ fn Model.pass_a_second(edit self, edit state: State) {
   expect state.transfers.count() == @open.size
 }
 
+// Sends an update that goes wrong on its last line, or that's for another serial.
+fn Model.publish_in_vain(self, edit state: State) {
+  line = "{names[Sim.below(@name_count)]} {sim.one_of(contents)}"
+  is_there = @versions[@newest()].has(line)
+  flip = records.parse_edit("{if is_there { "-" } else { "+" }} {line}") else panic("a bad edit")
+  serial = @serial(@newest())
+  expect state.zone.publish(@serial(@newest() + sim.one_of([1, -1])), [flip]) fails Rejection.stale(
+    _
+  )
+  if is_there {
+    expect state.zone.publish(serial, [flip, flip]) fails Rejection.missing(2)
+  } else {
+    expect state.zone.publish(serial, [flip, flip]) fails Rejection.exists(2)
+  }
+}
+
 type Short = Int where 0 <= it <= 20
 type NameCount = Int where 1 <= it <= 12
 
@@ -213,11 +284,20 @@ test "overlapping transfers, updates and trims agree with the model" (
   }
 
   state.zone.begin_at(model.first_serial)
-  for _ in 0..100 {
-    match Sim.below(5) {
-      0 | 1 => model.publish(edit state, model.draw_lines())
-      2 => model.begin(edit state, Sim.below(9) - 1, sim.one_of(Check.all))
-      3 if not model.open.is_empty() => model.fetch(edit state, Sim.below(model.open.size))
+  for _ in 0..120 {
+    match Sim.below(13) {
+      0..=3 => model.publish(edit state, model.draw_lines())
+      4 => model.publish_in_vain(edit state)
+      5 | 6 => {
+        // Now and then a secondary keeps on calling, and runs out of transfers.
+        (age, owner) = (Sim.below(9) - 1, sim.one_of(secondaries))
+        for _ in 0..if Sim.below(10) == 0 { 7 } else { 1 } {
+          model.choose(state, age, sim.one_of(Check.all))
+          if not model.waiting.is_empty() and Sim.below(4) > 0 { model.begin(edit state, owner) }
+        }
+      }
+      7 if not model.waiting.is_empty() => model.begin(edit state, sim.one_of(secondaries))
+      8..=10 if not model.open.is_empty() => model.fetch(edit state, Sim.below(model.open.size))
       else => model.pass_a_second(edit state)
     }
   }
