@@ -8,17 +8,22 @@ pub type Checksum = u64
 
 pub data Difference { name: Name, removed: List<Record>, added: List<Record> }
 
-// Applying it to `before` gives exactly `after`, and none of its lines is needless.
+pub spec fn has_no_repeats(records: [Record]) -> Bool { records.all_distinct(record => record) }
+
+// Applying it to `before` gives exactly `after`, and none of its lines is needless or repeated.
 pub spec fn Difference.leads(self, before: [Record], after: [Record]) -> Bool {
   (every record: Record {
     after.has(record) == (@added.has(record) or (before.has(record) and not @removed.has(record)))
   })
     and (every record in @removed { before.has(record) and not after.has(record) })
     and (every record in @added { not before.has(record) })
+    and has_no_repeats(@removed)
+    and has_no_repeats(@added)
 }
 
 pub fn between(name: Name, before: [Record], after: [Record]) -> Difference {
-  claim result.name == name and result.leads(before, after)
+  claim result.name == name
+  claim if has_no_repeats(before) and has_no_repeats(after) { result.leads(before, after) }
 
   Difference {
     name,

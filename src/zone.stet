@@ -2,7 +2,7 @@
 part zone_proofs
 
 import server/store
-import ./differences { Checksum, Difference }
+import ./differences { has_no_repeats, Checksum, Difference }
 import ./pages { Page, PageSize }
 import ./records { Edit, Name, Record }
 import ./rejection { Rejection }
@@ -322,6 +322,10 @@ fn Zone.set_records(edit self, name: Name, records: List<Record>) {
 
 // Returns the records that the edits would leave under each name that they mention.
 fn Zone.edited_names(self, edits: [Edit]) -> Map<Name, List<Record>> {
+  claim if succeeds and @is_valid() {
+    every _, records in result { has_no_repeats(records) }
+  }
+
   var edited = Map<Name, List<Record>>()
   for index, change in edits {
     line = index + 1

@@ -1,10 +1,19 @@
 // What the history means, and the lemmas that the claims in zone.stet rest on.
 part of zone
 
-// No history is from the future.
 pub spec fn Zone.is_valid(self) -> Bool {
-  (@has_begun or @version == 0) and every key: (Name, Version) {
+  (@has_begun or @version == 0) and @has_no_future() and @has_no_record_twice()
+}
+
+spec fn Zone.has_no_future(self) -> Bool {
+  every key: (Name, Version) {
     if key.1 > @version { @past.row(key) is none }
+  }
+}
+
+spec fn Zone.has_no_record_twice(self) -> Bool {
+  (every name: Name { has_no_repeats(@has_now(name)) }) and every key: (Name, Version) {
+    if @past.row(key) is some(before) { has_no_repeats(before.records) }
   }
 }
 
@@ -12,6 +21,7 @@ pub proof fn a_new_zone_is_valid() { claim Zone.new().is_valid() }
 
 // The records that a name had at a version, found by undoing each later version in turn.
 pub spec fn Zone.had(self, name: Name, version: Version) -> [Record] {
+  claim if @has_no_record_twice() { has_no_repeats(result) }
   decreases @version - version
 
   if version >= @version { return @has_now(name) }
