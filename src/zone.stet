@@ -290,7 +290,23 @@ pub fn Zone.publish(edit self, base: Serial, edits: [Edit]) {
   claim if succeeds { @version == old @version + 1 and @oldest == old @oldest }
   claim if succeeds and (old self).is_valid() { @is_valid() }
 
-  // **Publishing.** Every earlier version reads as it did before.
+  // **Publishing.** The new version is the one before it with just these edits made.
+  claim every name: Name, record: Record {
+    if succeeds and (old self).is_valid() {
+      @had(name, @version).has(record) == (old self).would_have(edits, name, record)
+    }
+  }
+
+  // It's refused if and only if it's stale or has a line that isn't allowed, and then does nothing.
+  claim if (old self).is_valid() {
+    succeeds
+      == (base == old @version % 4_294_967_296
+        and every at, change in edits { (old self).allows(edits[..at], change) })
+  }
+
+  claim if fails { identical(self, old self) }
+
+  // Every earlier version reads as it did before.
   claim every name: Name, version: Version {
     if succeeds and (old self).is_valid() and version < @version {
       @had(name, version) == (old self).had(name, version)
@@ -304,11 +320,44 @@ pub fn Zone.publish(edit self, base: Serial, edits: [Edit]) {
   @has_begun = true
   @past_summaries.insert(@version, @summary)
   @version += 1
-  for name, records in edited { @set_records(name, records) }
+  for name, records in edited {
+    invariant @has_begun and @version == old @version + 1 and @oldest == old @oldest
+    invariant if (old self).is_valid() { @is_valid() }
+    invariant every key: (Name, Version) {
+      if key.1 != @version { @past.row(key) == (old @past).row(key) }
+    }
+
+    invariant every other: Name {
+      if (old self).is_valid() { @had(other, old @version) == (old self).has_now(other) }
+    }
+
+    invariant every other: Name, record: Record {
+      if (old self).is_valid() {
+        @has_now(other).has(record)
+          == if _rest.has(other) {
+            (old self).has_now(other).has(record)
+          } else {
+            (old self).draft(edited, other).has(record)
+          }
+      }
+    }
+
+    @set_records(name, records)
+  }
 }
 
 // Gives a name its records in the version that's being published.
 fn Zone.set_records(edit self, name: Name, records: List<Record>) {
+  claim every record: Record {
+    if (old self).is_valid() and has_no_repeats(records) {
+      @has_now(name).has(record) == records.has(record)
+    }
+  }
+
+  claim every other: Name {
+    other == name or @has_now(other) == (old self).has_now(other)
+  }
+
   before = @records_now(name)
   difference = differences.between(name, before, records)
   if difference.is_empty() { return }
@@ -326,8 +375,38 @@ fn Zone.edited_names(self, edits: [Edit]) -> Map<Name, List<Record>> {
     every _, records in result { has_no_repeats(records) }
   }
 
+  claim every name: Name, record: Record {
+    if succeeds and @is_valid() {
+      @draft(result, name).has(record) == @would_have(edits, name, record)
+    }
+  }
+
+  claim if @is_valid() {
+    succeeds == every at, change in edits { @allows(edits[..at], change) }
+  }
+
   var edited = Map<Name, List<Record>>()
   for index, change in edits {
+    invariant if @is_valid() {
+      every _, records in edited { has_no_repeats(records) }
+    }
+
+    invariant every name: Name, record: Record {
+      if @is_valid() {
+        @draft(edited, name).has(record) == @would_have(edits[..index], name, record)
+      }
+    }
+
+    invariant every name: Name {
+      if @is_valid() {
+        @draft(edited, name).size == @would_count(edits[..index], name)
+      }
+    }
+
+    invariant if @is_valid() {
+      every at in 0..index { @allows(edits[..at], edits[at]) }
+    }
+
     line = index + 1
     edit records = edited.get_or_insert_by(change.name, () => @records_now(change.name))
     match change.action {

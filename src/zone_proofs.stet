@@ -84,6 +84,34 @@ spec fn Zone.differs(self, name: Name, base: Version, target: Version) -> Bool {
   }
 }
 
+// Whether a name would have a record after these edits. The last edit to mention it decides.
+pub spec fn Zone.would_have(self, edits: [Edit], name: Name, record: Record) -> Bool {
+  last = edits.last() else return @has_now(name).has(record)
+  if last.name == name and last.record == record { return last.action is :add }
+  @would_have(edits[..edits.size - 1], name, record)
+}
+
+// How many records a name would have after these edits, if each of them is allowed.
+spec fn Zone.would_count(self, edits: [Edit], name: Name) -> Int {
+  last = edits.last() else return @has_now(name).size
+  step = if last.name != name { 0 } else if last.action is :add { 1 } else { -1 }
+  @would_count(edits[..edits.size - 1], name) + step
+}
+
+// Whether an edit may follow the `earlier` ones of its update.
+pub spec fn Zone.allows(self, earlier: [Edit], change: Edit) -> Bool {
+  is_there = @would_have(earlier, change.name, change.record)
+  match change.action {
+    :add => not is_there and @would_count(earlier, change.name) < 256
+    :remove => is_there
+  }
+}
+
+// The records that a name has partway through an update.
+spec fn Zone.draft(self, edited: Map<Name, List<Record>>, name: Name) -> [Record] {
+  if edited.get(name) is some(records) { records } else { @has_now(name) }
+}
+
 proof fn quiet_versions_are_alike(zone: Zone, name: Name, since: Version, until: Version) {
   require since <= until <= zone.version, zone.is_unchanged(name, since, until)
   claim zone.had(name, since) == zone.had(name, until)
