@@ -1,7 +1,9 @@
 // What a transfer sends, and the choice between a difference and a full copy.
-import ./differences { Checksum }
+part plan_proofs
+
+import ./differences { Checksum, Difference }
 import ./pages { Page, PageSize }
-import ./records { Name }
+import ./records { Name, Record }
 import ./serials { Serial, Version }
 import ./zone { Retention, Zone }
 
@@ -86,6 +88,12 @@ pub fn Plan.or_full_copy(self, zone: Zone) -> Plan {
 
 // Returns the page that follows the name `after`, or with none the first page.
 pub fn Plan.page(self, zone: Zone, after: Name?, max_size: PageSize) -> Page {
+  // **Pages.** It's the page that the plan calls for, however far the zone has moved on.
+  claim if succeeds and zone.is_valid() { @is_page(zone, after, result) }
+
+  // The first page is never refused, and nor is one that follows a name in the transfer.
+  claim if fails and zone.is_valid() { after is some(name) and not @is_due(zone, name) }
+
   match @base {
     some(base) => zone.difference_page(base, @target, after, max_size)
     none => zone.full_page(@target, after, max_size)

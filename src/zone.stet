@@ -136,13 +136,15 @@ pub fn Zone.full_page(self, version: Version, after: Name?, max_size: PageSize) 
   // **Full copies.** What's sent for a name is exactly the records that it had at that version.
   claim every entry in result.entries {
     if @is_valid() {
-      entry.removed.is_empty() and entry.added == @had(entry.name, version)
+      entry.removed.is_empty() and entry.added == @had(entry.name, version) and not entry.is_empty()
     }
   }
 
   // Names come in order after the cursor, so none comes twice.
   claim every entry in result.entries { follows(entry.name, after) }
-  claim every i in 1..result.entries.size { result.entries[i - 1].name < result.entries[i].name }
+  claim every j in 0..result.entries.size {
+    every i in 0..j { result.entries[i].name < result.entries[j].name }
+  }
 
   // No name is left out, from the cursor as far as the page reaches.
   claim every name: Name {
@@ -213,12 +215,14 @@ pub fn Zone.difference_page(
   // **Differences.** What's sent for a name is exactly its net change between the two versions.
   claim if succeeds and @is_valid() {
     every entry in result.entries {
-      entry.leads(@had(entry.name, base), @had(entry.name, target))
+      entry.leads(@had(entry.name, base), @had(entry.name, target)) and not entry.is_empty()
     }
   }
 
   // It only fails for a cursor that didn't change between them.
-  claim if fails and @is_valid() { after is some(name) and @first_change(name, base) > target }
+  claim if fails and @is_valid() {
+    after is some(name) and @first_change(name, base) > target and not @differs(name, base, target)
+  }
 
   // Names come in order after the cursor, so none comes twice.
   claim if succeeds {
@@ -269,7 +273,7 @@ pub fn Zone.difference_page(
 
     invariant if @is_valid() {
       every entry in page.entries {
-        entry.leads(@had(entry.name, base), @had(entry.name, target))
+        entry.leads(@had(entry.name, base), @had(entry.name, target)) and not entry.is_empty()
       }
     }
 

@@ -67,13 +67,15 @@ spec fn Zone.first_change(self, name: Name, since: Version) -> Int {
 }
 
 // Where a name comes in a difference from `base`. With none, it's the place before every name.
-spec fn Zone.place_of(self, name: Name?, base: Version) -> (Int, Str) {
+pub spec fn Zone.place_of(self, name: Name?, base: Version) -> (Int, Str) {
   if name is some(given) { (@first_change(given, base), given) } else { (base + 1, "") }
 }
 
 spec fn Zone.are_in_place_order(self, entries: [Difference], base: Version) -> Bool {
-  every i in 1..entries.size {
-    @place_of(entries[i - 1].name, base) < @place_of(entries[i].name, base)
+  every j in 0..entries.size {
+    every i in 0..j {
+      @place_of(entries[i].name, base) < @place_of(entries[j].name, base)
+    }
   }
 }
 
