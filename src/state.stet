@@ -21,9 +21,10 @@ pub State is saved_state.Stored {
     tx.guard_rule("the zone never goes back", after.zone.version >= before.zone.version)
     tx.guard_rule("open transfers have their history", after.zone.oldest <= after.oldest_needed())
 
-    // The proofs about the history start from this.
+    // The proofs about transfers start from these.
     if not tx.skips_proof {
       proved require if before.zone.is_valid() { after.zone.is_valid() }
+      proved require if before.zone.is_valid() { after.zone.continues(before.zone) }
     }
   }
 }

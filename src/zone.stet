@@ -58,6 +58,8 @@ pub fn Zone.new() -> Zone { Zone {} }
 
 // Gives a new zone its first serial, and leaves any other alone.
 pub fn Zone.begin_at(edit self, first: Serial) {
+  claim if (old self).is_valid() { @is_valid() and @continues(old self) }
+
   if @has_begun { return }
   @has_begun = true
   @version = first
@@ -319,6 +321,8 @@ pub fn Zone.publish(edit self, base: Serial, edits: [Edit]) {
     same_history(self, old self, name, version, old @version)
   }
 
+  claim if (old self).is_valid() { @continues(old self) }
+
   if base != @serial() { fail Rejection.stale(@serial()) }
   edited = @edited_names(edits)
   @has_begun = true
@@ -440,6 +444,8 @@ pub fn Zone.forget_oldest(edit self) -> Size {
   } by {
     same_history(self, old self, name, version, @version)
   }
+
+  claim @continues(old self)
 
   @past_summaries.remove(@oldest)
   @oldest += 1

@@ -2,7 +2,10 @@
 part of zone
 
 pub spec fn Zone.is_valid(self) -> Bool {
-  (@has_begun or @version == 0) and @has_no_future() and @has_no_record_twice()
+  (@has_begun or @version == 0)
+    and @oldest <= @version
+    and @has_no_future()
+    and @has_no_record_twice()
 }
 
 spec fn Zone.has_no_future(self) -> Bool {
@@ -84,6 +87,46 @@ spec fn Zone.differs(self, name: Name, base: Version, target: Version) -> Bool {
   any record: Record {
     @had(name, base).has(record) != @had(name, target).has(record)
   }
+}
+
+// Whether this zone is a later state of `earlier`. Each version that both hold has the same
+// records, and changed the same names, which is what puts a difference in order.
+pub spec fn Zone.continues(self, earlier: Zone) -> Bool {
+  @oldest >= earlier.oldest
+    and @version >= earlier.version
+    and (every name: Name, version: Version {
+      if @oldest <= version <= earlier.version { @had(name, version) == earlier.had(name, version) }
+    })
+    and (every name: Name, version: Version {
+      if @oldest < version <= earlier.version {
+        (@past.row((name, version)) is none) == (earlier.past.row((name, version)) is none)
+      }
+    })
+}
+
+// So what's proved of each change holds of any number of them.
+pub proof fn continuing_is_transitive(first: Zone, second: Zone, third: Zone) {
+  require second.continues(first), third.continues(second)
+  claim third.continues(first)
+}
+
+// A name in a difference keeps its place, so a cursor means the same whenever it's used.
+pub proof fn places_are_kept(
+  earlier: Zone,
+  later: Zone,
+  name: Name,
+  base: Version,
+  target: Version,
+) {
+  require later.continues(earlier), later.oldest <= base <= target <= earlier.version
+  require earlier.differs(name, base, target)
+  claim later.place_of(name, base) == earlier.place_of(name, base)
+
+  if earlier.first_change(name, base) > target {
+    quiet_versions_are_alike(earlier, name, base, target)
+  }
+
+  prove earlier.first_change(name, base) <= target
 }
 
 // Whether a name would have a record after these edits. The last edit to mention it decides.
