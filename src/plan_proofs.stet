@@ -43,3 +43,124 @@ pub spec fn Plan.is_page(self, zone: Zone, after: Name?, page: Page) -> Bool {
     }
   }
 }
+
+// Whether the entries are the transfer as far as the cursor.
+spec fn Plan.is_sent_through(self, zone: Zone, cursor: Name?, entries: [Difference]) -> Bool {
+  @may_send(zone, entries) and every name: Name {
+    if @is_due(zone, name) {
+      mentions(entries, name) == (@place_of(zone, name) <= @place_of(zone, cursor))
+    }
+  }
+}
+
+// Whether the entries are the whole transfer.
+spec fn Plan.is_sent(self, zone: Zone, entries: [Difference]) -> Bool {
+  @may_send(zone, entries) and every name: Name {
+    if @is_due(zone, name) { mentions(entries, name) }
+  }
+}
+
+spec fn mentions(entries: [Difference], name: Name) -> Bool {
+  any entry in entries { entry.name == name }
+}
+
+// Whether a secondary has a record once it has applied the entries in order, removals first.
+spec fn has_after(entries: [Difference], name: Name, record: Record, had_before: Bool) -> Bool {
+  last = entries.last() else return had_before
+  had = has_after(entries[..entries.size - 1], name, record, had_before)
+  if last.name != name { return had }
+  last.added.has(record) or (had and not last.removed.has(record))
+}
+
+// What the server has when it's asked for a page. It may have restarted with another page size.
+pub data Visit { zone: Zone, page_size: PageSize }
+
+// Fetches a transfer as a secondary does, one page at each visit. Returns none if the visits run
+// out first. The server doesn't call this, which is here for its claims.
+pub fn Plan.fetch_all(self, opened: Zone, visits: [Visit]) -> List<Difference>? {
+  // Anything may be published or trimmed between the pages, as long as it follows `State.rules`.
+  proved require @fits(opened)
+  proved require every visit in visits {
+    visit.zone.is_valid() and visit.zone.continues(opened) and visit.zone.oldest <= @oldest_needed()
+  }
+
+  // No page is refused.
+  claim succeeds
+
+  // **Transfers.** Applying the pages gives exactly the zone at the plan's version.
+  claim every name: Name, record: Record {
+    if succeeds and result is some(entries) {
+      has_after(entries, name, record, @start(opened, name).has(record))
+        == opened.had(name, @target).has(record)
+    }
+  } by {
+    if succeeds and result is some(entries) {
+      applying_is_exact(self, opened, entries, name, record)
+    }
+  }
+
+  // No name comes twice, so none is split between pages, and no line is needless or repeated.
+  claim if succeeds and result is some(entries) { @is_sent(opened, entries) }
+
+  var entries = List<Difference>(), after: Name? = none
+  proof nothing_is_sent_at_first(self, opened)
+  for visit in visits {
+    invariant @is_sent_through(opened, after, entries)
+    invariant if after is some(name) { @is_due(opened, name) }
+
+    page = @page(visit.zone, after, visit.page_size)
+    proof later_pages_are_alike(self, opened, visit.zone, after, page)
+    proof pages_join(self, opened, entries, after, page)
+    entries.extend(page.entries)
+    after = page.next_cursor() else return entries
+  }
+
+  none
+}
+
+proof fn nothing_is_sent_at_first(plan: Plan, zone: Zone) {
+  claim plan.is_sent_through(zone, none, [])
+}
+
+proof fn pages_join(plan: Plan, zone: Zone, sent: [Difference], after: Name?, page: Page) {
+  require plan.is_sent_through(zone, after, sent), plan.is_page(zone, after, page)
+  claim if page.is_last { plan.is_sent(zone, sent + page.entries) }
+  claim if page.next_cursor() is some(name) {
+    plan.is_due(zone, name) and plan.is_sent_through(zone, name, sent + page.entries)
+  }
+}
+
+proof fn later_pages_are_alike(plan: Plan, opened: Zone, later: Zone, after: Name?, page: Page) {
+  require plan.fits(opened), plan.fits(later), later.continues(opened)
+  require plan.is_page(later, after, page), if after is some(name) { plan.is_due(opened, name) }
+  claim plan.is_page(opened, after, page)
+
+  prove every name: Name { plan.is_due(later, name) == plan.is_due(opened, name) }
+  prove every name: Name {
+    if plan.is_due(opened, name) { plan.place_of(later, name) == plan.place_of(opened, name) }
+  } by {
+    if plan.base is some(base) { zone.places_are_kept(opened, later, name, base, plan.target) }
+  }
+}
+
+proof fn applying_is_exact(
+  plan: Plan,
+  zone: Zone,
+  entries: [Difference],
+  name: Name,
+  record: Record,
+) {
+  require plan.may_send(zone, entries)
+  claim has_after(entries, name, record, plan.start(zone, name).has(record))
+    == if mentions(entries, name) {
+      zone.had(name, plan.target).has(record)
+    } else {
+      plan.start(zone, name).has(record)
+    }
+
+  decreases entries.size
+
+  if not entries.is_empty() {
+    applying_is_exact(plan, zone, entries[..entries.size - 1], name, record)
+  }
+}
