@@ -23,8 +23,29 @@ pub State is saved_state.Stored {
 
     // The proofs about transfers start from these.
     if not tx.skips_proof {
-      proved require if before.zone.is_valid() { after.zone.is_valid() }
-      proved require if before.zone.is_valid() { after.zone.continues(before.zone) }
+      proved require if before.is_valid() { after.is_valid() }
+      proved require if before.is_valid() { after.zone.continues(before.zone) }
+      proved require after.keeps_plans(before)
+    }
+  }
+}
+
+// **Resuming.** Each open transfer still has the history that its pages are made from.
+pub spec fn State.is_valid(self) -> Bool {
+  @zone.is_valid() and every key: (Text, Text) {
+    if @transfers.plan_under(key) is some(plan) {
+      @zone.has_begun and @zone.oldest <= plan.oldest_needed()
+    }
+  }
+}
+
+pub proof fn a_new_state_is_valid() { claim State {}.is_valid() }
+
+// A transfer's plan stays the same for as long as it's open.
+spec fn State.keeps_plans(self, before: State) -> Bool {
+  every key: (Text, Text) {
+    if before.transfers.plan_under(key) is some(was) and @transfers.plan_under(key) is some(plan) {
+      plan == was
     }
   }
 }
@@ -37,6 +58,12 @@ pub fn State.open_transfer(
   chosen: Plan,
   expires: Moment,
 ) -> Plan {
+  require @zone.has_begun
+
+  // The plan that's saved is the one that's returned, and that's `chosen` unless it's too old.
+  claim @transfers.plan_under((owner.name, id)) == result
+  claim result == if @zone.holds(chosen.oldest_needed()) { chosen } else { plans.full_copy(@zone) }
+
   plan = chosen.or_full_copy(@zone)
   @transfers.add(owner, id, plan, expires)
   plan
@@ -55,10 +82,26 @@ pub fn State.needs_tidying(self, now: Moment, retention: Retention) -> Bool {
 // Ends the transfers that have expired, and trims some of the history that's neither retained nor
 // needed by those that are left.
 pub fn State.tidy(edit self, now: Moment, retention: Retention) {
+  claim if (old self).is_valid() { @is_valid() and @zone.continues(old @zone) }
+
+  // It ends the transfers whose time is up, and no others.
+  claim every key: (Text, Text) {
+    (@transfers.plan_under(key) is not none) == (old @transfers).is_live(key, now)
+  }
+
+  // It never trims a version that a new difference may start at.
+  claim every version: Version {
+    if (old @zone).is_in_window(version, retention) { @zone.holds(version) }
+  }
+
   @transfers.close_expired(now)
   oldest_needed = @oldest_needed()
   var rows = 0
   while rows < rows_per_trim and can_trim(@zone, oldest_needed, retention) {
+    invariant every version: Version {
+      if (old @zone).is_in_window(version, retention) { @zone.is_in_window(version, retention) }
+    }
+
     rows += @zone.forget_oldest()
   }
 }

@@ -307,6 +307,7 @@ test "overlapping transfers, updates and trims agree with the model" (
 
 test "the store refuses to trim what an open transfer needs" {
   var before = State {}
+  before.zone.begin_at(0)
   _ = before.open_transfer(
     access.secondary("ns1"),
     "id",

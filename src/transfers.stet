@@ -16,11 +16,19 @@ pub Transfers is store.Tables
 
 pub fn Transfers.new() -> Transfers { Transfers {} }
 
+pub spec fn Transfers.plan_under(self, key: (Text, Text)) -> Plan? { @open.row(key)?.plan }
+
+pub spec fn Transfers.is_live(self, key: (Text, Text), now: Moment) -> Bool {
+  @open.row(key) is some(transfer) and now < transfer.expires
+}
+
 pub fn Transfers.count(self) -> Size { @open.size() }
 
 // A secondary that crashes may forget its ids. So that it's never locked out by them, a new
 // transfer takes the place of its oldest once it has too many.
 pub fn Transfers.add(edit self, owner: Secondary, id: Str, plan: Plan, expires: Moment) {
+  require not @open.has((owner.name, id))
+
   if @open.count_under(owner.name) >= max_per_secondary {
     _ = @open.remove_range(:under(owner.name), limit: 1)
   }
@@ -37,6 +45,16 @@ pub fn Transfers.close(edit self, owner: Secondary, id: Str) { @open.remove((own
 
 // The oldest version that any open transfer needs.
 pub fn Transfers.oldest_needed(self) -> Version? {
+  claim every key: (Text, Text) {
+    if @plan_under(key) is some(plan) { result is some(oldest) and oldest <= plan.oldest_needed() }
+  }
+
+  claim if result is some(oldest) {
+    any key: (Text, Text) {
+      @plan_under(key) is some(plan) and oldest == plan.oldest_needed()
+    }
+  }
+
   @open.all().values().map(transfer => transfer.plan.oldest_needed()).min()
 }
 
@@ -45,6 +63,10 @@ pub fn Transfers.any_expired(self, now: Moment) -> Bool {
 }
 
 pub fn Transfers.close_expired(edit self, now: Moment) {
+  claim every key: (Text, Text) {
+    @plan_under(key) == if (old self).is_live(key, now) { (old self).plan_under(key) } else { none }
+  }
+
   for (key, transfer) in @open.all().to_list() {
     if transfer.expires <= now { @open.remove(key) }
   }

@@ -83,6 +83,8 @@ pub fn Zone.summary_at(self, version: Version) -> Summary {
 // Whether a new difference may start at this version. Older history may be held for a transfer
 // that's open, but it isn't offered, or callers could take turns to hold it forever.
 pub fn Zone.retains(self, version: Version, retention: Retention) -> Bool {
+  claim result == @is_in_window(version, retention)
+
   @holds(version)
     and @version - version <= retention.serials
     and @summary.history_written - @summary_at(version).history_written <= retention.bytes
@@ -446,6 +448,9 @@ pub fn Zone.forget_oldest(edit self) -> Size {
   }
 
   claim @continues(old self)
+  claim every version: Version {
+    if version >= @oldest { @summary_of(version) == (old self).summary_of(version) }
+  }
 
   @past_summaries.remove(@oldest)
   @oldest += 1

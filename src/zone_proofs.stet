@@ -89,6 +89,17 @@ spec fn Zone.differs(self, name: Name, base: Version, target: Version) -> Bool {
   }
 }
 
+pub spec fn Zone.summary_of(self, version: Version) -> Summary? {
+  if version == @version { @summary } else { @past_summaries.row(version) }
+}
+
+// Whether a version is held, and is recent enough by both of the operator's limits.
+pub spec fn Zone.is_in_window(self, version: Version, retention: Retention) -> Bool {
+  max(@oldest, @version - retention.serials) <= version <= @version
+    and @summary_of(version) is some(earlier)
+    and @summary.history_written <= earlier.history_written + retention.bytes
+}
+
 // Whether this zone is a later state of `earlier`. Each version that both hold has the same
 // records, and changed the same names, which is what puts a difference in order.
 pub spec fn Zone.continues(self, earlier: Zone) -> Bool {
