@@ -36,11 +36,15 @@ pub fn Credentials.sign_in(self, socket: net.Conn, role: Role, token: Str) -> Ca
 }
 
 pub fn Caller.as_publisher(self) -> Publisher {
+  claim succeeds == (@role is :publisher)
+
   if @role is not :publisher { fail Rejection.denied }
   Publisher {}
 }
 
 pub fn Caller.as_secondary(self) -> Secondary {
+  claim if @role is :secondary { succeeds and result.name == @name } else { fails }
+
   if @role is not :secondary { fail Rejection.denied }
   Secondary { name: @name }
 }

@@ -46,12 +46,9 @@ fn describe_target(plan: Plan) -> Text { "{serial_of(plan.target)} {plan.checksu
 
 pub fn page(secondary: Secondary, id: Str, after: Name?, settings: Settings) -> Text {
   state = database.state()
-  plan = state.transfers.plan(secondary, id)
 
   // One page may have to pass over a lot of history, and other callers mustn't wait for that.
-  cores.compute(
-    () => plan.page(state.zone, after, settings.page_size).reply(id, serial_of(plan.target), after)
-  ) else fail Rejection.busy
+  cores.compute(() => state.page(secondary, id, after, settings.page_size)) else fail Rejection.busy
 }
 
 pub fn close(secondary: Secondary, id: Str) -> Text {

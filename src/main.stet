@@ -15,6 +15,12 @@ import ./talk
 import ./upkeep
 import ./zone { Retention }
 
+// **Access.** The only way to publish takes a Publisher, and the only ways to read a page take a
+// Secondary.
+claim never uses zone.Zone.publish except [commands.update]
+claim never uses zone.Zone.full_page except [state.State.page]
+claim never uses zone.Zone.difference_page except [state.State.page, commands.open]
+
 type TransferTime = Duration where it >= 1s
 
 data Options is cli.Cli {

@@ -2,8 +2,11 @@
 import server/saved_state
 import server/store
 import ./access { Secondary }
+import ./pages { PageSize }
 import ./plans { Plan }
-import ./serials { Version }
+import ./records { Name }
+import ./rejection { Rejection }
+import ./serials { serial_of, Version }
 import ./transfers { Transfers }
 import ./zone { Retention, Zone }
 
@@ -67,6 +70,28 @@ pub fn State.open_transfer(
   plan = chosen.or_full_copy(@zone)
   @transfers.add(owner, id, plan, expires)
   plan
+}
+
+// Returns the reply to a request for a page.
+pub fn State.page(self, owner: Secondary, id: Str, after: Name?, max_size: PageSize) -> Text {
+  spec own = @transfers.plan_under((owner.name, id))
+
+  // It's the page of the caller's own plan, under that plan's serial.
+  claim if succeeds {
+    own is some(plan)
+      and result
+        == plan.page(@zone, after, max_size).reply(id, u32(plan.target % 4_294_967_296), after)
+  }
+
+  // An open transfer's page is only refused if its plan refuses the cursor. So no reply depends on
+  // another secondary's transfers.
+  claim if own is none { fails Rejection.gone }
+  claim if fails and own is some(plan) {
+    fails Rejection.cursor and plan.page(@zone, after, max_size) fails Rejection.cursor
+  }
+
+  plan = @transfers.plan(owner, id)
+  plan.page(@zone, after, max_size).reply(id, serial_of(plan.target), after)
 }
 
 fn State.oldest_needed(self) -> Version { @transfers.oldest_needed() else @zone.version }

@@ -1,9 +1,7 @@
 // Compares the server's state with a plain model, which keeps a whole copy of every version.
 import sha256
 import sim
-import ./pages
-import ./records { Edit, Name }
-import ./rejection { Rejection }
+import ./records { Edit }
 
 // Some names begin others, and each kind of character that a name may have is there.
 const names = ["a", "a.b", "ab", "c", "a-b", "*.a", "_a", "0", "a.a", "a0", "a_", "z.z.z"]
@@ -210,13 +208,12 @@ fn Model.fetch(edit self, edit state: State, index: Int) {
   edit progress = @open[index]
   owner = access.secondary(progress.owner)
   stranger = access.secondary(sim.one_of(secondaries.filter(name => name != progress.owner)))
-  expect state.transfers.plan(stranger, progress.id) fails Rejection.gone
+  expect state.page(stranger, progress.id, none, @page_size) fails Rejection.gone
   state.transfers.close(stranger, progress.id)
 
   plan = state.transfers.plan(owner, progress.id)
   after = progress.names_seen.last().map(name => Name.of(name) else panic("a bad name"))
-  reply = plan.page(state.zone, after, @page_size)
-    .reply(progress.id, serials.serial_of(plan.target), after)
+  reply = state.page(owner, progress.id, after, @page_size)
   lines = reply.lines()
   progress.apply(lines[1..lines.size - 1], @page_size)
   expect lines[0].starts_with(

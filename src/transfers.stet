@@ -29,6 +29,13 @@ pub fn Transfers.count(self) -> Size { @open.size() }
 pub fn Transfers.add(edit self, owner: Secondary, id: Str, plan: Plan, expires: Moment) {
   require not @open.has((owner.name, id))
 
+  // It never ends another secondary's transfer, and only ends one of the owner's if it has eight.
+  claim every key: (Text, Text) {
+    if key != (owner.name, id) and @plan_under(key) != (old self).plan_under(key) {
+      key.0 == owner.name and (old @open).count_in(:under(owner.name)) >= 8
+    }
+  }
+
   if @open.count_under(owner.name) >= max_per_secondary {
     _ = @open.remove_range(:under(owner.name), limit: 1)
   }
@@ -41,7 +48,14 @@ pub fn Transfers.plan(self, owner: Secondary, id: Str) -> Plan {
   transfer.plan
 }
 
-pub fn Transfers.close(edit self, owner: Secondary, id: Str) { @open.remove((owner.name, id)) }
+pub fn Transfers.close(edit self, owner: Secondary, id: Str) {
+  // It ends that transfer, and no other.
+  claim every key: (Text, Text) {
+    @plan_under(key) == if key == (owner.name, id) { none } else { (old self).plan_under(key) }
+  }
+
+  @open.remove((owner.name, id))
+}
 
 // The oldest version that any open transfer needs.
 pub fn Transfers.oldest_needed(self) -> Version? {
