@@ -17,6 +17,7 @@ pub type Page {
 }
   // So there's always a name to resume from.
   claim @is_last or not @entries.is_empty()
+  claim @size == @entries.sum(entry => entry.bytes())
 
 pub fn Page.new() -> Page { Page {} }
 

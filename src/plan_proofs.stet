@@ -44,6 +44,34 @@ pub spec fn Plan.is_page(self, zone: Zone, after: Name?, page: Page) -> Bool {
   }
 }
 
+spec fn Plan.is_in_order(self, zone: Zone, after: Name?, entries: [Difference]) -> Bool {
+  every j in 0..entries.size {
+    @place_of(zone, after) < @place_of(zone, entries[j].name) and every i in 0..j {
+      @place_of(zone, entries[i].name) < @place_of(zone, entries[j].name)
+    }
+  }
+}
+
+proof fn ordered_entries_are_a_page(plan: Plan, zone: Zone, after: Name?, page: Page) {
+  require plan.is_in_order(zone, after, page.entries)
+  require every entry in page.entries {
+    entry.leads(plan.start(zone, entry.name), zone.had(entry.name, plan.target))
+      and not entry.is_empty()
+  }
+
+  require every name: Name {
+    if plan.is_due(zone, name)
+        and plan.place_of(zone, after) < plan.place_of(zone, name)
+        and not page.has(name) {
+      not page.is_last and every entry in page.entries {
+        plan.place_of(zone, entry.name) < plan.place_of(zone, name)
+      }
+    }
+  }
+
+  claim plan.is_page(zone, after, page)
+}
+
 // Whether the entries are the transfer as far as the cursor.
 spec fn Plan.is_sent_through(self, zone: Zone, cursor: Name?, entries: [Difference]) -> Bool {
   @may_send(zone, entries) and every name: Name {

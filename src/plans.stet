@@ -94,8 +94,14 @@ pub fn Plan.page(self, zone: Zone, after: Name?, max_size: PageSize) -> Page {
   // The first page is never refused, and nor is one that follows a name in the transfer.
   claim if fails and zone.is_valid() { after is some(name) and not @is_due(zone, name) }
 
-  match @base {
+  page = match @base {
     some(base) => zone.difference_page(base, @target, after, max_size)
     none => zone.full_page(@target, after, max_size)
   }
+
+  proof {
+    if zone.is_valid() { ordered_entries_are_a_page(self, zone, after, page) }
+  }
+
+  page
 }

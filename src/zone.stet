@@ -2,7 +2,7 @@
 part zone_proofs
 
 import server/store
-import ./differences { has_no_repeats, Checksum, Difference }
+import ./differences { bytes_of, has_no_repeats, Checksum, Difference }
 import ./pages { Page, PageSize }
 import ./records { Edit, Name, Record }
 import ./rejection { Rejection }
@@ -368,8 +368,14 @@ fn Zone.set_records(edit self, name: Name, records: List<Record>) {
     other == name or @has_now(other) == (old self).has_now(other)
   }
 
+  claim if (old self).is_valid() and has_no_repeats(records) { @summary.size == bytes_in(@names) }
+
   before = @records_now(name)
   difference = differences.between(name, before, records)
+  proof {
+    if @is_valid() and has_no_repeats(records) { difference.has_the_net_size(before, records) }
+  }
+
   if difference.is_empty() { return }
 
   @summary.size += difference.growth()

@@ -6,6 +6,12 @@ pub spec fn Zone.is_valid(self) -> Bool {
     and @oldest <= @version
     and @has_no_future()
     and @has_no_record_twice()
+    and @summary.size == bytes_in(@names)
+}
+
+spec fn bytes_in(names: store.Table<Name, RecordSet>) -> Int {
+  opaque
+  names.entries().sum(((name, set)) => bytes_of(name, set.records))
 }
 
 spec fn Zone.has_no_future(self) -> Bool {
