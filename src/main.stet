@@ -18,7 +18,7 @@ import ./zone { Retention }
 // **Access.** The only way to publish takes a Publisher, and the only ways to read a page take a
 // Secondary.
 claim never uses zone.Zone.publish except [commands.update]
-claim never uses zone.Zone.full_page except [state.State.page]
+claim never uses zone.Zone.full_page except [state.State.page, commands.open]
 claim never uses zone.Zone.difference_page except [state.State.page, commands.open]
 
 type TransferTime = Duration where it >= 1s

@@ -18,6 +18,26 @@ spec fn Plan.is_due(self, zone: Zone, name: Name) -> Bool {
   }
 }
 
+spec fn Plan.bytes_for(self, zone: Zone, name: Name) -> Int {
+  claim result >= 0
+
+  differences.bytes_between(name, @start(zone, name), zone.had(name, @target))
+}
+
+// The size that the transfer ought to have, worked out from the records at its two ends.
+spec fn Plan.bytes(self, zone: Zone) -> Int {
+  zone.known_names().sum(name => @bytes_for(zone, name))
+}
+
+// Whether a difference for this replica may start at `base`.
+spec fn may_start_at(zone: Zone, base: Version, replica: Replica?, retention: Retention) -> Bool {
+  replica is some(given)
+    and base % 4_294_967_296 == given.serial
+    and zone.version - base < 4_294_967_296
+    and zone.is_in_window(base, retention)
+    and (given.checksum is none or given.checksum == zone.summary_of(base)?.checksum)
+}
+
 // Where a name comes in the transfer. With none, it's the place before every name.
 spec fn Plan.place_of(self, zone: Zone, name: Name?) -> (Int, Str) {
   if @base is some(base) { return zone.place_of(name, base) }
@@ -88,6 +108,8 @@ spec fn Plan.is_sent(self, zone: Zone, entries: [Difference]) -> Bool {
   }
 }
 
+spec fn bytes_in(entries: [Difference]) -> Int { entries.sum(entry => entry.bytes()) }
+
 spec fn mentions(entries: [Difference], name: Name) -> Bool {
   any entry in entries { entry.name == name }
 }
@@ -107,7 +129,7 @@ pub data Visit { zone: Zone, page_size: PageSize }
 // out first. The server doesn't call this, which is here for its claims.
 pub fn Plan.fetch_all(self, opened: Zone, visits: [Visit]) -> List<Difference>? {
   // Anything may be published or trimmed between the pages, as long as it follows `State.rules`.
-  proved require @fits(opened)
+  proved require opened.is_valid() and @fits(opened)
   proved require every visit in visits {
     visit.zone.is_valid() and visit.zone.continues(opened) and visit.zone.oldest <= @oldest_needed()
   }
@@ -129,6 +151,11 @@ pub fn Plan.fetch_all(self, opened: Zone, visits: [Visit]) -> List<Difference>? 
 
   // No name comes twice, so none is split between pages, and no line is needless or repeated.
   claim if succeeds and result is some(entries) { @is_sent(opened, entries) }
+
+  // Their lines take the size that `choose` goes by.
+  claim if succeeds and result is some(entries) { bytes_in(entries) == @bytes(opened) } by {
+    if result is some(sent) { sent_bytes_add_up(self, opened, sent) }
+  }
 
   var entries = List<Difference>(), after: Name? = none
   proof nothing_is_sent_at_first(self, opened)
@@ -190,5 +217,44 @@ proof fn applying_is_exact(
 
   if not entries.is_empty() {
     applying_is_exact(plan, zone, entries[..entries.size - 1], name, record)
+  }
+}
+
+proof fn only_due_names_take_bytes(plan: Plan, zone: Zone, name: Name) {
+  claim if plan.bytes_for(zone, name) > 0 {
+    plan.is_due(zone, name) and zone.known_names().has(name)
+  }
+}
+
+proof fn sent_bytes_add_up(plan: Plan, zone: Zone, entries: [Difference]) {
+  require zone.is_valid(), plan.may_send(zone, entries)
+  claim bytes_in(entries) <= plan.bytes(zone)
+  claim if plan.is_sent(zone, entries) { bytes_in(entries) == plan.bytes(zone) }
+
+  prove every entry in entries { entry.bytes() == plan.bytes_for(zone, entry.name) } by {
+    entry.has_the_net_size(plan.start(zone, entry.name), zone.had(entry.name, plan.target))
+  }
+
+  prove every name: Name {
+    if plan.bytes_for(zone, name) > 0 { plan.is_due(zone, name) and zone.known_names().has(name) }
+  } by {
+    only_due_names_take_bytes(plan, zone, name)
+  }
+
+  names = entries.map(entry => entry.name)
+  prove bytes_in(entries) == names.sum(name => plan.bytes_for(zone, name))
+  sums.subset_sum(names, zone.known_names(), name => plan.bytes_for(zone, name))
+  if plan.is_sent(zone, entries) {
+    sums.subset_sum(zone.known_names(), names, name => plan.bytes_for(zone, name))
+  }
+}
+
+proof fn a_full_copy_has_the_zones_size(plan: Plan, current: Zone) {
+  require current.is_valid(), plan.base is none, plan.target == current.version
+  claim plan.bytes(current) == current.summary.size
+
+  zone.the_summary_has_the_size(current)
+  prove every name: Name {
+    plan.bytes_for(current, name) == differences.bytes_of(name, current.had(name, current.version))
   }
 }

@@ -5,6 +5,7 @@ import ./differences { Checksum, Difference }
 import ./pages { Page, PageSize }
 import ./records { Name, Record }
 import ./serials { Serial, Version }
+import ./sums
 import ./zone { Retention, Zone }
 
 // What a secondary says about the copy that it has.
@@ -24,6 +25,11 @@ pub fn Plan.is_up_to_date(self) -> Bool { @base == @target }
 pub fn Plan.oldest_needed(self) -> Version { @base else @target }
 
 pub fn full_copy(zone: Zone) -> Plan {
+  claim result.base is none and result.target == zone.version
+  claim if zone.is_valid() { result.size == result.bytes(zone) } by {
+    a_full_copy_has_the_zones_size(result, zone)
+  }
+
   Plan {
     base: none,
     target: zone.version,
@@ -40,8 +46,23 @@ pub fn choose(
   retention: Retention,
   batch_size: PageSize = pages.max_page_size,
 ) -> Plan {
+  claim if zone.is_valid() { succeeds and result.fits(zone) }
   claim if succeeds {
-    result.target == zone.version and result.size <= zone.summary.size
+    result.target == zone.version
+      and result.checksum == zone.summary.checksum
+      and result.size <= zone.summary.size
+  }
+
+  // The size that it states is the size of what will be sent.
+  claim if succeeds and zone.is_valid() { result.size == result.bytes(zone) }
+
+  // **The choice.** If a difference may be sent, it is, unless the full copy is smaller.
+  claim every base: Version {
+    if succeeds and zone.is_valid() and may_start_at(zone, base, replica, retention) {
+      difference = Plan { ..result, base }.bytes(zone)
+      whole = Plan { ..result, base: none }.bytes(zone)
+      result.base == if difference <= whole { some(base) } else { none }
+    }
   }
 
   // A difference starts at the caller's own serial, and only within the retained history.
@@ -50,19 +71,40 @@ pub fn choose(
       and base % 4_294_967_296 == given.serial
       and zone.oldest <= base <= zone.version
       and zone.version - base <= retention.serials
+      and may_start_at(zone, base, replica, retention)
   }
 
   full = full_copy(zone)
   base = base_for(zone, replica else return full, retention) else return full
-  size = size_of_difference(zone, base, full.size, batch_size) else return full
-  Plan { ..full, base, size }
+  difference = Plan { ..full, base }
+  size = difference.measure(zone, full.size, batch_size) else return full
+  Plan { ..difference, size }
 }
 
-// Measures the difference from `base` to the newest version. Returns none if it's over `limit`.
-fn size_of_difference(zone: Zone, base: Version, limit: Size, batch_size: PageSize) -> Size? {
+// Adds up the sizes of its pages. Returns none if that's over `limit`.
+fn Plan.measure(self, zone: Zone, limit: Size, batch_size: PageSize) -> Size? {
+  claim if succeeds and result is some(size) { size <= limit }
+  claim if zone.is_valid() {
+    succeeds and if result is some(size) { size == @bytes(zone) } else { @bytes(zone) > limit }
+  }
+
   var size = 0, after: Name? = none
+  spec var sent = List<Difference>()
+  proof nothing_is_sent_at_first(self, zone)
   loop {
-    page = zone.difference_page(base, zone.version, after, batch_size)
+    invariant size == bytes_in(sent)
+    invariant if zone.is_valid() { @is_sent_through(zone, after, sent) }
+    invariant if zone.is_valid() and after is some(name) { @is_due(zone, name) }
+
+    page = @page(zone, after, batch_size)
+    proof {
+      if zone.is_valid() {
+        pages_join(self, zone, sent, after, page)
+        sent_bytes_add_up(self, zone, sent + page.entries)
+      }
+    }
+
+    spec sent = sent + page.entries
     size += page.size
     if size > limit { return none }
     after = page.next_cursor() else return size
@@ -71,6 +113,10 @@ fn size_of_difference(zone: Zone, base: Version, limit: Size, batch_size: PageSi
 
 // Returns the version that the replica is a copy of, if the retained history reaches it.
 fn base_for(zone: Zone, replica: Replica, retention: Retention) -> Version? {
+  claim every base: Version {
+    (result == base) == may_start_at(zone, base, replica, retention)
+  }
+
   base = try serials.version_of(replica.serial, zone.oldest, zone.version)
   if not zone.retains(base, retention) { return none }
   if replica.checksum is some(checksum) and checksum != zone.summary_at(base).checksum {

@@ -24,3 +24,12 @@ pub proof fn same_terms_same_sum<T: Exact + Equal>(a: [T], b: [T], amount: fn(T)
   subset_sum(a, b, amount)
   subset_sum(b, a, amount)
 }
+
+pub spec fn without_repeats<T: Exact + Equal>(items: [T]) -> [T] {
+  claim result.all_distinct(x => x)
+  claim every x in items { result.has(x) }
+
+  last = items.last() else return []
+  earlier = without_repeats(items[..items.size - 1])
+  if earlier.has(last) { earlier } else { earlier + [last] }
+}

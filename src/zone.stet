@@ -7,6 +7,7 @@ import ./pages { Page, PageSize }
 import ./records { Edit, Name, Record }
 import ./rejection { Rejection }
 import ./serials { serial_of, Serial, Version }
+import ./sums
 
 // A name is never split between pages, so this bounds the size of a page.
 const max_records_per_name = 256

@@ -56,6 +56,41 @@ spec fn Zone.is_unknown(self, name: Name) -> Bool {
   @names.row(name) is none and every version: Version { @past.row((name, version)) is none }
 }
 
+// A list with no repeats, in which is each name that has a record at any version.
+pub spec fn Zone.known_names(self) -> [Name] {
+  opaque
+
+  claim result.all_distinct(name => name)
+  claim every name: Name, version: Version {
+    result.has(name) or @had(name, version).is_empty()
+  } by {
+    if not result.has(name) { unknown_names_are_empty(self, name, version) }
+  }
+
+  sums.without_repeats(@names.entries().map(row => row.0) + @past.entries().map(row => row.0.0))
+}
+
+proof fn unknown_names_are_empty(zone: Zone, name: Name, version: Version) {
+  require zone.is_unknown(name)
+  claim zone.had(name, version).is_empty()
+
+  if version < zone.version { quiet_versions_are_alike(zone, name, version, zone.version) }
+}
+
+pub proof fn the_summary_has_the_size(zone: Zone) {
+  require zone.is_valid()
+  claim zone.summary.size
+    == zone.known_names().sum(name => bytes_of(name, zone.had(name, zone.version)))
+
+  present = zone.names.entries().map(row => row.0)
+  prove zone.summary.size == present.sum(name => bytes_of(name, zone.had(name, zone.version)))
+  sums.same_terms_same_sum(
+    present,
+    zone.known_names(),
+    name => bytes_of(name, zone.had(name, zone.version)),
+  )
+}
+
 // In these two, none is no bound at all.
 spec fn follows(name: Name, bound: Name?) -> Bool {
   if bound is some(other) { name > other } else { true }
