@@ -455,9 +455,7 @@ pub fn Zone.forget_oldest(edit self) -> Size {
   }
 
   claim @continues(old self)
-  claim every version: Version {
-    if version >= @oldest { @summary_of(version) == (old self).summary_of(version) }
-  }
+  claim @summary == old @summary
 
   @past_summaries.remove(@oldest)
   @oldest += 1

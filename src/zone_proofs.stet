@@ -7,6 +7,7 @@ pub spec fn Zone.is_valid(self) -> Bool {
     and @has_no_future()
     and @has_no_record_twice()
     and @summary.size == bytes_in(@names)
+    and (every version: Version { not @holds(version) or @summary_of(version) is not none })
 }
 
 spec fn bytes_in(names: store.Table<Name, RecordSet>) -> Int {
@@ -141,11 +142,16 @@ pub spec fn Zone.is_in_window(self, version: Version, retention: Retention) -> B
     and @summary.history_written <= earlier.history_written + retention.bytes
 }
 
-// Whether this zone is a later state of `earlier`. Each version that both hold has the same
-// records, and changed the same names, which is what puts a difference in order.
+// Whether this zone is a later state of `earlier`. Each version that both hold has the same summary
+// and records, and changed the same names, which is what puts a difference in order.
 pub spec fn Zone.continues(self, earlier: Zone) -> Bool {
   @oldest >= earlier.oldest
     and @version >= earlier.version
+    and (every version: Version {
+      if @oldest <= version <= earlier.version {
+        @summary_of(version) == earlier.summary_of(version)
+      }
+    })
     and (every name: Name, version: Version {
       if @oldest <= version <= earlier.version { @had(name, version) == earlier.had(name, version) }
     })
