@@ -1,7 +1,7 @@
 // These tests run the real main on a simulated network, disk and clock.
 import tasks
 import server/scenarios {
-  checkpoint, close, power_loss, send_sigterm, set_disk_fault, start, wait, write_bytes,
+  checkpoint, close, move_clock, power_loss, send_sigterm, set_disk_fault, start, wait, write_bytes,
 }
 import ./client { fetch, fetch_rest, open, publish, send, sign_in }
 
@@ -32,6 +32,28 @@ test "a caller without the right token for its role is turned away" {
     expect reply.bytes() == "ERR denied\n"
     expect reply.is_closed()
     expect send("registry", "UPDATE 0 0") == "OK 1"
+  })
+}
+
+test "no request gets anything from a zone before its caller has signed in" {
+  with_server(() => {
+    publish(["+ private 60 NS x"])
+    offer = open("ns1")
+    request = each("STATUS", "OPEN", "OPEN 0", "PAGE {offer.id} .", "CLOSE {offer.id}")
+    reply = write_bytes("stranger", "{request}\n{request}\n", 1s)
+    expect reply.bytes() == "ERR denied\n"
+    expect reply.is_closed()
+    expect fetch_rest("ns1", offer) == [["+ private 60 NS x"]]
+  })
+}
+
+test "wrong guesses from a secondary's own address don't lock it out" {
+  with_server(() => {
+    for i in 0..40 {
+      expect send("stranger-{i}", "AUTH secondary guess{i}") == "ERR denied"
+    }
+
+    sign_in("ns2")
   })
 }
 
@@ -103,6 +125,21 @@ test "a bad line closes the connection, and the lines after it aren't run" {
     expect reply.is_closed()
     sign_in("registry-other")
     expect send("registry-other", "UPDATE 0 0") == "OK 1"
+  })
+}
+
+test "a line that isn't text, or a malformed checksum or cursor, closes the connection" {
+  with_server(() => {
+    request = each(
+      concat(["OPEN ", [u8(0xFF)]]),
+      concat(["OPEN 0 00"]),
+      concat(["OPEN 0 000000000000000000"]),
+      concat(["OPEN 0 000000000000000g"]),
+      concat(["PAGE id a..b"]),
+    )
+    reply = write_bytes("ns1", concat([request, "\nSTATUS\n"]), 1s)
+    expect reply.bytes() == "ERR syntax\n"
+    expect reply.is_closed()
   })
 }
 
@@ -186,6 +223,19 @@ test "a secondary's ninth transfer ends its first, and nobody else's" {
     expect send("ns1", "PAGE {offers[0].id} .") == "ERR gone"
     for offer in offers[1..] { expect fetch("ns1", offer, ".").is_last }
     expect fetch("ns2", other, ".").is_last
+  })
+}
+
+test "the ninth transfer still ends the first after a restart with the clock set back" {
+  with_server(() => {
+    earlier = List.filled_by(8, _ => open("ns1"))
+    power_loss()
+    move_clock(-1h)
+    start([])
+    sign_in("ns1-later")
+    later = List.filled_by(2, _ => open("ns1-later"))
+    for offer in earlier[..2] { expect send("ns1-later", "PAGE {offer.id} .") == "ERR gone" }
+    for offer in earlier[2..] + later { expect fetch("ns1-later", offer, ".").is_last }
   })
 }
 
@@ -296,6 +346,32 @@ test "history is trimmed to the window, except for what an open transfer needs" 
   })
 }
 
+test "more history than one change may trim is all trimmed at the next turn" {
+  with_flags(["--keep-serials", "0"], () => {
+    offer = open("ns1")
+    lines = List.filled_by(5_000, i => "+ n{i} 60 NS x")
+    publish(lines.map(line => line[..]))
+    for line in ["+ a 60 NS x", "+ b 60 NS x"] { publish([line]) }
+    expect send("ns1", "CLOSE {offer.id}") == "OK"
+    wait(1s)
+    expect send("ns1", "STATUS").ends_with(" 3 0")
+  })
+}
+
+test "a transfer's time isn't extended by fetching its pages, or by a restart" {
+  with_flags(["--transfer-time", "1m"], () => {
+    offer = open("ns1")
+    wait(30s)
+    power_loss()
+    start([])
+    sign_in("ns1-later")
+    wait(25s)
+    expect fetch("ns1-later", offer, ".").is_last
+    wait(7s)
+    expect send("ns1-later", "PAGE {offer.id} .") == "ERR gone"
+  })
+}
+
 test "an abandoned transfer expires, and lets its history go" {
   with_flags(["--keep-serials", "0", "--transfer-time", "1m"], () => {
     offer = open("ns1")
@@ -368,6 +444,22 @@ test "whatever fails, an update is published whole or not at all, and a confirme
       expect reply != "ERR unsaved" and fetch_rest("ns1-later", full) == [["+ b 60 NS x", padding]]
       expect fetch_rest("ns1-later", open("ns1-later", "OPEN 1"))
         == [["- a 60 NS x", "+ b 60 NS x"]]
+    }
+  })
+}
+
+test "whatever fails as a transfer is opened, one that was offered can be finished" {
+  with_flags(["--keep-serials", "1"], () => {
+    for line in [padding, "+ a 60 NS x"] { publish([line]) }
+    reply = simulate(() => send("ns1", "OPEN 1"))
+
+    for connection in ["registry-later", "ns1-later"] { sign_in(connection) }
+    expect send("registry-later", "UPDATE 2 1\n- a 60 NS x") == "OK 3"
+    wait(2s)
+    if reply.split(' ').list()[..] is [kind, id, serial, checksum, size] {
+      expect (kind, serial, size) == ("DIFF", "2", "12")
+      offer = client.Offer { kind, id, serial, checksum, size: 12 }
+      expect fetch_rest("ns1-later", offer) == [["+ a 60 NS x"]]
     }
   })
 }

@@ -158,7 +158,9 @@ def main():
             registry.publish(zone, [f"+ {longest_name(n)} {longest_record(0)}" for n in range(MAX_EDITS)])
             registry.publish(zone, [f"+ {longest_name(0)} {longest_record(n)}" for n in range(1, 256)])
         with timed("send those"):
-            assert Transfer(ns0, serial, earlier_zone).finish(ns0) == zone
+            largest = Transfer(ns0, serial, earlier_zone)  # It's measured in over twenty pages.
+            assert largest.kind == "DIFF" and largest.finish(ns0) == zone
+            assert largest.checksum == checksum(zone)
 
         with timed("refuse an update that's too large to save"):
             registry.publish(zone, [f"+ big{n} {longest_record(i)}" for n in range(70) for i in range(255)])
