@@ -100,13 +100,6 @@ proof fn order_takes_no_bytes(name: Name, a: [Record], b: [Record]) {
 proof fn bytes_are_shared_or_not(name: Name, these: [Record], others: [Record]) {
   claim bytes_of(name, these)
     == bytes_of(name, only_in(these, others)) + bytes_of(name, in_both(these, others))
-
-  permutation_partition(these, record => not others.has(record), record => others.has(record))
-  permutation_sum(
-    only_in(these, others) + in_both(these, others),
-    these,
-    record => name.size + record.size + 4,
-  )
 }
 
 pub proof fn Difference.has_the_net_size(self, before: [Record], after: [Record]) {

@@ -160,8 +160,8 @@ pub fn Plan.fetch_all(self, opened: Zone, visits: [Visit]) -> List<Difference>? 
   var entries = List<Difference>(), after: Name? = none
   proof nothing_is_sent_at_first(self, opened)
   for visit in visits {
+    // So far it has sent just the names up to the cursor, as the zone that was opened orders them.
     invariant @is_sent_through(opened, after, entries)
-    invariant if after is some(name) { @is_due(opened, name) }
 
     page = @page(visit.zone, after, visit.page_size)
     proof later_pages_are_alike(self, opened, visit.zone, after, page)
@@ -220,12 +220,6 @@ proof fn applying_is_exact(
   }
 }
 
-proof fn only_due_names_take_bytes(plan: Plan, zone: Zone, name: Name) {
-  claim if plan.bytes_for(zone, name) > 0 {
-    plan.is_due(zone, name) and zone.known_names().has(name)
-  }
-}
-
 proof fn sent_bytes_add_up(plan: Plan, zone: Zone, entries: [Difference]) {
   require zone.is_valid(), plan.may_send(zone, entries)
   claim bytes_in(entries) <= plan.bytes(zone)
@@ -237,12 +231,9 @@ proof fn sent_bytes_add_up(plan: Plan, zone: Zone, entries: [Difference]) {
 
   prove every name: Name {
     if plan.bytes_for(zone, name) > 0 { plan.is_due(zone, name) and zone.known_names().has(name) }
-  } by {
-    only_due_names_take_bytes(plan, zone, name)
   }
 
   names = entries.map(entry => entry.name)
-  prove bytes_in(entries) == names.sum(name => plan.bytes_for(zone, name))
   sums.subset_sum(names, zone.known_names(), name => plan.bytes_for(zone, name))
   if plan.is_sent(zone, entries) {
     sums.subset_sum(zone.known_names(), names, name => plan.bytes_for(zone, name))

@@ -93,7 +93,6 @@ fn Plan.measure(self, zone: Zone, limit: Size, batch_size: PageSize) -> Size? {
   proof nothing_is_sent_at_first(self, zone)
   loop {
     invariant size == bytes_in(sent)
-    invariant if zone.is_valid() { @is_sent_through(zone, after, sent) }
     invariant if zone.is_valid() and after is some(name) { @is_due(zone, name) }
 
     page = @page(zone, after, batch_size)

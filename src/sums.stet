@@ -9,7 +9,6 @@ pub proof fn subset_sum<T: Exact + Equal>(a: [T], b: [T], amount: fn(T) -> Int) 
 
   last = a.last() else return
   if b.find(last) is some(at) {
-    sum_without(b, at, amount)
     subset_sum(a[..a.size - 1], b.without(at), amount)
   } else {
     subset_sum(a[..a.size - 1], b, amount)

@@ -115,8 +115,6 @@ fn Zone.records_at(self, name: Name, version: Version) -> List<Record> {
     return @records_now(name)
   }
 
-  prove if @is_valid() { @had(name, version) == @had(name, changed - 1) }
-
   before = @past.get((name, changed)) else panic("next_change found this row")
   before.records
 }

@@ -74,8 +74,6 @@ pub spec fn Zone.known_names(self) -> [Name] {
 proof fn unknown_names_are_empty(zone: Zone, name: Name, version: Version) {
   require zone.is_unknown(name)
   claim zone.had(name, version).is_empty()
-
-  if version < zone.version { quiet_versions_are_alike(zone, name, version, zone.version) }
 }
 
 pub proof fn the_summary_has_the_size(zone: Zone) {
@@ -183,8 +181,6 @@ pub proof fn places_are_kept(
   if earlier.first_change(name, base) > target {
     quiet_versions_are_alike(earlier, name, base, target)
   }
-
-  prove earlier.first_change(name, base) <= target
 }
 
 // Whether a name would have a record after these edits. The last edit to mention it decides.
