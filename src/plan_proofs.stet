@@ -134,8 +134,8 @@ pub fn Plan.fetch_all(self, opened: Zone, visits: [Visit]) -> List<Difference>? 
     visit.zone.is_valid() and visit.zone.continues(opened) and visit.zone.oldest <= @oldest_needed()
   }
 
-  // No page is refused.
-  claim succeeds
+  // No page is refused, and the last one comes: there's at most one more page than there are names.
+  claim succeeds and (result is not none or visits.size <= opened.known_names().size)
 
   // **Transfers.** Applying the pages gives exactly the zone at the plan's version.
   claim every name: Name, record: Record {
@@ -159,9 +159,9 @@ pub fn Plan.fetch_all(self, opened: Zone, visits: [Visit]) -> List<Difference>? 
 
   var entries = List<Difference>(), after: Name? = none
   proof nothing_is_sent_at_first(self, opened)
-  for visit in visits {
+  for done, visit in visits {
     // So far it has sent just the names up to the cursor, as the zone that was opened orders them.
-    invariant @is_sent_through(opened, after, entries)
+    invariant @is_sent_through(opened, after, entries) and entries.size >= done
 
     page = @page(visit.zone, after, visit.page_size)
     proof later_pages_are_alike(self, opened, visit.zone, after, page)
@@ -170,6 +170,7 @@ pub fn Plan.fetch_all(self, opened: Zone, visits: [Visit]) -> List<Difference>? 
     after = page.next_cursor() else return entries
   }
 
+  proof pigeonhole(entries, entry => entry.name, opened.known_names())
   none
 }
 

@@ -67,6 +67,11 @@ pub fn State.open_transfer(
   claim @transfers.plan_under((owner.name, id)) == result
   claim result == if @zone.holds(chosen.oldest_needed()) { chosen } else { plans.full_copy(@zone) }
 
+  // Other secondaries' transfers stay as they were.
+  claim every key: (Text, Text) {
+    key.0 == owner.name or @transfers.plan_under(key) == (old @transfers).plan_under(key)
+  }
+
   plan = chosen.or_full_copy(@zone)
   @transfers.add(owner, id, plan, expires)
   plan

@@ -29,7 +29,7 @@ pub fn Transfers.count(self) -> Size { @open.size() }
 pub fn Transfers.add(edit self, owner: Secondary, id: Str, plan: Plan, expires: Moment) {
   require not @open.has((owner.name, id))
 
-  // It never ends another secondary's transfer, and only ends one of the owner's if it has eight.
+  // It never ends another secondary's transfer, and ends none of the owner's unless it has eight.
   claim every key: (Text, Text) {
     if key != (owner.name, id) and @plan_under(key) != (old self).plan_under(key) {
       key.0 == owner.name and (old @open).count_in(:under(owner.name)) >= 8
