@@ -10,6 +10,9 @@
   Should the checksum be required?
 - **Who may call?** SPEC.md doesn't say. A registry's zone is seldom public and an open transfer
   holds history, so publishers and secondaries both sign in with tokens.
+- **May a publisher test for a record?** It can't fetch pages, but `ERR exists` and `ERR missing`
+  tell it whether a record that it guesses is there, and `STATUS` gives it the checksum. Rule 7 is
+  taken to allow that, since a publisher could make the zone say anything.
 - **Is this DNS?** SPEC.md asks for checked, resumable pages, which AXFR and IXFR don't have. So the
   protocol is the server's own, and BIND or NSD can't call it directly.
 
@@ -44,6 +47,7 @@
 - A transfer's time runs from when it was opened, by the machine's clock, and fetching pages doesn't
   extend it. Expiry and trimming happen about once a second.
 - A secondary has at most eight open transfers, and a ninth closes its oldest. It can't see
-  another's. Closing a transfer that isn't open does nothing.
+  another's, though `STATUS` counts everyone's. Closing a transfer that isn't open does nothing.
+- Guesses at a token are only slowed if they're under 16 bytes and come from a public address.
 - A caller may be silent for 10 seconds before it signs in, and for five minutes after. A request
   has two minutes to arrive.

@@ -92,21 +92,38 @@ and then `name ttl TYPE data`. test/registry.py has a whole secondary.
 | `unconfirmed` | It may have been saved. Sending the same update again can't apply it twice |
 
 ## What's proved
-These take the store's tables on trust.
-- For each name on a page of a difference, applying its lines to the records that it had at the
-  start gives exactly those at the end, and no record is sent that both ends have or both lack. A
-  full copy has exactly the records that the name had.
-- A page leaves out no name between its cursor and its end, the last page leaves out none after its
-  cursor, and no name from an earlier page comes again. So a name's records are never split.
-- Publishing and trimming never alter the records of a version that's still held.
-- A serial is matched with the latest held version that has it, wherever serials wrap. A difference
-  only starts at the caller's serial, and at most `--keep-serials` back.
+- **Transfers.** Fetch a transfer's pages in turn, with any updates and trims between them and any
+  page sizes. The last page comes, and applying them gives exactly the zone at the transfer's
+  serial. No name comes twice, so its records are never split, and no line is needless or repeated.
+- **The choice.** If your serial is in the retained window, and any checksum that you gave is the one
+  saved for it, the plan is the difference unless the full copy has fewer bytes. Otherwise it's the
+  full copy. The stated size is what the record lines take. A serial is matched with the latest
+  version that has it, wherever serials wrap. If the history is trimmed before the transfer is
+  saved, it becomes a full copy.
+- **Updates.** A new version is the one before it with just the update's edits made. Apart from
+  trouble saving it, an update is refused exactly when it's stale, adds what's there, removes what
+  isn't or crowds a name, and then nothing changes.
+- **History.** No change that the server saves alters the records, size or checksum of a version
+  that's still held, trims what an open transfer needs, or alters that transfer's plan. Tidying ends
+  just the expired transfers, and never trims the retained window.
+- **Access.** Publishing is only reached with a publisher's role, and pages with a secondary's. A
+  page or its refusal depends on no other secondary's transfers, and opening or closing a transfer
+  ends none of theirs.
 
-**Checked at run time:** a change isn't saved if it would trim history that an open transfer needs,
-or move the zone back.
+**Where the proofs stop.** They begin at a parsed request, and end at a page's names and records.
+They don't rule out a panic. They trust the store's tables, and that each snapshot is a state which
+the server's own changes led to. Nothing checks a folder that was altered by other means.
 
-**Only tested:** that an update makes the edits it lists, the sizes and so the choice of the smaller
-transfer, checksums and digests, that each request gets its own transfer's page and that it's
-written correctly as text, `--keep-bytes`, that history does get trimmed, expiry, sign-in, and
-surviving crashes and bad disks. The tests compare random histories with a plain model, simulate
-faults and races, and run the built server with 100,000 names.
+**Also checked at run time:** a change isn't saved if it would trim history that an open transfer
+needs, or move the zone back.
+
+**Only tested:**
+- parsing, checking tokens, and that src/commands.stet passes each request on as it came
+- the text of replies, including `CURRENT`, digests and an error's line number
+- that a checksum is the sum described above, and how `--keep-bytes` counts history
+- that pages keep to `--page-size`, and which transfer a ninth one closes
+- that expiry and trimming do happen, and on time
+- surviving crashes and bad disks
+
+The tests compare random histories with a plain model, simulate faults and races, and run the built
+server with 100,000 names. `ERR busy` is neither proved nor tested.
