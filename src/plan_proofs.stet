@@ -158,7 +158,6 @@ pub fn Plan.fetch_all(self, opened: Zone, visits: [Visit]) -> List<Difference>? 
   }
 
   var entries = List<Difference>(), after: Name? = none
-  proof nothing_is_sent_at_first(self, opened)
   for done, visit in visits {
     // So far it has sent just the names up to the cursor, as the zone that was opened orders them.
     invariant @is_sent_through(opened, after, entries) and entries.size >= done
