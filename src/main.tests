@@ -346,6 +346,18 @@ test "history is trimmed to the window, except for what an open transfer needs" 
   })
 }
 
+test "the history of long names keeps to --keep-bytes" {
+  with_flags(["--keep-bytes", "1500"], () => {
+    // Each update's history holds its 253-byte name twice, so there's room for two of them.
+    label = "a".repeat(63)
+    for i in 0..10 {
+      publish(["+ {label}.{label}.{label}.{i.zero_pad(61)} 60 NS x"])
+    }
+
+    expect oldest_held() == "8"
+  })
+}
+
 test "more history than one change may trim is all trimmed at the next turn" {
   with_flags(["--keep-serials", "0"], () => {
     offer = open("ns1")
