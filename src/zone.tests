@@ -51,3 +51,32 @@ test "trimming frees the history, and leaves later versions as they were" {
   expect zone.listing(3) == ["b 1 NS x", "b 1 NS y"]
   expect (zone.names.size(), zone.past.size(), zone.past_summaries.size()) == (1, 0, 0)
 }
+
+// The bytes of text and numbers in the history's tables, where a change's key is in the index too.
+fn Zone.history_held(self) -> Int {
+  keys = @past.all().keys().sum(key => key.0.size + 8)
+  records = @past.all().values().sum(set => set.records.sum(record => record.size))
+  2 * keys + records + @past_summaries.size() * 4 * 8
+}
+
+type Few = Int where 0 <= it <= 30
+type Labels = Int where 1 <= it <= 4
+type LabelSize = Int where 1 <= it <= 62
+type DataSize = Int where 0 <= it <= 2_040
+
+// An update that gives a name this many more records, which may be none.
+type Growth { labels: Labels, label_size: LabelSize, count: Few, data_size: DataSize }
+
+test "history is counted as no less than it holds, nor far more" (updates: List<Growth>) {
+  var zone = Zone.new()
+  for growth in updates.first_items(20) {
+    name = List.filled(growth.labels, "a".repeat(growth.label_size)).join(".")
+    edits = List.filled_by(growth.count, i => {
+      line = "+ {name} {zone.version} A {i}{"x".repeat(growth.data_size)}"
+      records.parse_edit(line) else panic("a bad edit")
+    })
+
+    zone.publish(zone.serial(), edits) catch Rejection.crowded(_) {}
+    expect zone.history_held() <= zone.summary.history_written <= 2 * zone.history_held()
+  }
+}
