@@ -17,7 +17,7 @@ random token of 16 bytes or more. There's no TLS, so use a private network or a 
 | `--first-serial` | 0 | The serial of the empty zone, if the folder is new |
 | `--page-size` | 65536 | How many bytes of records fit in a page. A larger name gets a page of its own |
 | `--keep-serials` | 100000 | How many serials back a difference may start |
-| `--keep-bytes` | 67108864 | Roughly how much memory that history may take |
+| `--keep-bytes` | 67108864 | Roughly how much memory that history may take. Allow for twice this |
 | `--transfer-time` | `6h` | How long a transfer may stay open, holding its history |
 
 The zone is kept in memory too. A million names with two records each took about 250 MB.

@@ -59,7 +59,7 @@ pub spec fn bytes_between(name: Name, before: [Record], after: [Record]) -> Int 
   bytes_of(name, only_in(before, after)) + bytes_of(name, only_in(after, before))
 }
 
-pub fn size_of(name: Name, records: [Record]) -> Int {
+fn size_of(name: Name, records: [Record]) -> Int {
   claim result == bytes_of(name, records)
 
   records.sum(record => name.size + record.size + "+  \n".size)

@@ -96,10 +96,12 @@ fn Model.publish(edit self, edit state: State, flips: [Text]) {
   expect (state.zone.summary.size, state.zone.summary.checksum)
     == (size_of(lines), checksum_of(lines))
 
-  // The history keeps all the records that each changed name had, and 70 bytes more.
+  // The history keeps a summary, and each changed name with all the records that it had.
   changed = names_in(changes(before, lines))
   kept = before.filter(line => changed.has(name_in(line)))
-  @history_sizes.push(size_of(kept) + 70 * changed.size)
+  name_bytes = changed.keys().sum(name => 50 + 2 * name.size)
+  record_bytes = kept.keys().sum(line => line.size - "{name_in(line)} ".size + 2)
+  @history_sizes.push(45 + name_bytes + record_bytes)
   @versions.push(lines)
 }
 

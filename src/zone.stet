@@ -12,11 +12,16 @@ import ./sums
 // A name is never split between pages, so this bounds the size of a page.
 const max_records_per_name = 256
 
-// Roughly the memory that a row of history takes besides its records.
-const history_row_overhead = 70
-
 // A name's records, in no particular order. None is there twice.
 data RecordSet { records: List<Record> }
+
+// Roughly the memory that a row of `past_summaries` takes.
+const summary_row_size = 45
+
+// Roughly the memory that a row of `past` takes. Its name is in its key, and again in the index.
+fn past_row_size(name: Name, records: [Record]) -> Int {
+  50 + 2 * name.size + records.sum(record => record.size + 2)
+}
 
 // What's known about the whole zone at one version.
 pub data Summary {
@@ -329,6 +334,7 @@ pub fn Zone.publish(edit self, base: Serial, edits: [Edit]) {
   @has_begun = true
   @past_summaries.insert(@version, @summary)
   @version += 1
+  @summary.history_written += summary_row_size
   for name, records in edited {
     invariant @has_begun and @version == old @version + 1 and @oldest == old @oldest
     invariant if (old self).is_valid() { @is_valid() }
@@ -379,7 +385,7 @@ fn Zone.set_records(edit self, name: Name, records: List<Record>) {
 
   @summary.size += difference.growth()
   @summary.checksum = difference.checksum_after(@summary.checksum)
-  @summary.history_written += history_row_overhead + differences.size_of(name, before)
+  @summary.history_written += past_row_size(name, before)
   @past.insert((name, @version), RecordSet { records: before })
   if records.is_empty() { @names.remove(name) } else { @names.put(name, RecordSet { records }) }
 }
