@@ -29,13 +29,14 @@ def timed(what):
 
 
 @contextlib.contextmanager
-def running_server():
+def running_server(data="data", **variables):
     environment = dict(
         os.environ,
+        **variables,
         PUBLISHERS=f"registry:{token('registry')}",
         SECONDARIES=",".join(f"{name}:{token(name)}" for name in SECONDARIES),
     )
-    flags = ["--listen", f"127.0.0.1:{PORT}", "--first-serial", str(2**32 - 5)]
+    flags = ["--listen", f"127.0.0.1:{PORT}", "--data", data, "--first-serial", str(2**32 - 5)]
     server = subprocess.Popen([os.environ["PROGRAM"], *flags], env=environment, stdout=subprocess.PIPE)
     try:
         with timed("start"):
@@ -46,11 +47,18 @@ def running_server():
         server.wait()
 
 
+class Busy(Exception):
+    pass
+
+
 class Caller:
     def __init__(self, name):
         self.stream = socket.create_connection(("127.0.0.1", PORT), timeout=120).makefile("rw", newline="\n")
         role = "publisher" if name == "registry" else "secondary"
-        assert self.ask(f"AUTH {role} {token(name)}") == ["OK"]
+        reply = self.ask(f"AUTH {role} {token(name)}")
+        if reply == ["ERR", "busy"]:
+            raise Busy(name)
+        assert reply == ["OK"], reply
 
     def ask(self, *lines):
         self.stream.write("\n".join(lines) + "\n")
@@ -122,7 +130,7 @@ def longest_record(number):
     return f"1 TXT {number:02042}"
 
 
-def main():
+def catch_up_at_size():
     zone = set()
     with running_server():
         registry, ns0 = Caller("registry"), Caller("ns0")
@@ -173,4 +181,22 @@ def main():
         assert server.wait(30) == 0
 
 
-main()
+def connect_until_busy(name):
+    callers = []
+    with contextlib.suppress(Busy):
+        while len(callers) < 900:
+            callers.append(Caller(name))
+    assert 0 < len(callers) < 900
+    return callers
+
+
+def share_connections():
+    # This much memory has room for about 500 connections.
+    with running_server("shared", STET_MEMORY="256M"), timed("serve others while one caller hogs"):
+        hogged = connect_until_busy("ns0")
+        Caller("registry").publish(set(), ["+ a 60 NS x"])
+        assert hogged[0].ask("STATUS")[0] == "OK"
+
+
+catch_up_at_size()
+share_connections()
