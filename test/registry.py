@@ -9,6 +9,7 @@ import hashlib
 import os
 import socket
 import subprocess
+import tempfile
 import time
 
 PORT = int(os.environ["PORT"])
@@ -190,13 +191,19 @@ def connect_until_busy(name):
     return callers
 
 
-def share_connections():
+def share_connections(hog, unfinished):
+    """Whoever takes all the connections that it can, and whatever it leaves unsent, others are served."""
     # This much memory has room for about 500 connections.
-    with running_server("shared", STET_MEMORY="256M"), timed("serve others while one caller hogs"):
-        hogged = connect_until_busy("ns0")
-        Caller("registry").publish(set(), ["+ a 60 NS x"])
-        assert hogged[0].ask("STATUS")[0] == "OK"
+    with running_server(tempfile.mkdtemp(dir="."), STET_MEMORY="256M"):
+        hogged = connect_until_busy(hog)
+        for caller in hogged:
+            caller.stream.write(unfinished)
+            caller.stream.flush()
+        others = [Caller(name) for name in ["registry", *SECONDARIES] if name != hog]
+        assert all(caller.ask("STATUS")[0] == "OK" for caller in others)
 
 
 catch_up_at_size()
-share_connections()
+with timed("serve the others while one caller hoards connections"):
+    for hog, unfinished in [("ns0", ""), ("ns0", "OPEN"), ("registry", ""), ("registry", "UPDATE 0 1\n")]:
+        share_connections(hog, unfinished)
