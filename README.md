@@ -19,6 +19,7 @@ random token of 16 bytes or more. There's no TLS, so use a private network or a 
 | `--keep-serials` | 100000 | How many serials back a difference may start |
 | `--keep-bytes` | 67108864 | Roughly how much memory that history may take. Allow for twice this |
 | `--transfer-time` | `6h` | How long a transfer may stay open, holding its history |
+| `--connections-per-caller` | 64 | How many connections each publisher or secondary may have at once |
 
 The zone is kept in memory too. A million names with two records each took about 250 MB.
 
@@ -82,7 +83,7 @@ and then `name ttl TYPE data`. test/registry.py has a whole secondary.
 
 | `ERR` | Meaning |
 |-|-|
-| `syntax`, `denied`, `busy` | A bad line, a wrong token or role, or no room for you now. The connection closes |
+| `syntax`, `denied`, `busy` | A bad line, a wrong token or role, or no room for another connection. The connection closes |
 | `stale serial` | The zone isn't at the update's serial, but at this one |
 | `exists n`, `missing n`, `crowded n` | Record line n adds what's there, removes what isn't, or gives a name too many records |
 | `large` | The update is too large to save, so split it |
@@ -121,9 +122,10 @@ needs, or move the zone back.
 - parsing, checking tokens, and that src/commands.stet passes each request on as it came
 - the text of replies, including `CURRENT`, digests and an error's line number
 - that a checksum is the sum described above, and how `--keep-bytes` counts history
+- that a caller keeps to `--connections-per-caller`
 - that pages keep to `--page-size`, and which transfer a ninth one closes
 - that expiry and trimming do happen, and on time
 - surviving crashes and bad disks
 
 The tests compare random histories with a plain model, simulate faults and races, and run the built
-server with 100,000 names. `ERR busy` is neither proved nor tested.
+server with 100,000 names.

@@ -35,6 +35,9 @@ pub fn Credentials.sign_in(self, socket: net.Conn, role: Role, token: Str) -> Ca
   }
 }
 
+// A publisher and a secondary may have the same name, but not the same key.
+pub fn Caller.key(self) -> Text { "{@role.name} {@name}" }
+
 pub fn Caller.as_publisher(self) -> Publisher {
   claim succeeds == (@role is :publisher)
 

@@ -10,7 +10,12 @@ import ./serials { serial_of, Serial }
 import ./state { database }
 import ./zone { Retention }
 
-pub data Settings { page_size: PageSize, retention: Retention, transfer_time: Duration }
+pub data Settings {
+  page_size: PageSize,
+  retention: Retention,
+  transfer_time: Duration,
+  connections_per_caller: Int,
+}
 
 pub fn status() -> Text {
   state = database.state()

@@ -22,15 +22,17 @@ claim never uses zone.Zone.full_page except [state.State.page, commands.open]
 claim never uses zone.Zone.difference_page except [state.State.page, commands.open]
 
 type TransferTime = Duration where it >= 1s
+type ConnectionCount = Int where it >= 1
 
 data Options is cli.Cli {
-  listen: net.Address,               // where publishers and secondaries connect
-  data: cli.File?,                   // the folder that holds the zone (data by default)
-  first_serial: Serial = 0,          // the serial of the empty zone, if the folder is new
-  page_size: PageSize = 65_536,      // how many bytes of records fit in a page
-  keep_serials: Size = 100_000,      // how many serials back a difference may start
-  keep_bytes: Size = 67_108_864,     // roughly how much memory that history may take
+  listen: net.Address,  // where publishers and secondaries connect
+  data: cli.File?,  // the folder that holds the zone (data by default)
+  first_serial: Serial = 0,  // the serial of the empty zone, if the folder is new
+  page_size: PageSize = 65_536,  // how many bytes of records fit in a page
+  keep_serials: Size = 100_000,  // how many serials back a difference may start
+  keep_bytes: Size = 67_108_864,  // roughly how much memory that history may take
   transfer_time: TransferTime = 6h,  // how long a transfer may stay open
+  connections_per_caller: ConnectionCount = 64,  // how many each publisher or secondary may have
 }
 
 fn run_listener(address: net.Address, credentials: Credentials, settings: Settings) {
@@ -54,6 +56,7 @@ fn main() {
     page_size: options.page_size,
     retention: Retention { serials: options.keep_serials, bytes: options.keep_bytes },
     transfer_time: options.transfer_time,
+    connections_per_caller: options.connections_per_caller,
   }
 
   data: Path = options.data?.path() else "data"

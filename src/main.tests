@@ -83,6 +83,28 @@ test "a caller that doesn't sign in is soon dropped, while one that has may stay
   })
 }
 
+test "a caller with too many connections is turned away, and nobody else is" {
+  with_flags(["--connections-per-caller", "2"], () => {
+    for i in 0..3 { _ = write_bytes("ns1-{i}", "", 100ms) }
+    replies = simulate(only: [], () => {
+      tasks.map_index(3, i => send("ns1-{i}", "AUTH secondary ns1-0123456789abcdef"))
+    })
+
+    expect replies.sorted() == ["ERR busy", "ERR busy", "OK"]
+    for connection in ["ns2", "ns2-again", "registry-again"] { sign_in(connection) }
+    expect send("ns1", "STATUS").starts_with("OK ")
+  })
+}
+
+test "however a connection ends, its caller may open another" {
+  with_flags(["--connections-per-caller", "1"], () => {
+    ending = each("close", "HELLO\n", "UPDATE 0 0\n", "x".repeat(4_097), "OPEN", "")
+    if ending == "close" { close("ns1") } else { expect write_bytes("ns1", ending, 6m).is_closed() }
+    wait(1s)
+    sign_in("ns1-again")
+  })
+}
+
 // ## Updates
 
 test "each update gets the next serial, and survives a power failure" {

@@ -2,6 +2,7 @@
 import error
 import net
 import server/listener
+import server/slots
 import ./access { Caller, Credentials }
 import ./commands { Settings }
 import ./protocol { EditCount }
@@ -28,6 +29,14 @@ pub fn handle_connection(
     return connection.send(reason.reply())
   }
 
+  // All callers share the listener's connections, so one mustn't be able to take them all.
+  limit = slots.Limit { name: "connections", max_per_key: settings.connections_per_caller }
+  if slots.try_run(limit, caller.key(), () => serve(edit connection, caller, settings)) is none {
+    connection.send(Rejection.busy.reply())
+  }
+}
+
+fn serve(edit connection: listener.Connection, caller: Caller, settings: Settings) {
   connection.send("OK\n")
   connection.idle_timeout = signed_in_idle_timeout
   loop {
