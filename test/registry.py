@@ -203,7 +203,20 @@ def share_connections(hog, unfinished):
         assert all(caller.ask("STATUS")[0] == "OK" for caller in others)
 
 
+def refuse_large_updates():
+    # The zone takes under half of this memory, as the store asks.
+    with running_server("large", STET_MEMORY="500M"):
+        registry = Caller("registry")
+        registry.publish(set(), [f"+ big{n} {longest_record(i)}" for n in range(300) for i in range(255)])
+        status = registry.ask("STATUS")
+        lines = [f"+ big{n} 1 NS x" for n in range(300)]
+        assert registry.ask(f"UPDATE {status[1]} {len(lines)}", *lines) == ["ERR", "large"]
+        assert registry.ask("STATUS")[:4] == status[:4]
+
+
 catch_up_at_size()
+with timed("refuse large updates in little memory"):
+    refuse_large_updates()
 with timed("serve the others while one caller hoards connections"):
     for hog, unfinished in [("ns0", ""), ("ns0", "OPEN"), ("registry", ""), ("registry", "UPDATE 0 1\n")]:
         share_connections(hog, unfinished)
