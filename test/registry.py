@@ -203,20 +203,26 @@ def share_connections(hog, unfinished):
         assert all(caller.ask("STATUS")[0] == "OK" for caller in others)
 
 
-def refuse_large_updates():
+def refuse_large_updates(name_count, record_size):
+    """However much an update touches, and whatever it does there, there's memory enough to refuse it."""
+    def edit(sign, name, record):
+        return f"{sign} big{name} 1 TXT {record:0{record_size - 6}}"
+
     # The zone takes under half of this memory, as the store asks.
-    with running_server("large", STET_MEMORY="500M"):
+    with running_server(tempfile.mkdtemp(dir="."), STET_MEMORY="500M"):
         registry = Caller("registry")
-        registry.publish(set(), [f"+ big{n} {longest_record(i)}" for n in range(300) for i in range(255)])
+        registry.publish(set(), [edit("+", n, i) for n in range(name_count) for i in range(255)])
         status = registry.ask("STATUS")
-        lines = [f"+ big{n} 1 NS x" for n in range(300)]
-        assert registry.ask(f"UPDATE {status[1]} {len(lines)}", *lines) == ["ERR", "large"]
+        for steps in [[("+", 255)], [("-", 0)], [("-", 0), ("+", 0)]]:
+            lines = [edit(sign, n, i) for n in range(name_count) for sign, i in steps]
+            assert registry.ask(f"UPDATE {status[1]} {len(lines)}", *lines) == ["ERR", "large"]
         assert registry.ask("STATUS")[:4] == status[:4]
 
 
 catch_up_at_size()
 with timed("refuse large updates in little memory"):
-    refuse_large_updates()
+    refuse_large_updates(300, 2048)
+    refuse_large_updates(2500, 240)
 with timed("serve the others while one caller hoards connections"):
     for hog, unfinished in [("ns0", ""), ("ns0", "OPEN"), ("registry", ""), ("registry", "UPDATE 0 1\n")]:
         share_connections(hog, unfinished)
