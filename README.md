@@ -122,6 +122,7 @@ needs, or move the zone back.
 - parsing, checking tokens, and that src/commands.stet passes each request on as it came
 - the text of replies, including `CURRENT`, digests and an error's line number
 - that a checksum is the sum described above, and how `--keep-bytes` counts history
+- which updates are too `large`
 - that a caller keeps to `--connections-per-caller`
 - that pages keep to `--page-size`, and which transfer a ninth one closes
 - that expiry and trimming do happen, and on time

@@ -10,6 +10,8 @@ import ./serials { serial_of, Serial }
 import ./state { database }
 import ./zone { Retention }
 
+const max_update_size = 64 << 20  // The most that the store lets one change write.
+
 pub data Settings {
   page_size: PageSize,
   retention: Retention,
@@ -26,6 +28,12 @@ pub fn status() -> Text {
 
 pub fn update(_publisher: Publisher, base: Serial, edits: [Edit]) -> Text {
   database.change(rules.no_caller(), (state, _) => {
+    // The store would only refuse a large update once it was all in memory. One that has already
+    // been applied has to be called stale, or its publisher would split it and send it again.
+    if base == state.zone.serial() and state.zone.touches_more_than(edits, max_update_size) {
+      fail Rejection.large
+    }
+
     state.zone.publish(base, edits)
     "OK {state.zone.serial()}\n"
   })

@@ -14,6 +14,11 @@ pub type Record = Text where is_record(it)
 pub type Action = remove | add
 pub data Edit { action: Action, name: Name, record: Record }
 
+// How many bytes it adds to its name's records, which is negative for a removal.
+pub fn Edit.growth(self) -> Int {
+  if @action is :add { @record.size } else { -@record.size }
+}
+
 fn is_name(text: Str) -> Bool {
   text.size <= max_name_size and text.split('.').all(label => is_label(label))
 }

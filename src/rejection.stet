@@ -9,6 +9,7 @@ pub type Rejection =
   | exists(line: Int)  // An update adds a record that's already there.
   | missing(line: Int)  // An update removes a record that isn't there.
   | crowded(line: Int)  // An update gives a name too many records.
+  | large  // An update touches more than one change may write.
   | gone  // The caller has no open transfer with that id.
   | cursor  // A page can't begin after that name, since it has no place in the difference.
 
@@ -21,6 +22,7 @@ pub fn Rejection.reply(self) -> Text {
     :exists(line) => "ERR exists {line}\n"
     :missing(line) => "ERR missing {line}\n"
     :crowded(line) => "ERR crowded {line}\n"
+    :large => "ERR large\n"
     :gone => "ERR gone\n"
     :cursor => "ERR cursor\n"
   }

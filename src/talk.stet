@@ -60,7 +60,7 @@ fn serve(edit connection: listener.Connection, caller: Caller, settings: Setting
 }
 
 fn reply_to_failure(failure: error.Error) -> Text {
-  if failure.status == 413 { return "ERR large\n" }  // It's more than one change may write.
+  if failure.status == 413 { return Rejection.large.reply() }  // The store counts names too.
   if failure.had_no_effect() { "ERR unsaved\n" } else { "ERR unconfirmed\n" }
 }
 

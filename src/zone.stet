@@ -297,6 +297,18 @@ pub fn Zone.difference_page(
 
 // ## Publishing
 
+// Whether the records of the names that these edits touch take over `limit` bytes, before and after
+// together. Publishing would copy them all, but this holds one name's at a time.
+pub fn Zone.touches_more_than(self, edits: [Edit], limit: Size) -> Bool {
+  var size = edits.sum(change => change.growth())
+  for name in Set.of(edits.map(change => change.name)) {
+    size += 2 * @records_now(name).sum(record => record.size)
+    if size > limit { return true }
+  }
+
+  false
+}
+
 // Makes the edits in order, as one new version. `base` is the serial that they were written for.
 pub fn Zone.publish(edit self, base: Serial, edits: [Edit]) {
   claim if succeeds { @version == old @version + 1 and @oldest == old @oldest }

@@ -178,6 +178,14 @@ def catch_up_at_size():
             assert registry.ask(f"UPDATE {status[1]} {len(lines)}", *lines) == ["ERR", "large"]
             assert registry.ask("STATUS")[:4] == status[:4]
 
+        with timed("publish as much as fits, and refuse what only the store finds too large"):
+            registry.publish(zone, lines[:64])
+            # Their records come to just under 64 MiB, but not with their names.
+            lines = [f"- big{n} 1 NS x" for n in range(64)]
+            lines += [f"+ {longest_name(n)} 2 NS x" for n in range(1, 60)]
+            status = registry.ask("STATUS")
+            assert registry.ask(f"UPDATE {status[1]} {len(lines)}", *lines) == ["ERR", "large"]
+
         server.terminate()
         assert server.wait(30) == 0
 
@@ -216,6 +224,7 @@ def refuse_large_updates(name_count, record_size):
         for steps in [[("+", 255)], [("-", 0)], [("-", 0), ("+", 0)]]:
             lines = [edit(sign, n, i) for n in range(name_count) for sign, i in steps]
             assert registry.ask(f"UPDATE {status[1]} {len(lines)}", *lines) == ["ERR", "large"]
+            assert registry.ask(f"UPDATE 1000000 {len(lines)}", *lines) == ["ERR", "stale", status[1]]
         assert registry.ask("STATUS")[:4] == status[:4]
 
 
