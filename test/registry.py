@@ -211,13 +211,13 @@ def share_connections(hog, unfinished):
         assert all(caller.ask("STATUS")[0] == "OK" for caller in others)
 
 
-def refuse_large_updates(name_count, record_size):
+def refuse_large_updates(name_count, record_size, memory):
     """However much an update touches, and whatever it does there, there's memory enough to refuse it."""
     def edit(sign, name, record):
         return f"{sign} big{name} 1 TXT {record:0{record_size - 6}}"
 
     # The zone takes under half of this memory, as the store asks.
-    with running_server(tempfile.mkdtemp(dir="."), STET_MEMORY="500M"):
+    with running_server(tempfile.mkdtemp(dir="."), STET_MEMORY=memory):
         registry = Caller("registry")
         registry.publish(set(), [edit("+", n, i) for n in range(name_count) for i in range(255)])
         status = registry.ask("STATUS")
@@ -230,8 +230,9 @@ def refuse_large_updates(name_count, record_size):
 
 catch_up_at_size()
 with timed("refuse large updates in little memory"):
-    refuse_large_updates(300, 2048)
-    refuse_large_updates(2500, 240)
+    refuse_large_updates(300, 2048, "500M")
+    refuse_large_updates(2500, 240, "500M")
+    refuse_large_updates(4000, 9, "200M")
 with timed("serve the others while one caller hoards connections"):
     for hog, unfinished in [("ns0", ""), ("ns0", "OPEN"), ("registry", ""), ("registry", "UPDATE 0 1\n")]:
         share_connections(hog, unfinished)
