@@ -14,9 +14,12 @@ pub type Record = Text where is_record(it)
 pub type Action = remove | add
 pub data Edit { action: Action, name: Name, record: Record }
 
-// How many bytes it adds to its name's records, which is negative for a removal.
+// Roughly the memory that a record takes while it's being worked on.
+pub fn footprint(record: Record) -> Int { record.size + 32 }
+
+// What it adds to the footprint of its name's records, which is negative for a removal.
 pub fn Edit.growth(self) -> Int {
-  if @action is :add { @record.size } else { -@record.size }
+  if @action is :add { footprint(@record) } else { -footprint(@record) }
 }
 
 fn is_name(text: Str) -> Bool {

@@ -4,7 +4,7 @@ part zone_proofs
 import server/store
 import ./differences { bytes_of, has_no_repeats, Checksum, Difference }
 import ./pages { Page, PageSize }
-import ./records { Edit, Name, Record }
+import ./records { footprint, Edit, Name, Record }
 import ./rejection { Rejection }
 import ./serials { serial_of, Serial, Version }
 import ./sums
@@ -302,7 +302,7 @@ pub fn Zone.difference_page(
 pub fn Zone.touches_more_than(self, edits: [Edit], limit: Size) -> Bool {
   var size = edits.sum(change => change.growth())
   for name in Set.of(edits.map(change => change.name)) {
-    size += 2 * @records_now(name).sum(record => record.size)
+    size += 2 * @records_now(name).sum(record => footprint(record))
     if size > limit { return true }
   }
 

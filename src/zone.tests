@@ -45,9 +45,10 @@ test "an update's size is its names' records, before and after" {
   zone = zone_after(["+ a 1 NS x, + a 1 NS yy, + b 1 NS x, + other 1 NS x"])
   lines = ["- a 1 NS x", "+ a 1 NS zzz", "- b 1 NS x", "+ c 1 NS x"]
   edits = lines.map(line => records.parse_edit(line) else panic("a bad edit"))
-  (before, after) = ("1 NS x1 NS yy1 NS x", "1 NS yy1 NS zzz1 NS x")
-  expect not zone.touches_more_than(edits, before.size + after.size)
-  expect zone.touches_more_than(edits, before.size + after.size - 1)
+  (before, after) = (["1 NS x", "1 NS yy", "1 NS x"], ["1 NS yy", "1 NS zzz", "1 NS x"])
+  size = before.sum(record => record.size + 32) + after.sum(record => record.size + 32)
+  expect not zone.touches_more_than(edits, size)
+  expect zone.touches_more_than(edits, size - 1)
 }
 
 test "trimming frees the history, and leaves later versions as they were" {

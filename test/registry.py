@@ -179,10 +179,10 @@ def catch_up_at_size():
             assert registry.ask("STATUS")[:4] == status[:4]
 
         with timed("publish as much as fits, and refuse what only the store finds too large"):
-            registry.publish(zone, lines[:64])
+            registry.publish(zone, lines[:63])
             # Their records come to just under 64 MiB, but not with their names.
-            lines = [f"- big{n} 1 NS x" for n in range(64)]
-            lines += [f"+ {longest_name(n)} 2 NS x" for n in range(1, 60)]
+            lines = [f"- big{n} 1 NS x" for n in range(23)]
+            lines += [f"+ {longest_name(n)} 2 NS x" for n in range(1, MAX_EDITS - 23)]
             status = registry.ask("STATUS")
             assert registry.ask(f"UPDATE {status[1]} {len(lines)}", *lines) == ["ERR", "large"]
 
