@@ -100,7 +100,8 @@ and then `name ttl TYPE data`. test/registry.py has a whole secondary.
   saved for it, the plan is the difference unless the full copy has fewer bytes. Otherwise it's the
   full copy. The stated size is what the record lines take. A serial is matched with the latest
   version that has it, wherever serials wrap. If the history is trimmed before the transfer is
-  saved, it becomes a full copy.
+  saved, it becomes a full copy. You're only found `CURRENT` if you have the newest serial and gave
+  no wrong checksum.
 - **Updates.** A new version is the one before it with just the update's edits made. Apart from
   trouble saving it, an update is refused exactly when it's stale, adds what's there, removes what
   isn't or crowds a name, and then nothing changes.
@@ -120,12 +121,12 @@ needs, or move the zone back.
 
 **Only tested:**
 - parsing, checking tokens, and that src/commands.stet passes each request on as it came
-- the text of replies, including `CURRENT`, digests and an error's line number
+- the text of replies, including digests and an error's line number
 - that a checksum is the sum described above, and how `--keep-bytes` counts history
 - which updates are too `large`
 - that a caller keeps to `--connections-per-caller`
 - that pages keep to `--page-size`, and which transfer a ninth one closes
-- that expiry and trimming do happen, and on time
+- that expiry and trimming do happen, and on time, and that an update ends nobody's transfer
 - surviving crashes and bad disks
 
 The tests compare random histories with a plain model, simulate faults and races, and run the built

@@ -74,6 +74,13 @@ pub fn choose(
       and may_start_at(zone, base, replica, retention)
   }
 
+  // A caller is only told that it's up to date if it has the newest serial, and no wrong checksum.
+  claim if succeeds and zone.is_valid() and result.is_up_to_date() {
+    replica is some(given)
+      and given.serial == zone.version % 4_294_967_296
+      and (given.checksum is none or given.checksum == zone.summary.checksum)
+  }
+
   full = full_copy(zone)
   base = base_for(zone, replica else return full, retention) else return full
   difference = Plan { ..full, base }
