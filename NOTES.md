@@ -1,15 +1,25 @@
 # Notes
 
 ## Open questions
+- **Should an empty or half-loaded zone be served?** A new folder, as after a mistyped `--data`, is
+  an empty zone, and a secondary that calls is sent a valid full copy of nothing. A first load of
+  over 10,000 lines takes several updates, and each is served too. The alternative is to refuse
+  `OPEN` until a publisher says that the zone is ready.
+- **May an abandoned transfer stop the registry publishing?** Rule 5 keeps its history whatever
+  `--keep-bytes` says. If that fills the memory, updates get `ERR unsaved` until it expires. Lowering
+  `--transfer-time` or removing its secondary doesn't end it sooner, and one that was opened while
+  the clock was years fast stays for years. The alternative is to end the oldest transfer when its
+  history passes a limit.
 - **How much history is retained?** SPEC.md trims "history that no open transfer needs". Taken
   literally, that would leave nothing to make a difference from. So the server also keeps a window
   of recent serials, whose size the operator sets.
-- **Is a serial enough to name a copy?** Not if the copy is 2^32 updates old, is damaged, or is
-  from before the registry was restored from a backup. A caller may add its copy's checksum, and
-  gets a full copy if that's wrong. Without one, it only finds out from the checksum of the result.
-  Should the checksum be required?
+- **Is a serial enough to name a copy?** Not if the copy is 2^32 updates old, is damaged, or is from
+  before the registry lost updates, by a restore from a backup or a journal that was cut short. A
+  caller may add its copy's checksum, and gets a full copy if that's wrong. Without one, it only
+  finds out from the checksum of the result. Should the checksum be required?
 - **Who may call?** SPEC.md doesn't say. A registry's zone is seldom public and an open transfer
-  holds history, so publishers and secondaries both sign in with tokens.
+  holds history, so publishers and secondaries both sign in with tokens. A short token only gets a
+  warning, though a private address can make about 9,000 guesses a second. Should it be refused?
 - **May a publisher test for a record?** It can't fetch pages, but `ERR exists` and `ERR missing`
   tell it whether a record that it guesses is there, and `STATUS` gives it the checksum. Rule 7 is
   taken to allow that, since a publisher could make the zone say anything.
@@ -48,6 +58,8 @@
   extend it. Expiry and trimming happen about once a second.
 - A secondary has at most eight open transfers, and a ninth closes its oldest. It can't see
   another's, though `STATUS` counts everyone's. Closing a transfer that isn't open does nothing.
+- Connections are counted by role and name, so machines that share a name share its limit. One that
+  was lost counts until it times out. Several callers together can still fill the server.
 - Guesses at a token are only slowed if they're under 16 bytes and come from a public address.
 - A caller may be silent for 10 seconds before it signs in, and for five minutes after. A request
   has two minutes to arrive.

@@ -9,7 +9,8 @@ checked pages that it can resume. The zone, its history and the open transfers a
       tmp/main --listen 127.0.0.1:5353
 
 Each variable is a list of `name:token`, separated by commas. Give each secondary its own name and a
-random token of 16 bytes or more. There's no TLS, so use a private network or a tunnel.
+random token of 16 bytes or more, with no spaces. There's no TLS, so use a private network or a
+tunnel. After the first run, set `DATA_THERE=1`, or a missing folder is served as an empty zone.
 
 | Flag | Default | What it sets |
 |-|-|-|
@@ -22,6 +23,8 @@ random token of 16 bytes or more. There's no TLS, so use a private network or a 
 | `--connections-per-caller` | 64 | How many connections each publisher or secondary may have at once |
 
 The zone is kept in memory too. A million names with two records each took about 250 MB.
+Updates are refused once three quarters of memory (`STET_MEMORY`) is in use, and the largest update
+needs 200 MB free below that.
 
 ## An example
 Lines marked `>` are the caller's. The registry publishes three updates:
@@ -73,6 +76,7 @@ and then `name ttl TYPE data`. test/registry.py has a whole secondary.
 
 - **Applying.** Start from your copy for `DIFF`, or from nothing for `FULL`. Only serve the result
   once you've applied the last page and its checksum matches. If it doesn't, send a bare `OPEN`.
+  Do the same if the checksum after `CURRENT` isn't your copy's.
 - **Resuming.** `after` is `.` for the first page, and then the name on the last line that you
   applied. You may ask for a page again, on any connection, until the transfer closes or expires.
 - **`digest`** is the SHA-256 of the reply's bytes before `CHECK`, in hex.
@@ -92,6 +96,9 @@ and then `name ttl TYPE data`. test/registry.py has a whole secondary.
 | `unsaved` | Memory or the disk is full, or the disk failed. Nothing changed |
 | `unconfirmed` | It may have been saved. Sending the same update again can't apply it twice |
 
+An update that gets no reply may have been saved too. If that keeps happening, the server may be
+short of memory for it, so split it.
+
 ## What's proved
 - **Transfers.** Fetch a transfer's pages in turn, with any updates and trims between them and any
   page sizes. The last page comes, and applying them gives exactly the zone at the transfer's
@@ -102,9 +109,9 @@ and then `name ttl TYPE data`. test/registry.py has a whole secondary.
   version that has it, wherever serials wrap. If the history is trimmed before the transfer is
   saved, it becomes a full copy. You're only found `CURRENT` if you have the newest serial and gave
   no wrong checksum.
-- **Updates.** A new version is the one before it with just the update's edits made. Apart from
-  trouble saving it, an update is refused exactly when it's stale, adds what's there, removes what
-  isn't or crowds a name, and then nothing changes.
+- **Updates.** A new version is the one before it with just the update's edits made. Apart from its
+  size or trouble saving it, an update is refused exactly when it's stale, adds what's there, removes
+  what isn't or crowds a name, and then nothing changes.
 - **History.** No change that the server saves alters the records, size or checksum of a version
   that's still held, trims what an open transfer needs, or alters that transfer's plan. Tidying ends
   just the expired transfers, and never trims the retained window.
