@@ -10,21 +10,6 @@
   `--transfer-time` or removing its secondary doesn't end it sooner, and one that was opened while
   the clock was years fast stays for years. The alternative is to end the oldest transfer when its
   history passes a limit.
-- **How much history is retained?** SPEC.md trims "history that no open transfer needs". Taken
-  literally, that would leave nothing to make a difference from. So the server also keeps a window
-  of recent serials, whose size the operator sets.
-- **Is a serial enough to name a copy?** Not if the copy is 2^32 updates old, is damaged, or is from
-  before the registry lost updates, by a restore from a backup or a journal that was cut short. A
-  caller may add its copy's checksum, and gets a full copy if that's wrong. Without one, it only
-  finds out from the checksum of the result. Should the checksum be required?
-- **Who may call?** SPEC.md doesn't say. A registry's zone is seldom public and an open transfer
-  holds history, so publishers and secondaries both sign in with tokens. A short token only gets a
-  warning, though a private address can make about 9,000 guesses a second. Should it be refused?
-- **May a publisher test for a record?** It can't fetch pages, but `ERR exists` and `ERR missing`
-  tell it whether a record that it guesses is there, and `STATUS` gives it the checksum. Rule 7 is
-  taken to allow that, since a publisher could make the zone say anything.
-- **Is this DNS?** SPEC.md asks for checked, resumable pages, which AXFR and IXFR don't have. So the
-  protocol is the server's own, and BIND or NSD can't call it directly.
 
 ## Rules that must always hold
 1. If I apply a transfer to my copy, I have exactly the zone at the serial that it states, even
@@ -49,15 +34,20 @@
   leading zeros, a type is in upper case, and data is printable ASCII that isn't interpreted. The
   server makes no SOA record.
 - If the difference and the full copy are the same size, the difference is sent.
-- A serial from the future gets a full copy.
+- A serial from the future gets a full copy. A caller's checksum is optional, and without it a wrong
+  copy only shows in the checksum of the result.
 - A full copy is in the byte order of its names. A difference is in the order that they first
   changed, and a name's removals come before its additions. A transfer with nothing to send has one
   empty page.
+- Besides what open transfers need, a window of recent history is kept, whose size the operator sets.
 - History that's held only for an open transfer isn't offered to new ones.
 - A transfer's time runs from when it was opened, by the machine's clock, and fetching pages doesn't
-  extend it. Expiry and trimming happen about once a second.
+  extend it. It's fixed then, whatever the clock or `--transfer-time` does later. Expiry and
+  trimming happen about once a second.
 - A secondary has at most eight open transfers, and a ninth closes its oldest. It can't see
   another's, though `STATUS` counts everyone's. Closing a transfer that isn't open does nothing.
+- A publisher may learn from `ERR exists` and `ERR missing` whether a record is there.
+- The protocol is the server's own and not DNS, so BIND or NSD can't call it directly.
 - Connections are counted by role and name, so machines that share a name share its limit. One that
   was lost counts until it times out. Several callers together can still fill the server.
 - Guesses at a token are only slowed if they're under 16 bytes and come from a public address.
