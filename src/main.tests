@@ -197,6 +197,49 @@ test "serials wrap around, and a restart doesn't go back to the first" {
   })
 }
 
+// ## A new folder
+
+// Cuts the power, and signs "registry" and "ns1" in again. Any flags replace the earlier ones.
+fn restart(flags: [Text] = []) {
+  power_loss()
+  start(if flags.is_empty() { [] } else { client.settings + flags })
+  for connection in ["registry", "ns1"] {
+    close(connection)
+    sign_in(connection)
+  }
+}
+
+const small_limits = ["--first-serial", "7", "--keep-serials", "1"]
+
+test "a new folder isn't served until an update has been published, even an empty one" {
+  with_flags(small_limits, () => {
+    for request in ["OPEN", "OPEN 7", "OPEN 7 0000000000000000", "OPEN 2026010100"] {
+      expect send("ns1", request) == "ERR unready"
+    }
+
+    expect send("ns1", "STATUS") == "OK 7 0000000000000000 0 7 0"
+    expect send("registry", "UPDATE 7 1\n- a.example 3600 NS ns1.host.net") == "ERR missing 1"
+    expect send("ns1", "OPEN") == "ERR unready"
+    restart()
+    expect send("ns1", "OPEN") == "ERR unready"
+
+    expect send("registry", "UPDATE 7 0") == "OK 8"
+    expect send("ns1", "OPEN 8") == "CURRENT 8 0000000000000000"
+    restart()
+    expect send("ns1", "OPEN 8") == "CURRENT 8 0000000000000000"
+  })
+}
+
+test "a zone that has been emptied is still served, once all of its history has gone" {
+  with_flags(["--keep-serials", "0"], () => {
+    for line in ["+ a 60 NS x", "- a 60 NS x"] { publish([line]) }
+    expect oldest_held() == "2"
+    restart(["--first-serial", "2"])
+    expect send("ns1", "OPEN 2") == "CURRENT 2 0000000000000000"
+    expect fetch_rest("ns1", open("ns1")) == [[]]
+  })
+}
+
 // ## Full copies
 
 test "a page is filled with whole names, and a name that's too large gets its own" {
