@@ -53,6 +53,9 @@ pub fn choose(
       and result.size <= zone.summary.size
   }
 
+  // Nobody is offered a zone, or found up to date with one, before the registry has published it.
+  claim if succeeds { zone.is_published() }
+
   // The size that it states is the size of what will be sent.
   claim if succeeds and zone.is_valid() { result.size == result.bytes(zone) }
 

@@ -29,6 +29,10 @@ pub State is saved_state.Stored {
       proved require if before.is_valid() { after.is_valid() }
       proved require if before.is_valid() { after.zone.continues(before.zone) }
       proved require after.keeps_plans(before)
+
+      // A zone that's published stays so, and it only becomes so with a new version.
+      proved require after.zone.is_published() == before.zone.is_published()
+        or (after.zone.is_published() and after.zone.version > before.zone.version)
     }
   }
 }
@@ -87,6 +91,8 @@ pub fn State.page(self, owner: Secondary, id: Str, after: Name?, max_size: PageS
       and result
         == plan.page(@zone, after, max_size).reply(id, u32(plan.target % 4_294_967_296), after)
   }
+
+  claim if succeeds { @zone.is_published() }
 
   // An open transfer's page is only refused if its plan refuses the cursor. So no reply depends on
   // another secondary's transfers.

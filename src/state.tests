@@ -124,6 +124,12 @@ fn Model.choose(edit self, state: State, age: Int, check: Check) {
     and (checksum is none or checksum == checksum_of(held))
     and size_of(changes(held, newest)) <= size_of(newest)
   replica = plans.Replica { serial: @serial(base), checksum }
+  if @newest() == 0 {
+    expect plans.choose(state.zone, replica, @retention) fails Rejection.unready
+    expect plans.choose(state.zone, none, @retention) fails Rejection.unready
+    return
+  }
+
   chosen = plans.choose(state.zone, replica, @retention, batch_size: 1 + Sim.below(100))
   expect chosen == plans.choose(state.zone, replica, @retention)
   expect chosen.is_up_to_date() == (is_difference and age == 0)
@@ -302,6 +308,18 @@ test "overlapping transfers, updates and trims agree with the model" (
   }
 
   while not model.open.is_empty() { model.fetch(edit state, 0) }
+}
+
+test "a transfer that an earlier release opened on a new folder waits for the first update" {
+  var state = State {}
+  state.zone.begin_at(7)
+  owner = access.secondary("ns1")
+  _ = state.open_transfer(owner, "id", plans.full_copy(state.zone), Moment.epoch())
+  expect state.page(owner, "id", none, 99) fails Rejection.unready
+  expect state.page(owner, "other", none, 99) fails Rejection.gone
+
+  state.zone.publish(7, [])
+  expect state.page(owner, "id", none, 99).starts_with("PAGE id 7 . 0 last\n")
 }
 
 test "the store refuses to trim what an open transfer needs" {

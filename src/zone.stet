@@ -65,6 +65,7 @@ pub fn Zone.new() -> Zone { Zone {} }
 // Gives a new zone its first serial, and leaves any other alone.
 pub fn Zone.begin_at(edit self, first: Serial) {
   claim if (old self).is_valid() { @is_valid() and @continues(old self) }
+  claim @is_published() == (old self).is_published()
 
   if @has_begun { return }
   @has_begun = true
@@ -73,6 +74,9 @@ pub fn Zone.begin_at(edit self, first: Serial) {
 }
 
 pub fn Zone.serial(self) -> Serial { serial_of(@version) }
+
+// Whether there has ever been an update. Even an empty one writes some history.
+pub fn Zone.is_published(self) -> Bool { @summary.history_written > 0 }
 
 // ## Reading
 
@@ -313,6 +317,7 @@ pub fn Zone.touches_more_than(self, edits: [Edit], limit: Size) -> Bool {
 pub fn Zone.publish(edit self, base: Serial, edits: [Edit]) {
   claim if succeeds { @version == old @version + 1 and @oldest == old @oldest }
   claim if succeeds and (old self).is_valid() { @is_valid() }
+  claim if succeeds { @is_published() }
 
   // **Publishing.** The new version is the one before it with just these edits made.
   claim every name: Name, record: Record {

@@ -29,6 +29,8 @@ spec fn Zone.has_no_record_twice(self) -> Bool {
 
 pub proof fn a_new_zone_is_valid() { claim Zone.new().is_valid() }
 
+pub proof fn a_new_zone_is_unpublished() { claim not Zone.new().is_published() }
+
 // The records that a name had at a version, found by undoing each later version in turn.
 pub spec fn Zone.had(self, name: Name, version: Version) -> [Record] {
   claim if @has_no_record_twice() { has_no_repeats(result) }
