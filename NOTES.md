@@ -1,10 +1,6 @@
 # Notes
 
 ## Open questions
-- **Should an empty or half-loaded zone be served?** A new folder, as after a mistyped `--data`, is
-  an empty zone, and a secondary that calls is sent a valid full copy of nothing. A first load of
-  over 10,000 lines takes several updates, and each is served too. The alternative is to refuse
-  `OPEN` until a publisher says that the zone is ready.
 - **May an abandoned transfer stop the registry publishing?** Rule 5 keeps its history whatever
   `--keep-bytes` says. If that fills the memory, updates get `ERR unsaved` until it expires. Lowering
   `--transfer-time` or removing its secondary doesn't end it sooner, and one that was opened while
@@ -21,10 +17,15 @@
 5. While my transfer is open I can resume it, even after a restart. Its history is never trimmed.
 6. An update is published whole or not at all, and one that was confirmed is never lost.
 7. Only a publisher can change the zone, and only a secondary can read its records.
+8. I'm never sent a zone, or told that I'm current, before the registry has published one.
 
 ## Other rules
 - Each update adds one to the serial, even if it's empty or its lines cancel out. Its lines apply in
   order. A publisher can't choose the serial.
+- A folder is served from its first update on, even if that's empty or only part of a first load,
+  and even if the zone is emptied later. A refused update doesn't count.
+- An earlier release could open a transfer on a folder with no update. There rule 8 comes before
+  rule 5: the transfer stays open, but its `PAGE` gets `ERR unready` until the first update.
 - An update has at most 10,000 lines, a line 4,096 bytes, a record 2,048 bytes after its name, and a
   name 256 records. An update is `large` if the names that it touches hold over about 64 MiB, before
   and after together, counting 32 bytes more for each record.

@@ -10,7 +10,8 @@ checked pages that it can resume. The zone, its history and the open transfers a
 
 Each variable is a list of `name:token`, separated by commas. Give each secondary its own name and a
 random token of 16 bytes or more, with no spaces. There's no TLS, so use a private network or a
-tunnel. After the first run, set `DATA_THERE=1`, or a missing folder is served as an empty zone.
+tunnel. A new folder isn't served until an update has been published in it. After the first run, set
+`DATA_THERE=1`, and the server won't start if its folder is missing.
 
 | Flag | Default | What it sets |
 |-|-|-|
@@ -91,6 +92,7 @@ and then `name ttl TYPE data`. test/registry.py has a whole secondary.
 | `stale serial` | The zone isn't at the update's serial, but at this one |
 | `exists n`, `missing n`, `crowded n` | Record line n adds what's there, removes what isn't, or gives a name too many records |
 | `large` | The update is too large to save, so split it |
+| `unready` | No update has been published in this folder yet, so keep your copy and try later |
 | `gone` | You have no such transfer, so open another |
 | `cursor` | `after` isn't a name that changed in this difference |
 | `unsaved` | Memory or the disk is full, or the disk failed. Nothing changed |
@@ -109,6 +111,8 @@ short of memory for it, so split it.
   version that has it, wherever serials wrap. If the history is trimmed before the transfer is
   saved, it becomes a full copy. You're only found `CURRENT` if you have the newest serial and gave
   no wrong checksum.
+- **A new folder.** Until an update has been published, nobody is offered a transfer, found `CURRENT`
+  or sent a page. Any update that succeeds ends that, and no later change brings it back.
 - **Updates.** A new version is the one before it with just the update's edits made. Apart from its
   size or trouble saving it, an update is refused exactly when it's stale, adds what's there, removes
   what isn't or crowds a name, and then nothing changes.

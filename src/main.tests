@@ -66,6 +66,7 @@ test "a secondary can't change the zone" {
 
 test "a publisher can't open a transfer, and a secondary can't touch another's" {
   with_server(() => {
+    publish([])
     offer = open("ns1")
     sign_in("ns2")
     expect send("ns2", "PAGE {offer.id} .") == "ERR gone"
@@ -274,6 +275,7 @@ test "a transfer resumes at its own serial, after updates and a power failure" {
 
 test "a closed transfer is gone, and closing it again does no harm" {
   with_server(() => {
+    publish([])
     offer = open("ns1")
     for _ in 0..2 { expect send("ns1", "CLOSE {offer.id}") == "OK" }
     expect send("ns1", "PAGE {offer.id} .") == "ERR gone"
@@ -282,6 +284,7 @@ test "a closed transfer is gone, and closing it again does no harm" {
 
 test "a secondary's ninth transfer ends its first, and nobody else's" {
   with_server(() => {
+    publish([])
     sign_in("ns2")
     other = open("ns2")
     offers = List.filled_by(9, _ => open("ns1"))
@@ -293,6 +296,7 @@ test "a secondary's ninth transfer ends its first, and nobody else's" {
 
 test "the ninth transfer still ends the first after a restart with the clock set back" {
   with_server(() => {
+    publish([])
     earlier = List.filled_by(8, _ => open("ns1"))
     power_loss()
     move_clock(-1h)
@@ -345,8 +349,9 @@ test "the full copy is sent once it's smaller by a byte" {
 
 test "a caller that's up to date opens nothing" {
   with_server(() => {
-    expect send("ns1", each("OPEN 0", "OPEN 0 0000000000000000")) == "CURRENT 0 0000000000000000"
-    expect send("ns1", "STATUS") == "OK 0 0000000000000000 0 0 0"
+    publish([])
+    expect send("ns1", each("OPEN 1", "OPEN 1 0000000000000000")) == "CURRENT 1 0000000000000000"
+    expect send("ns1", "STATUS") == "OK 1 0000000000000000 0 0 0"
   })
 }
 
@@ -425,18 +430,20 @@ test "the history of long names keeps to --keep-bytes" {
 
 test "more history than one change may trim is all trimmed at the next turn" {
   with_flags(["--keep-serials", "0"], () => {
+    publish([])
     offer = open("ns1")
     lines = List.filled_by(5_000, i => "+ n{i} 60 NS x")
     publish(lines.map(line => line[..]))
     for line in ["+ a 60 NS x", "+ b 60 NS x"] { publish([line]) }
     expect send("ns1", "CLOSE {offer.id}") == "OK"
     wait(1s)
-    expect send("ns1", "STATUS").ends_with(" 3 0")
+    expect send("ns1", "STATUS").ends_with(" 4 0")
   })
 }
 
 test "a transfer's time isn't extended by fetching its pages, or by a restart" {
   with_flags(["--transfer-time", "1m"], () => {
+    publish([])
     offer = open("ns1")
     wait(30s)
     power_loss()
@@ -451,12 +458,13 @@ test "a transfer's time isn't extended by fetching its pages, or by a restart" {
 
 test "an abandoned transfer expires, and lets its history go" {
   with_flags(["--keep-serials", "0", "--transfer-time", "1m"], () => {
+    publish([])
     offer = open("ns1")
     publish(["+ a 60 NS x"])
     wait(55s)
-    expect oldest_held() == "0"
-    wait(5s)
     expect oldest_held() == "1"
+    wait(5s)
+    expect oldest_held() == "2"
     expect send("ns1", "PAGE {offer.id} .") == "ERR gone"
   })
 }

@@ -4,6 +4,7 @@ part plan_proofs
 import ./differences { Checksum, Difference }
 import ./pages { Page, PageSize }
 import ./records { Name, Record }
+import ./rejection { Rejection }
 import ./serials { Serial, Version }
 import ./sums
 import ./zone { Retention, Zone }
@@ -46,7 +47,7 @@ pub fn choose(
   retention: Retention,
   batch_size: PageSize = pages.max_page_size,
 ) -> Plan {
-  claim if zone.is_valid() { succeeds and result.fits(zone) }
+  claim if zone.is_valid() and zone.is_published() { succeeds and result.fits(zone) }
   claim if succeeds {
     result.target == zone.version
       and result.checksum == zone.summary.checksum
@@ -54,7 +55,7 @@ pub fn choose(
   }
 
   // Nobody is offered a zone, or found up to date with one, before the registry has published it.
-  claim if succeeds { zone.is_published() }
+  claim if not zone.is_published() { fails Rejection.unready }
 
   // The size that it states is the size of what will be sent.
   claim if succeeds and zone.is_valid() { result.size == result.bytes(zone) }
@@ -84,6 +85,7 @@ pub fn choose(
       and (given.checksum is none or given.checksum == zone.summary.checksum)
   }
 
+  if not zone.is_published() { fail Rejection.unready }
   full = full_copy(zone)
   base = base_for(zone, replica else return full, retention) else return full
   difference = Plan { ..full, base }

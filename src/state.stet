@@ -92,16 +92,18 @@ pub fn State.page(self, owner: Secondary, id: Str, after: Name?, max_size: PageS
         == plan.page(@zone, after, max_size).reply(id, u32(plan.target % 4_294_967_296), after)
   }
 
-  claim if succeeds { @zone.is_published() }
+  // Nothing is sent before the first update, though an earlier release may have opened a transfer.
+  claim if own is not none and not @zone.is_published() { fails Rejection.unready }
 
-  // An open transfer's page is only refused if its plan refuses the cursor. So no reply depends on
-  // another secondary's transfers.
+  // Otherwise an open transfer's page is only refused if its plan refuses the cursor. So no reply
+  // depends on another secondary's transfers.
   claim if own is none { fails Rejection.gone }
-  claim if fails and own is some(plan) {
+  claim if fails and own is some(plan) and @zone.is_published() {
     fails Rejection.cursor and plan.page(@zone, after, max_size) fails Rejection.cursor
   }
 
   plan = @transfers.plan(owner, id)
+  if not @zone.is_published() { fail Rejection.unready }
   plan.page(@zone, after, max_size).reply(id, serial_of(plan.target), after)
 }
 
