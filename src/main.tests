@@ -469,6 +469,34 @@ test "an abandoned transfer expires, and lets its history go" {
   })
 }
 
+test "a transfer ends once more than --hold-bytes has been published since its serial" {
+  with_flags(small_limits + ["--hold-bytes", "100000"], () => {
+    publish([])
+    publish(["+ a.example 3600 NS ns1.host.net"])
+    early = open("ns1")
+    expect (early.kind, early.serial, early.size) == ("FULL", "9", 33)
+    for i in 0..10 { publish(["+ b{i}.example 3600 NS ns1.host.net"]) }
+    wait(3s)
+    expect fetch_rest("ns1", early) == [["+ a.example 3600 NS ns1.host.net"]]
+    expect send("ns1", "STATUS").ends_with(" 9 1")
+
+    lines = List.filled_by(10_000, i => "+ n{i}.example 3600 NS ns1.host.net")
+    publish(lines.map(line => line[..]))
+    sign_in("ns2")
+    late = open("ns2")
+    expect (late.kind, late.serial) == ("FULL", "20")
+    wait(3s)
+    expect send("ns1", "PAGE {early.id} .") == "ERR gone"
+    expect send("ns1", "STATUS").ends_with(" 19 1")
+    expect fetch_rest("ns2", late).sum(page => page.size) == 10_011
+
+    restart(small_limits.map(flag => copy flag))
+    sign_in("ns2-later")
+    expect send("ns1", "PAGE {early.id} .") == "ERR gone"
+    expect not fetch("ns2-later", late, ".").is_last
+  })
+}
+
 test "a caller whose history is trimmed while its request waits gets a full copy" {
   with_flags(["--keep-serials", "1"], () => {
     for line in [padding, "+ a 60 NS x"] { publish([line]) }

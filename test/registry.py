@@ -30,14 +30,14 @@ def timed(what):
 
 
 @contextlib.contextmanager
-def running_server(data="data", **variables):
+def running_server(data="data", flags=(), **variables):
     environment = dict(
         os.environ,
         **variables,
         PUBLISHERS=f"registry:{token('registry')}",
         SECONDARIES=",".join(f"{name}:{token(name)}" for name in SECONDARIES),
     )
-    flags = ["--listen", f"127.0.0.1:{PORT}", "--data", data, "--first-serial", str(2**32 - 5)]
+    flags = ["--listen", f"127.0.0.1:{PORT}", "--data", data, "--first-serial", str(2**32 - 5), *flags]
     server = subprocess.Popen([os.environ["PROGRAM"], *flags], env=environment, stdout=subprocess.PIPE)
     try:
         with timed("start"):
@@ -65,6 +65,9 @@ class Caller:
         self.stream.write("\n".join(lines) + "\n")
         self.stream.flush()
         return self.stream.readline().split()
+
+    def update(self, lines):
+        return self.ask(f"UPDATE {self.ask('STATUS')[1]} {len(lines)}", *lines)
 
     def publish(self, zone, lines):
         serial = self.ask("STATUS")[1]
@@ -127,8 +130,12 @@ def longest_name(number):
     return ".".join([f"{number:063}", "b" * 63, "c" * 63, "d" * 61])
 
 
+def record_of(size, number):
+    return f"1 TXT {number:0{size - 6}}"
+
+
 def longest_record(number):
-    return f"1 TXT {number:02042}"
+    return record_of(2048, number)
 
 
 def catch_up_at_size():
@@ -214,7 +221,7 @@ def share_connections(hog, unfinished):
 def refuse_large_updates(name_count, record_size, memory):
     """However much an update touches, and whatever it does there, there's memory enough to refuse it."""
     def edit(sign, name, record):
-        return f"{sign} big{name} 1 TXT {record:0{record_size - 6}}"
+        return f"{sign} big{name} {record_of(record_size, record)}"
 
     # The zone takes under half of this memory, as the store asks.
     with running_server(tempfile.mkdtemp(dir="."), STET_MEMORY=memory):
@@ -228,11 +235,12 @@ def refuse_large_updates(name_count, record_size, memory):
         assert registry.ask("STATUS")[:4] == status[:4]
 
 
-catch_up_at_size()
-with timed("refuse large updates in little memory"):
-    refuse_large_updates(300, 2048, "500M")
-    refuse_large_updates(2500, 240, "500M")
-    refuse_large_updates(4000, 9, "200M")
-with timed("serve the others while one caller hoards connections"):
-    for hog, unfinished in [("ns0", ""), ("ns0", "OPEN"), ("registry", ""), ("registry", "UPDATE 0 1\n")]:
-        share_connections(hog, unfinished)
+if __name__ == "__main__":
+    catch_up_at_size()
+    with timed("refuse large updates in little memory"):
+        refuse_large_updates(300, 2048, "500M")
+        refuse_large_updates(2500, 240, "500M")
+        refuse_large_updates(4000, 9, "200M")
+    with timed("serve the others while one caller hoards connections"):
+        for hog, unfinished in [("ns0", ""), ("ns0", "OPEN"), ("registry", ""), ("registry", "UPDATE 0 1\n")]:
+            share_connections(hog, unfinished)
