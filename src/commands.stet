@@ -15,6 +15,7 @@ const max_update_size = 64 << 20  // The most that the store lets one change wri
 pub data Settings {
   page_size: PageSize,
   retention: Retention,
+  hold_bytes: Size,
   transfer_time: Duration,
   connections_per_caller: Int,
 }

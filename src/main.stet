@@ -31,6 +31,7 @@ data Options is cli.Cli {
   page_size: PageSize = 65_536,  // how many bytes of records fit in a page
   keep_serials: Size = 100_000,  // how many serials back a difference may start
   keep_bytes: Size = 67_108_864,  // roughly how much memory that history may take
+  hold_bytes: Size = 268_435_456,  // how much history may be published while a transfer stays open
   transfer_time: TransferTime = 6h,  // how long a transfer may stay open
   connections_per_caller: ConnectionCount = 64,  // how many each publisher or secondary may have
 }
@@ -43,7 +44,7 @@ fn run_listener(address: net.Address, credentials: Credentials, settings: Settin
     port => Console.line("listening on {address.line_with_port(port)}"),
     connection => talk.handle_connection(edit connection, credentials, settings),
     talk.send_goodbye,
-    background: () => upkeep.run(settings.retention),
+    background: () => upkeep.run(settings.retention, settings.hold_bytes),
   )
   if not has_listened { tasks.quit(1) }
 }
@@ -55,6 +56,7 @@ fn main() {
   settings = Settings {
     page_size: options.page_size,
     retention: Retention { serials: options.keep_serials, bytes: options.keep_bytes },
+    hold_bytes: options.hold_bytes,
     transfer_time: options.transfer_time,
     connections_per_caller: options.connections_per_caller,
   }

@@ -1,4 +1,5 @@
 // These tests run the real main on a simulated network, disk and clock.
+import runtime
 import tasks
 import server/scenarios {
   checkpoint, close, move_clock, power_loss, send_sigterm, set_disk_fault, start, wait, write_bytes,
@@ -494,6 +495,22 @@ test "a transfer ends once more than --hold-bytes has been published since its s
     sign_in("ns2-later")
     expect send("ns1", "PAGE {early.id} .") == "ERR gone"
     expect not fetch("ns2-later", late, ".").is_last
+  })
+}
+
+test "a restart's --hold-bytes applies to the byte to a transfer that's open, even with no room" {
+  with_server(() => {
+    for line in [padding, "+ a 60 NS x"] { publish([line]) }
+    offer = open("ns1", each("OPEN", "OPEN 1"))
+    for _ in 0..2 { publish([]) }  // Each counts for 45 bytes.
+
+    runtime.simulate_memory_shortage(each(false, true))
+    restart(["--hold-bytes", "90"])
+    wait(2s)
+    expect fetch("ns1", offer, ".").is_last
+    restart(["--hold-bytes", "89"])
+    wait(1.1s)
+    expect send("ns1", "PAGE {offer.id} .") == "ERR gone"
   })
 }
 

@@ -113,18 +113,19 @@ fn can_trim(zone: Zone, oldest_needed: Version, retention: Retention) -> Bool {
   zone.oldest < oldest_needed and not zone.retains(zone.oldest, retention)
 }
 
-pub fn State.needs_tidying(self, now: Moment, retention: Retention) -> Bool {
+pub fn State.needs_tidying(self, now: Moment, retention: Retention, _hold_bytes: Size) -> Bool {
   @transfers.any_expired(now) or can_trim(@zone, @oldest_needed(), retention)
 }
 
 // Ends the transfers that have expired, and trims some of the history that's neither retained nor
 // needed by those that are left.
-pub fn State.tidy(edit self, now: Moment, retention: Retention) {
+pub fn State.tidy(edit self, now: Moment, retention: Retention, hold_bytes: Size) {
   claim if (old self).is_valid() { @is_valid() and @zone.continues(old @zone) }
 
-  // It ends the transfers whose time is up, and no others.
+  // It ends the transfers whose time is up or that hold too much history, and no others.
   claim every key: (Text, Text) {
-    (@transfers.plan_under(key) is not none) == (old @transfers).is_live(key, now)
+    (@transfers.plan_under(key) is not none)
+      == (old @transfers).is_live(key, now, old @zone, hold_bytes)
   }
 
   // It never trims a version that a new difference may start at.
@@ -132,7 +133,7 @@ pub fn State.tidy(edit self, now: Moment, retention: Retention) {
     if (old @zone).is_in_window(version, retention) { @zone.holds(version) }
   }
 
-  @transfers.close_expired(now)
+  @transfers.close_expired(now, @zone, hold_bytes)
   oldest_needed = @oldest_needed()
   var rows = 0
   while rows < rows_per_trim and can_trim(@zone, oldest_needed, retention) {

@@ -31,6 +31,7 @@ type Choice { plan: Plan, base: Int?, target: Int }
 type Model {
   first_serial: u32,
   retention: Retention,
+  hold_bytes: Size,
   page_size: pages.PageSize,
   name_count: Int,  // How many of `names` this run draws from. With few, changes often cancel out.
   versions: List<Lines> = [Set()],
@@ -63,6 +64,8 @@ fn names_in(lines: Lines) -> Set<Text> { Set.of(lines.map(line => name_in(line))
 fn Model.newest(self) -> Int { @versions.size - 1 }
 
 fn Model.serial(self, position: Int) -> u32 { u32.wrap(Int(@first_serial) + position) }
+
+fn Model.history_since(self, position: Int) -> Int { @history_sizes[position + 1..].sum() }
 
 // The oldest version that a new difference may start at.
 fn Model.oldest_retained(self) -> Int {
@@ -244,10 +247,17 @@ fn Model.fetch(edit self, edit state: State, index: Int) {
 
 fn Model.pass_a_second(edit self, edit state: State) {
   @now += 1s
-  while state.needs_tidying(@now, @retention) { state.tidy(@now, @retention) }
+  while state.needs_tidying(@now, @retention, @hold_bytes) {
+    state.tidy(@now, @retention, @hold_bytes)
+  }
 
-  now = @now
-  @open.retain(progress => now < progress.expires)
+  // Whatever secondaries do, the operator's two limits bound the history.
+  expect @history_since(state.zone.oldest - Int(@first_serial)) <= @retention.bytes + @hold_bytes
+
+  @open = @open.filter(progress => {
+    @now < progress.expires and @history_since(progress.target) <= @hold_bytes
+  })
+
   wanted = @open.map(progress => progress.first_needed) + [@oldest_retained()]
   @oldest = max(@oldest, wanted.min() else panic("the window is always there"))
   expect serials.serial_of(state.zone.oldest) == @serial(@oldest)
@@ -277,6 +287,7 @@ test "overlapping transfers, updates and trims agree with the model" (
   before_wrap: Short,
   kept: Short,
   kept_bytes: Short?,
+  held_bytes: Short?,
   page_size: Short,
   name_count: NameCount,
 ) {
@@ -284,6 +295,7 @@ test "overlapping transfers, updates and trims agree with the model" (
   var model = Model {
     first_serial: u32.wrap(-before_wrap),
     retention: Retention { serials: kept, bytes: kept_bytes.map(n => n * 80) else (1 << 30) },
+    hold_bytes: held_bytes.map(n => n * 135) else (1 << 30),
     page_size: 1 + 5 * page_size,
     name_count,
   }

@@ -4,6 +4,7 @@ import ./access { Secondary }
 import ./plans { Plan }
 import ./rejection { Rejection }
 import ./serials { Version }
+import ./zone { Zone }
 
 const max_per_secondary = 8
 
@@ -18,8 +19,17 @@ pub fn Transfers.new() -> Transfers { Transfers {} }
 
 pub spec fn Transfers.plan_under(self, key: (Text, Text)) -> Plan? { @open.row(key)?.plan }
 
-pub spec fn Transfers.is_live(self, key: (Text, Text), now: Moment) -> Bool {
-  @open.row(key) is some(transfer) and now < transfer.expires
+pub spec fn Transfers.is_live(
+  self,
+  key: (Text, Text),
+  now: Moment,
+  zone: Zone,
+  hold_bytes: Size,
+) -> Bool {
+  @open.row(key) is some(transfer)
+    and now < transfer.expires
+    and zone.summary_of(transfer.plan.target) is some(stated)
+    and zone.summary.history_written <= stated.history_written + hold_bytes
 }
 
 pub fn Transfers.count(self) -> Size { @open.size() }
@@ -76,9 +86,14 @@ pub fn Transfers.any_expired(self, now: Moment) -> Bool {
   @open.all().values().any(transfer => transfer.expires <= now)
 }
 
-pub fn Transfers.close_expired(edit self, now: Moment) {
+pub fn Transfers.close_expired(edit self, now: Moment, zone: Zone, hold_bytes: Size) {
   claim every key: (Text, Text) {
-    @plan_under(key) == if (old self).is_live(key, now) { (old self).plan_under(key) } else { none }
+    @plan_under(key)
+      == if (old self).is_live(key, now, zone, hold_bytes) {
+        (old self).plan_under(key)
+      } else {
+        none
+      }
   }
 
   for (key, transfer) in @open.all().to_list() {

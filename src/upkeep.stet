@@ -6,17 +6,20 @@ import ./zone { Retention }
 
 const interval = 1s
 
-pub fn run(retention: Retention) {
+pub fn run(retention: Retention, hold_bytes: Size) {
   while tasks.sleep(interval) is :woke {
-    tidy(retention) catch e { Log.line("can't trim the history, and will try again: {e}") }
+    tidy(retention, hold_bytes) catch e {
+      Log.line("can't trim the history, and will try again: {e}")
+    }
   }
 }
 
-fn tidy(retention: Retention) {
-  while not tasks.is_canceled() and database.state().needs_tidying(Clock.now(), retention) {
+fn tidy(retention: Retention, hold_bytes: Size) {
+  while not tasks.is_canceled()
+      and database.state().needs_tidying(Clock.now(), retention, hold_bytes) {
     database.change(rules.no_caller(), (state, tx) => {
       tx.allow_when_full()  // This is what makes room.
-      state.tidy(tx.now, retention)
+      state.tidy(tx.now, retention, hold_bytes)
     })
   }
 }
