@@ -1,11 +1,7 @@
 # Notes
 
 ## Open questions
-- **May an abandoned transfer stop the registry publishing?** Rule 5 keeps its history whatever
-  `--keep-bytes` says. If that fills the memory, updates get `ERR unsaved` until it expires. Lowering
-  `--transfer-time` or removing its secondary doesn't end it sooner, and one that was opened while
-  the clock was years fast stays for years. The alternative is to end the oldest transfer when its
-  history passes a limit.
+None.
 
 ## Rules that must always hold
 1. If I apply a transfer to my copy, I have exactly the zone at the serial that it states, even
@@ -14,7 +10,8 @@
 3. I get the smaller of the difference and the full copy, and the full copy if I'm older than the
    retained history.
 4. A name's records are never split between pages, and I can tell if a page was damaged.
-5. While my transfer is open I can resume it, even after a restart. Its history is never trimmed.
+5. My transfer ends only when I close it, open a ninth, or pass its time or `--hold-bytes`. Until
+   then I can resume it, even after a restart, and its history is never trimmed.
 6. An update is published whole or not at all, and one that was confirmed is never lost.
 7. Only a publisher can change the zone, and only a secondary can read its records.
 8. I'm never sent a zone, or told that I'm current, before the registry has published one.

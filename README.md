@@ -20,12 +20,21 @@ tunnel. A new folder isn't served until an update has been published in it. Afte
 | `--page-size` | 65536 | How many bytes of records fit in a page. A larger name gets a page of its own |
 | `--keep-serials` | 100000 | How many serials back a difference may start |
 | `--keep-bytes` | 67108864 | Roughly how much memory that history may take. Allow for twice this |
+| `--hold-bytes` | 268435456 | How much history may be published after a transfer's serial before it's ended, counted as for `--keep-bytes` |
 | `--transfer-time` | `6h` | How long a transfer may stay open, holding its history |
 | `--connections-per-caller` | 64 | How many connections each publisher or secondary may have at once |
 
 The zone is kept in memory too. A million names with two records each took about 250 MB.
 Updates are refused once three quarters of memory (`STET_MEMORY`) is in use, and the largest update
 needs 200 MB free below that.
+
+**Choosing `--hold-bytes`.** An open transfer keeps history from being trimmed, so history can reach
+`--keep-bytes` plus `--hold-bytes`, and a second's updates more, however many transfers are open.
+Start with three quarters of memory, and take off the zone, the room for your largest update and
+twice `--keep-bytes`. Set `--hold-bytes` to at most half of what's left. The defaults need about
+1.2 GB with an empty zone. For a small zone in 128 MB, `--keep-bytes 1048576 --hold-bytes 8388608`
+works. Keep it above what you publish during your slowest transfer, or that one never finishes.
+If transfers have already filled the memory, restart with a lower value, which applies to them too.
 
 ## An example
 Lines marked `>` are the caller's. The registry publishes three updates:
@@ -79,7 +88,8 @@ and then `name ttl TYPE data`. test/registry.py has a whole secondary.
   once you've applied the last page and its checksum matches. If it doesn't, send a bare `OPEN`.
   Do the same if the checksum after `CURRENT` isn't your copy's.
 - **Resuming.** `after` is `.` for the first page, and then the name on the last line that you
-  applied. You may ask for a page again, on any connection, until the transfer closes or expires.
+  applied. You may ask for a page again, on any connection, until the transfer is closed, or
+  passes `--transfer-time` or `--hold-bytes`.
 - **`digest`** is the SHA-256 of the reply's bytes before `CHECK`, in hex.
 - **`checksum`** covers a whole zone. For each record, take the first 8 bytes of the SHA-256 of
   `name ttl TYPE data` as a big-endian number. Add those modulo 2^64, and write 16 hex digits. If
@@ -118,7 +128,8 @@ short of memory for it, so split it.
   what isn't or crowds a name, and then nothing changes.
 - **History.** No change that the server saves alters the records, size or checksum of a version
   that's still held, trims what an open transfer needs, or alters that transfer's plan. Tidying ends
-  just the expired transfers, and never trims the retained window.
+  just the transfers that have passed their time or `--hold-bytes`, and never trims the retained
+  window.
 - **Access.** Publishing is only reached with a publisher's role, and pages with a secondary's. A
   page or its refusal depends on no other secondary's transfers, and opening or closing a transfer
   ends none of theirs.
@@ -133,11 +144,12 @@ needs, or move the zone back.
 **Only tested:**
 - parsing, checking tokens, and that src/commands.stet passes each request on as it came
 - the text of replies, including digests and an error's line number
-- that a checksum is the sum described above, and how `--keep-bytes` counts history
+- that a checksum is the sum described above, and how `--keep-bytes` and `--hold-bytes` count history
 - which updates are too `large`
 - that a caller keeps to `--connections-per-caller`
 - that pages keep to `--page-size`, and which transfer a ninth one closes
-- that expiry and trimming do happen, and on time, and that an update ends nobody's transfer
+- that tidying does happen, on time and with memory full, and that an update itself ends nobody's
+  transfer
 - surviving crashes and bad disks
 
 The tests compare random histories with a plain model, simulate faults and races, and run the built

@@ -113,8 +113,8 @@ fn can_trim(zone: Zone, oldest_needed: Version, retention: Retention) -> Bool {
   zone.oldest < oldest_needed and not zone.retains(zone.oldest, retention)
 }
 
-pub fn State.needs_tidying(self, now: Moment, retention: Retention, _hold_bytes: Size) -> Bool {
-  @transfers.any_expired(now) or can_trim(@zone, @oldest_needed(), retention)
+pub fn State.needs_tidying(self, now: Moment, retention: Retention, hold_bytes: Size) -> Bool {
+  @transfers.any_expired(now, @zone, hold_bytes) or can_trim(@zone, @oldest_needed(), retention)
 }
 
 // Ends the transfers that have expired, and trims some of the history that's neither retained nor

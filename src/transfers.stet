@@ -10,6 +10,19 @@ const max_per_secondary = 8
 
 data Transfer { plan: Plan, expires: Moment }
 
+spec fn Transfer.is_live(self, now: Moment, zone: Zone, hold_bytes: Size) -> Bool {
+  now < @expires
+    and zone.summary_of(@plan.target) is some(stated)
+    and zone.summary.history_written <= stated.history_written + hold_bytes
+}
+
+// A transfer expires when its time is up, or when too much has been published since its serial.
+fn Transfer.has_expired(self, now: Moment, zone: Zone, hold_bytes: Size) -> Bool {
+  claim result == not @is_live(now, zone, hold_bytes)
+
+  @expires <= now or zone.history_since(@plan.target) > hold_bytes
+}
+
 // The key is the secondary's name and the transfer's id. Ids sort by when they were made.
 pub type Transfers { open: store.Table<(Text, Text), Transfer> = store.Table() }
 
@@ -26,10 +39,7 @@ pub spec fn Transfers.is_live(
   zone: Zone,
   hold_bytes: Size,
 ) -> Bool {
-  @open.row(key) is some(transfer)
-    and now < transfer.expires
-    and zone.summary_of(transfer.plan.target) is some(stated)
-    and zone.summary.history_written <= stated.history_written + hold_bytes
+  @open.row(key) is some(transfer) and transfer.is_live(now, zone, hold_bytes)
 }
 
 pub fn Transfers.count(self) -> Size { @open.size() }
@@ -82,8 +92,8 @@ pub fn Transfers.oldest_needed(self) -> Version? {
   @open.all().values().map(transfer => transfer.plan.oldest_needed()).min()
 }
 
-pub fn Transfers.any_expired(self, now: Moment) -> Bool {
-  @open.all().values().any(transfer => transfer.expires <= now)
+pub fn Transfers.any_expired(self, now: Moment, zone: Zone, hold_bytes: Size) -> Bool {
+  @open.all().values().any(transfer => transfer.has_expired(now, zone, hold_bytes))
 }
 
 pub fn Transfers.close_expired(edit self, now: Moment, zone: Zone, hold_bytes: Size) {
@@ -97,6 +107,6 @@ pub fn Transfers.close_expired(edit self, now: Moment, zone: Zone, hold_bytes: S
   }
 
   for (key, transfer) in @open.all().to_list() {
-    if transfer.expires <= now { @open.remove(key) }
+    if transfer.has_expired(now, zone, hold_bytes) { @open.remove(key) }
   }
 }

@@ -90,6 +90,11 @@ pub fn Zone.summary_at(self, version: Version) -> Summary {
   @past_summaries.get(version) else panic("each version that's held has a summary")
 }
 
+// Roughly the memory taken by the history of the updates after this version.
+pub fn Zone.history_since(self, version: Version) -> Int {
+  @summary.history_written - @summary_at(version).history_written
+}
+
 // Whether a new difference may start at this version. Older history may be held for a transfer
 // that's open, but it isn't offered, or callers could take turns to hold it forever.
 pub fn Zone.retains(self, version: Version, retention: Retention) -> Bool {
@@ -97,7 +102,7 @@ pub fn Zone.retains(self, version: Version, retention: Retention) -> Bool {
 
   @holds(version)
     and @version - version <= retention.serials
-    and @summary.history_written - @summary_at(version).history_written <= retention.bytes
+    and @history_since(version) <= retention.bytes
 }
 
 fn Zone.records_now(self, name: Name) -> List<Record> { @names.get(name)?.records else [] }
