@@ -4,7 +4,7 @@ import tempfile
 import time
 
 from abandoned import HOLD, abandon_a_transfer, is_gone, replace_all, small_server
-from registry import Caller, timed
+from registry import Caller, record_of, running_server, timed
 
 UNSAVED = ["ERR", "unsaved"]
 
@@ -27,5 +27,21 @@ def recover_by_a_restart():
         assert reply[0] == "OK", reply
 
 
+def refuse_and_split():
+    with running_server(tempfile.mkdtemp(dir="."), STET_MEMORY="128M"):
+        registry = Caller("registry")
+        for n in range(60):
+            registry.publish(set(), [f"+ name{n} {record_of(2000, i)}" for i in range(255)])
+        status = registry.ask("STATUS")
+        lines = [f"+ name{n} {record_of(2000, 255)}" for n in range(60)]
+        reply = registry.update(lines)
+        if reply == UNSAVED:
+            assert registry.ask("STATUS") == status
+            reply = registry.update(lines[:20])
+        assert reply == ["OK", str(int(status[1]) + 1)], reply
+
+
+with timed("refuse an update that doesn't fit, and take a third of it"):
+    refuse_and_split()
 with timed("free a full memory with --hold-bytes"):
     recover_by_a_restart()
