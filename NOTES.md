@@ -26,6 +26,9 @@ None.
 - An update has at most 10,000 lines, a line 4,096 bytes, a record 2,048 bytes after its name, and a
   name 256 records. An update is `large` if the names that it touches hold over about 64 MiB, before
   and after together, counting 32 bytes more for each record.
+- An update or an `OPEN` that there isn't memory for gets `ERR unsaved`, and its connection goes on.
+  Such an update's lines may not have been checked against the zone, but a stale one is still stale.
+  If memory runs out once the saving has begun, the reply is `ERR unconfirmed`.
 - A name has letters, digits, `-`, `_` and `*`, within DNS's lengths. Its case and a final dot are
   ignored. Names aren't checked against an origin.
 - Records are compared byte for byte, so a new TTL is a removal and an addition. A TTL has no

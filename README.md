@@ -105,11 +105,10 @@ and then `name ttl TYPE data`. test/registry.py has a whole secondary.
 | `unready` | No update has been published in this folder yet, so keep your copy and try later |
 | `gone` | You have no such transfer, so open another |
 | `cursor` | `after` isn't a name that changed in this difference |
-| `unsaved` | Memory or the disk is full, or the disk failed. Nothing changed |
+| `unsaved` | There isn't enough memory for it, or the disk is full or failed. Nothing changed. Splitting an update may help |
 | `unconfirmed` | It may have been saved. Sending the same update again can't apply it twice |
 
-An update that gets no reply may have been saved too. If that keeps happening, the server may be
-short of memory for it, so split it.
+An update that gets no reply, as when the server is killed, may have been saved too.
 
 ## What's proved
 - **Transfers.** Fetch a transfer's pages in turn, with any updates and trims between them and any
@@ -145,7 +144,7 @@ needs, or move the zone back.
 - parsing, checking tokens, and that src/commands.stet passes each request on as it came
 - the text of replies, including digests and an error's line number
 - that a checksum is the sum described above, and how `--keep-bytes` and `--hold-bytes` count history
-- which updates are too `large`
+- which updates are too `large`, and that running out of memory for one gets a true reply
 - that a caller keeps to `--connections-per-caller`
 - that pages keep to `--page-size`, and which transfer a ninth one closes
 - that tidying does happen, on time and with memory full, and that an update itself ends nobody's
@@ -153,4 +152,4 @@ needs, or move the zone back.
 - surviving crashes and bad disks
 
 The tests compare random histories with a plain model, simulate faults and races, and run the built
-server with 100,000 names.
+server with 100,000 names, and with its memory full.

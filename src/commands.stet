@@ -1,10 +1,12 @@
 // Carries out each request, and returns its reply. A change only gets one once it's on disk.
 import cores
+import tasks
 import server/rules
 import ./access { Publisher, Secondary }
+import ./inbox { Inbox }
 import ./pages { PageSize }
 import ./plans { Plan, Replica }
-import ./records { Edit, Name }
+import ./records { Name }
 import ./rejection { Rejection }
 import ./serials { serial_of, Serial }
 import ./state { database }
@@ -27,32 +29,46 @@ pub fn status() -> Text {
   "OK {contents} {serial_of(zone.oldest)} {state.transfers.count()}\n"
 }
 
-pub fn update(_publisher: Publisher, base: Serial, edits: [Edit]) -> Text {
-  database.change(rules.no_caller(), (state, _) => {
-    // The store would only refuse a large update once it was all in memory. One that has already
-    // been applied has to be called stale, or its publisher would split it and send it again.
-    if base == state.zone.serial() and state.zone.touches_more_than(edits, max_update_size) {
-      fail Rejection.large
+// This and `open` may need more memory than there is. Each is isolated, so that running out fails
+// it with a StopReport, and doesn't end the connection.
+pub fn update(_publisher: Publisher, base: Serial, inbox: Inbox) -> Text {
+  tasks.isolated(() => {
+    edits = inbox.edits() else {
+      serial = database.state().zone.serial()
+      if base != serial { fail Rejection.stale(serial) }
+      Log.line("can't save a change: there isn't enough memory for its lines")
+      fail Rejection.unsaved
     }
 
-    state.zone.publish(base, edits)
-    "OK {state.zone.serial()}\n"
+    database.change(rules.no_caller(), (state, _) => {
+      // The store would only refuse a large update once it was all in memory. One that has already
+      // been applied has to be called stale, or its publisher would split it and send it again.
+      if base == state.zone.serial() and state.zone.touches_more_than(edits, max_update_size) {
+        fail Rejection.large
+      }
+
+      state.zone.publish(base, edits)
+      "OK {state.zone.serial()}\n"
+    })
   })
 }
 
 pub fn open(secondary: Secondary, replica: Replica?, settings: Settings) -> Text {
-  // Measuring a difference can take a while, so it's done on a snapshot, where nobody waits for it.
-  snapshot = database.state()
-  chosen = cores.compute(() => plans.choose(snapshot.zone, replica, settings.retention))
-    else fail Rejection.busy
-  if chosen.is_up_to_date() { return "CURRENT {describe_target(chosen)}\n" }
+  tasks.isolated(() => {
+    // Measuring a difference can take a while, so it's done on a snapshot, where nobody waits for
+    // it.
+    snapshot = database.state()
+    chosen = cores.compute(() => plans.choose(snapshot.zone, replica, settings.retention))
+      else fail Rejection.busy
+    if chosen.is_up_to_date() { return "CURRENT {describe_target(chosen)}\n" }
 
-  database.change(rules.no_caller(), (state, tx) => {
-    tx.allow_when_full()  // A zone that can't grow can still be copied.
-    id = tx.new_id()
-    plan = state.open_transfer(secondary, id, chosen, tx.now + settings.transfer_time)
-    kind = if plan.base is none { "FULL" } else { "DIFF" }
-    "{kind} {id} {describe_target(plan)} {plan.size}\n"
+    database.change(rules.no_caller(), (state, tx) => {
+      tx.allow_when_full()  // A zone that can't grow can still be copied.
+      id = tx.new_id()
+      plan = state.open_transfer(secondary, id, chosen, tx.now + settings.transfer_time)
+      kind = if plan.base is none { "FULL" } else { "DIFF" }
+      "{kind} {id} {describe_target(plan)} {plan.size}\n"
+    })
   })
 }
 

@@ -141,6 +141,22 @@ test "a refused update changes nothing" {
   })
 }
 
+test "an update whose lines there's no memory for is still read to its end, and answered" {
+  with_server(() => {
+    lines = List.filled_by(100, i => "+ n{i} 60 NS x").join("\n")
+    runtime.simulate_memory_shortage(true)
+    expect send("registry", "UPDATE 0 100\n{lines}") == "ERR unsaved"
+    expect send("registry", "UPDATE 7 100\n{lines}") == "ERR stale 0"
+    expect send("registry", "STATUS") == "OK 0 0000000000000000 0 0 0"
+    sign_in("registry-other")
+    expect send("registry-other", "UPDATE 0 101\n{lines}\nSTATUS") == "ERR syntax"
+
+    runtime.simulate_memory_shortage(false)
+    expect send("registry", "UPDATE 0 101\n{lines}\n+ n50 60 NS x") == "ERR exists 101"
+    expect send("registry", "UPDATE 0 100\n{lines}") == "OK 1"
+  })
+}
+
 test "a bad line closes the connection, and the lines after it aren't run" {
   with_server(() => {
     bad = each("HELLO", "UPDATE 4294967296 0", "UPDATE 0 10001", "UPDATE 0 1", "x".repeat(4_097))

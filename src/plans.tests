@@ -1,7 +1,8 @@
 import ./records
 
 fn Zone.update(edit self, lines: [Str]) {
-  @publish(@serial(), lines.map(line => records.parse_edit(line) else panic("a bad edit")))
+  edits = lines.map(line => records.parse_edit(line) else panic("a bad edit"))
+  @publish(@serial(), edits.map(change => change))
 }
 
 test "a difference keeps its order when its names change again and older history is trimmed" {

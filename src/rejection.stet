@@ -10,6 +10,7 @@ pub type Rejection =
   | missing(line: Int)  // An update removes a record that isn't there.
   | crowded(line: Int)  // An update gives a name too many records.
   | large  // An update touches more than one change may write.
+  | unsaved  // There isn't the memory or the disk for a change.
   | unready  // No update has been published yet, so there's no zone to copy.
   | gone  // The caller has no open transfer with that id.
   | cursor  // A page can't begin after that name, since it has no place in the difference.
@@ -24,6 +25,7 @@ pub fn Rejection.reply(self) -> Text {
     :missing(line) => "ERR missing {line}\n"
     :crowded(line) => "ERR crowded {line}\n"
     :large => "ERR large\n"
+    :unsaved => "ERR unsaved\n"
     :unready => "ERR unready\n"
     :gone => "ERR gone\n"
     :cursor => "ERR cursor\n"

@@ -95,7 +95,7 @@ fn Model.publish(edit self, edit state: State, flips: [Text]) {
     edits.push(records.parse_edit("{sign} {line}") else panic("a bad edit"))
   }
 
-  state.zone.publish(@serial(@newest()), edits)
+  state.zone.publish(@serial(@newest()), edits.map(change => change))
   expect (state.zone.summary.size, state.zone.summary.checksum)
     == (size_of(lines), checksum_of(lines))
 

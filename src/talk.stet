@@ -1,10 +1,12 @@
 // Handles one connection: it signs the caller in, and then reads and answers each request.
 import error
 import net
+import tasks
 import server/listener
 import server/slots
 import ./access { Caller, Credentials }
 import ./commands { Settings }
+import ./inbox { Inbox }
 import ./protocol { EditCount }
 import ./records { Edit }
 import ./rejection { Rejection }
@@ -52,6 +54,10 @@ fn serve(edit connection: listener.Connection, caller: Caller, settings: Setting
           Log.line("can't save a change: {failure}")
           reply_to_failure(failure)
         }
+        tasks.StopReport(report) => {
+          Log.line("can't save a change: {report}")
+          reply_to_lost_change(may_be_saved: report.had_side_effect)
+        }
       }
     }
 
@@ -61,7 +67,11 @@ fn serve(edit connection: listener.Connection, caller: Caller, settings: Setting
 
 fn reply_to_failure(failure: error.Error) -> Text {
   if failure.status == 413 { return Rejection.large.reply() }  // The store counts names too.
-  if failure.had_no_effect() { "ERR unsaved\n" } else { "ERR unconfirmed\n" }
+  reply_to_lost_change(may_be_saved: not failure.had_no_effect())
+}
+
+fn reply_to_lost_change(may_be_saved: Bool) -> Text {
+  if may_be_saved { "ERR unconfirmed\n" } else { Rejection.unsaved.reply() }
 }
 
 fn sign_in(edit connection: listener.Connection, credentials: Credentials) -> Caller {
@@ -86,13 +96,19 @@ fn read_line(edit connection: listener.Connection) -> Text {
   connection.read_line(protocol.max_line_size).into_text() else fail Rejection.syntax
 }
 
-fn read_edits(edit connection: listener.Connection, count: EditCount) -> List<Edit> {
-  var edits = List<Edit>()
-  for _ in 0..count {
-    edits.push(records.parse_edit(read_line(edit connection)) else fail Rejection.syntax)
+// Reads all of the lines even if they don't fit, so that the next request can follow them.
+fn read_edits(edit connection: listener.Connection, count: EditCount) -> Inbox {
+  var received = Inbox.new()
+  for first in 0..count by inbox.batch_size {
+    var batch = List<Edit>()
+    for _ in first..min(first + inbox.batch_size, count) {
+      batch.push(records.parse_edit(read_line(edit connection)) else fail Rejection.syntax)
+    }
+
+    received.add(batch)
   }
 
-  edits
+  received
 }
 
 // The listener calls this whenever a connection ends, unless handle_connection returned normally.

@@ -308,7 +308,7 @@ pub fn Zone.difference_page(
 
 // Whether the records of the names that these edits touch take over `limit` bytes, before and after
 // together. Publishing would copy them all, but this holds one name's at a time.
-pub fn Zone.touches_more_than(self, edits: [Edit], limit: Size) -> Bool {
+pub fn Zone.touches_more_than(self, edits: [read Edit], limit: Size) -> Bool {
   var size = edits.sum(change => change.growth())
   for name in Set.of(edits.map(change => change.name)) {
     size += 2 * @records_now(name).sum(record => footprint(record))
@@ -319,7 +319,7 @@ pub fn Zone.touches_more_than(self, edits: [Edit], limit: Size) -> Bool {
 }
 
 // Makes the edits in order, as one new version. `base` is the serial that they were written for.
-pub fn Zone.publish(edit self, base: Serial, edits: [Edit]) {
+pub fn Zone.publish(edit self, base: Serial, edits: [read Edit]) {
   claim if succeeds { @version == old @version + 1 and @oldest == old @oldest }
   claim if succeeds and (old self).is_valid() { @is_valid() }
   claim if succeeds { @is_published() }
@@ -413,7 +413,7 @@ fn Zone.set_records(edit self, name: Name, records: List<Record>) {
 }
 
 // Returns the records that the edits would leave under each name that they mention.
-fn Zone.edited_names(self, edits: [Edit]) -> Map<Name, List<Record>> {
+fn Zone.edited_names(self, edits: [read Edit]) -> Map<Name, List<Record>> {
   claim if succeeds and @is_valid() {
     every _, records in result { has_no_repeats(records) }
   }

@@ -3,7 +3,7 @@ fn zone_after(updates: [Str]) -> Zone {
   var zone = Zone.new()
   for update in updates {
     edits = update.split(',').map(line => records.parse_edit(line.trim()) else panic("a bad edit"))
-    zone.publish(zone.serial(), edits)
+    zone.publish(zone.serial(), edits.map(change => change))
   }
 
   zone
@@ -47,8 +47,8 @@ test "an update's size is its names' records, before and after" {
   edits = lines.map(line => records.parse_edit(line) else panic("a bad edit"))
   (before, after) = (["1 NS x", "1 NS yy", "1 NS x"], ["1 NS yy", "1 NS zzz", "1 NS x"])
   size = before.sum(record => record.size + 32) + after.sum(record => record.size + 32)
-  expect not zone.touches_more_than(edits, size)
-  expect zone.touches_more_than(edits, size - 1)
+  expect not zone.touches_more_than(edits.map(change => change), size)
+  expect zone.touches_more_than(edits.map(change => change), size - 1)
 }
 
 test "trimming frees the history, and leaves later versions as they were" {
@@ -86,7 +86,7 @@ test "history is counted as no less than it holds, nor far more" (updates: List<
       records.parse_edit(line) else panic("a bad edit")
     })
 
-    zone.publish(zone.serial(), edits) catch Rejection.crowded(_) {}
+    zone.publish(zone.serial(), edits.map(change => change)) catch Rejection.crowded(_) {}
     expect zone.history_held() <= zone.summary.history_written <= 2 * zone.history_held()
   }
 }

@@ -186,21 +186,21 @@ pub proof fn places_are_kept(
 }
 
 // Whether a name would have a record after these edits. The last edit to mention it decides.
-pub spec fn Zone.would_have(self, edits: [Edit], name: Name, record: Record) -> Bool {
+pub spec fn Zone.would_have(self, edits: [read Edit], name: Name, record: Record) -> Bool {
   last = edits.last() else return @has_now(name).has(record)
   if last.name == name and last.record == record { return last.action is :add }
   @would_have(edits[..edits.size - 1], name, record)
 }
 
 // How many records a name would have after these edits, if each of them is allowed.
-spec fn Zone.would_count(self, edits: [Edit], name: Name) -> Int {
+spec fn Zone.would_count(self, edits: [read Edit], name: Name) -> Int {
   last = edits.last() else return @has_now(name).size
   step = if last.name != name { 0 } else if last.action is :add { 1 } else { -1 }
   @would_count(edits[..edits.size - 1], name) + step
 }
 
 // Whether an edit may follow the `earlier` ones of its update.
-pub spec fn Zone.allows(self, earlier: [Edit], change: Edit) -> Bool {
+pub spec fn Zone.allows(self, earlier: [read Edit], change: Edit) -> Bool {
   is_there = @would_have(earlier, change.name, change.record)
   match change.action {
     :add => not is_there and @would_count(earlier, change.name) < 256
