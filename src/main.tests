@@ -18,6 +18,37 @@ fn with_flags(flags: [Str], scenario: fn()) {
 
 fn with_server(scenario: fn()) { with_flags([], scenario) }
 
+// ## Tokens
+
+// Runs the server with these two lists, and returns what it says as it refuses to start.
+fn refusal(publishers: Str, secondaries: Str) -> Text {
+  var message = ""
+  variables = ["PUBLISHERS={publishers}", "SECONDARIES={secondaries}"]
+  scenarios.run(main, autostart: false, settings: variables.map(setting => setting[..]), () => {
+    server = scenarios.start_command("--listen 127.0.0.1:8090")
+    expect server.wait_for_exit(5s) == 2
+    expect server.stdout().is_empty()
+    expect scenarios.count_files_containing("") == 0
+    message = server.stderr()
+  })
+
+  message
+}
+
+test "the server won't start with a token that's short, has a space or is in both lists" {
+  (publishers, secondaries, reason) = each(
+    ("registry:0123456789abcde", "ns1:0123456789abcdefg", "PUBLISHERS: a token is under 16 bytes"),
+    ("registry:0123456789abcdef", "ns1:0123456789 abcdefgh", "SECONDARIES: a token has a space"),
+    (
+      "registry:0123456789abcdef",
+      "ns1:0123456789abcdef",
+      "PUBLISHERS: a token is also in SECONDARIES",
+    ),
+  )
+  message = refusal(publishers, secondaries)
+  expect message.contains(reason) and not message.contains("0123456789")
+}
+
 // ## Signing in
 
 test "a caller without the right token for its role is turned away" {
