@@ -49,6 +49,47 @@ test "the server won't start with a token that's short, has a space or is in bot
   expect message.contains(reason) and not message.contains("0123456789")
 }
 
+type ListForm = pairs | json
+
+// A list of tokens for the caller "a name", in which `token` comes before or after a good one.
+fn token_list(form: ListForm, token: Str, good: Str, is_first: Bool) -> Text {
+  tokens = if is_first { [token, good] } else { [good, token] }
+  match form {
+    :pairs => tokens.map(it => "a name:{it}").join(",")
+    :json => "\{{tokens.map(it => "\"{it.replace("z", `\u007a`)}\": \"a name\"").join(", ")}}"
+  }
+}
+
+test "wherever a token is listed, it's refused unless it's safe, and else signs in to just its role" {
+  (token, is_safe) = each(
+    ("zq", false),
+    ("zq3456789012345", false),
+    ("zq34567890123456", true),
+    ("zq:4567890123456", true),
+    ("zqééééééé", true),
+    ("zq345678 90123456", false),
+    ("zq34567890123456 ", false),
+    ("zq-of-the-other-role", false),
+  )
+  own = token_list(each(ListForm.all), token, "zq-of-the-same-role", is_first: each(true, false))
+  other = "b:zq-of-the-other-role"
+  (variable, publishers, secondaries, role, other_role) = each(
+    ("PUBLISHERS", own[..], other, "publisher", "secondary"),
+    ("SECONDARIES", other, own[..], "secondary", "publisher"),
+  )
+  if not is_safe {
+    message = refusal(publishers, secondaries)
+    expect message.contains(variable) and not message.contains("zq")
+    return
+  }
+
+  variables = ["PUBLISHERS={publishers}", "SECONDARIES={secondaries}", "--listen", "127.0.0.1:8090"]
+  scenarios.run(main, settings: variables.map(setting => setting[..]), () => {
+    expect send("caller", "AUTH {role} {token}") == "OK"
+    expect send("stranger", "AUTH {other_role} {token}") == "ERR denied"
+  })
+}
+
 // ## Signing in
 
 test "a caller without the right token for its role is turned away" {
