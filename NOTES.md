@@ -52,5 +52,6 @@ None.
 - Connections are counted by role and name, so machines that share a name share its limit. One that
   was lost counts until it times out. Several callers together can still fill the server.
 - Guesses at a token are only slowed if they're under 16 bytes and come from a public address.
+- A list of tokens may also be a JSON object from each token to its name, under the same checks.
 - A caller may be silent for 10 seconds before it signs in, and for five minutes after. A request
   has two minutes to arrive.

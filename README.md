@@ -9,8 +9,10 @@ checked pages that it can resume. The zone, its history and the open transfers a
       tmp/main --listen 127.0.0.1:5353
 
 Each variable is a list of `name:token`, separated by commas. Give each secondary its own name and a
-random token of 16 bytes or more, with no spaces. There's no TLS, so use a private network or a
-tunnel. A new folder isn't served until an update has been published in it. After the first run, set
+random token. The server exits with status 2 if a token is under 16 bytes, has a space or is in both
+lists. There's no TLS, so use a private network or a tunnel.
+
+A new folder isn't served until an update has been published in it. After the first run, set
 `DATA_THERE=1`, and the server won't start if its folder is missing.
 
 | Flag | Default | What it sets |
@@ -141,7 +143,7 @@ the server's own changes led to. Nothing checks a folder that was altered by oth
 needs, or move the zone back.
 
 **Only tested:**
-- parsing, checking tokens, and that src/commands.stet passes each request on as it came
+- parsing, checking tokens at startup and at sign-in, and that src/commands.stet passes each request on as it came
 - the text of replies, including digests and an error's line number
 - that a checksum is the sum described above, and how `--keep-bytes` and `--hold-bytes` count history
 - which updates are too `large`, and that running out of memory for one gets a true reply

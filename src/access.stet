@@ -1,8 +1,12 @@
 // Who may do what. Publishers change the zone, and secondaries copy it.
+import json
 import net
+import settings
 import server/auth_throttle
 import server/config
 import ./rejection { Rejection }
+
+const min_token_size = 16
 
 pub type Role = publisher | secondary
 
@@ -15,11 +19,39 @@ pub check Caller { role: Role, name: Text }
 pub check Publisher {}
 pub check Secondary { pub name: Text }
 
+// Fails if a token is unsafe or useless. The failure never shows the token.
 pub fn read_credentials() -> Credentials {
-  Credentials {
-    publishers: config.tokens_from_env("PUBLISHERS"),
-    secondaries: config.tokens_from_env("SECONDARIES"),
+  publishers = read_tokens("PUBLISHERS")
+  secondaries = read_tokens("SECONDARIES")
+  if publishers.overlaps(secondaries) {
+    fail config.invalid("PUBLISHERS", "a token is also in SECONDARIES, whose holder could publish")
   }
+
+  Credentials { publishers, secondaries }
+}
+
+fn read_tokens(variable: Literal) -> config.Tokens {
+  tokens = config.tokens_from_env(variable)
+
+  // That only keeps their hashes, so the variable is read again for their text.
+  list = settings.secret(variable) else panic("the tokens were read from it")
+  for token in tokens_in(list.expose()) {
+    if token.size < min_token_size {
+      fail config.invalid(variable, "a token is under {min_token_size} bytes, so it can be guessed")
+    }
+
+    if token.has(' ') {
+      fail config.invalid(variable, "a token has a space, so it can't sign in")
+    }
+  }
+
+  tokens
+}
+
+// `config` takes either `name:token` pairs, or a JSON object that maps each token to a name.
+fn tokens_in(list: Str) -> List<Text> {
+  if json.try_decode<Map<Text, Text>>(list) is some(names) { return names.keys() }
+  list.split(',').map(pair => copy (pair.cut(':').1 else ""))
 }
 
 pub fn Credentials.sign_in(self, socket: net.Conn, role: Role, token: Str) -> Caller {
