@@ -110,9 +110,13 @@ and then `name ttl TYPE data`. test/registry.py has a whole secondary.
 | `unsaved` | There isn't enough memory for it, or the disk is full or failed. Nothing changed. Splitting an update may help |
 | `unconfirmed` | It may have been saved. Sending the same update again can't apply it twice |
 
-An update that gets no reply, as when the server is killed, may have been saved too.
+An update that gets no reply, as when the server is killed, may have been saved too. A `PAGE` that
+there isn't memory for closes its connection, and can be asked for again on another.
 
 ## What's proved
+- **A new folder.** Until an update has been published, nobody is offered a transfer, found `CURRENT`
+  or sent a page. Any update that succeeds ends that, and no later change brings it back. The next
+  two points apply from then on.
 - **Transfers.** Fetch a transfer's pages in turn, with any updates and trims between them and any
   page sizes. The last page comes, and applying them gives exactly the zone at the transfer's
   serial. No name comes twice, so its records are never split, and no line is needless or repeated.
@@ -122,8 +126,6 @@ An update that gets no reply, as when the server is killed, may have been saved 
   version that has it, wherever serials wrap. If the history is trimmed before the transfer is
   saved, it becomes a full copy. You're only found `CURRENT` if you have the newest serial and gave
   no wrong checksum.
-- **A new folder.** Until an update has been published, nobody is offered a transfer, found `CURRENT`
-  or sent a page. Any update that succeeds ends that, and no later change brings it back.
 - **Updates.** A new version is the one before it with just the update's edits made. Apart from its
   size or trouble saving it, an update is refused exactly when it's stale, adds what's there, removes
   what isn't or crowds a name, and then nothing changes.
@@ -143,7 +145,8 @@ the server's own changes led to. Nothing checks a folder that was altered by oth
 needs, or move the zone back.
 
 **Only tested:**
-- parsing, checking tokens at startup and at sign-in, and that src/commands.stet passes each request on as it came
+- parsing, and checking tokens at startup and at sign-in
+- that src/inbox.stet and src/commands.stet pass each request on as it came
 - the text of replies, including digests and an error's line number
 - that a checksum is the sum described above, and how `--keep-bytes` and `--hold-bytes` count history
 - which updates are too `large`, and that running out of memory for one gets a true reply
