@@ -12,9 +12,12 @@ None.
 4. A name's records are never split between pages, and I can tell if a page was damaged.
 5. My transfer ends only when I close it, open a ninth, or pass its time or `--hold-bytes`. Until
    then I can resume it, even after a restart, and its history is never trimmed.
-6. An update is published whole or not at all, and one that was confirmed is never lost.
+6. An update or a release is published whole or not at all, even if the server is killed or runs
+   out of memory midway. No secondary ever sees part of one, and a confirmed one is never lost.
 7. Only a publisher can change the zone, and only a secondary can read its records.
 8. I'm never sent a zone, or told that I'm current, before the registry has published one.
+9. After a release, the zone is exactly the records that I sent, and a difference across it has only
+   lines that really changed.
 
 ## Other rules
 - Each update adds one to the serial, even if it's empty or its lines cancel out. Its lines apply in
@@ -29,6 +32,17 @@ None.
 - An update or an `OPEN` that there isn't memory for gets `ERR unsaved`, and its connection goes on.
   Such an update's lines may not have been checked against the zone, but a stale one is still stale.
   If memory runs out once the saving has begun, the reply is `ERR unconfirmed`.
+- A release counts as one update in every rule, but is never `large`. Only the names whose records
+  it changes add history. Secondaries are answered from the old zone while it's under way.
+- There's one draft, which any publisher with its id may use. It survives restarts, and secondaries
+  and `STATUS` see nothing of it. Ending it works even when memory is full.
+- A draft's time runs from its `BEGIN`, and is fixed then, as a transfer's is. A release that has
+  passed its checks is finished even if that time runs out meanwhile.
+- A part has an update's limits, so it's `large` by the same measure, taken on the draft's records.
+  Its checks go in the order `gone`, `offset`, `large`, and then line by line. One whose lines there
+  isn't memory for is still `gone`, or at the wrong `offset`, before it's `unsaved`.
+- Publishers' requests other than `STATUS` take turns. After a release that failed or was killed,
+  they wait until its work has been undone, and an update or a release is `unsaved` if it can't be.
 - A name has letters, digits, `-`, `_` and `*`, within DNS's lengths. Its case and a final dot are
   ignored. Names aren't checked against an origin.
 - Records are compared byte for byte, so a new TTL is a removal and an addition. A TTL has no
