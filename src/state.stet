@@ -114,7 +114,9 @@ fn can_trim(zone: Zone, oldest_needed: Version, retention: Retention) -> Bool {
 }
 
 pub fn State.needs_tidying(self, now: Moment, retention: Retention, hold_bytes: Size) -> Bool {
-  @transfers.any_expired(now, @zone, hold_bytes) or can_trim(@zone, @oldest_needed(), retention)
+  @transfers.any_expired(now, @zone, hold_bytes)
+    or @zone.has_forgotten_rows()
+    or can_trim(@zone, @oldest_needed(), retention)
 }
 
 // Ends the transfers that have expired, and trims some of the history that's neither retained nor
@@ -135,7 +137,7 @@ pub fn State.tidy(edit self, now: Moment, retention: Retention, hold_bytes: Size
 
   @transfers.close_expired(now, @zone, hold_bytes)
   oldest_needed = @oldest_needed()
-  var rows = 0
+  var rows = @zone.free_forgotten()
   while rows < rows_per_trim and can_trim(@zone, oldest_needed, retention) {
     invariant every version: Version {
       if (old @zone).is_in_window(version, retention) { @zone.is_in_window(version, retention) }

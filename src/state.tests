@@ -350,3 +350,19 @@ test "the store refuses to trim what an open transfer needs" {
   saved_state.run_rules(before, after, edit tx)
   expect tx.broken_rule is not none
 }
+
+test "a version with more history than one change may free is freed over several" {
+  var state = State {}
+  edits = List.filled_by(25_000, i => records.parse_edit("+ n{i} 1 NS x") else panic("a bad edit"))
+  state.zone.publish(0, edits.map(change => change))
+
+  (now, nothing) = (Moment.epoch(), Retention { serials: 0, bytes: 0 })
+  for _ in 0..3 {
+    expect state.needs_tidying(now, nothing, 0)
+    state.tidy(now, nothing, 0)
+    expect state.zone.oldest == 1
+  }
+
+  expect not state.needs_tidying(now, nothing, 0)
+  expect state.zone.full_page(1, none, pages.max_page_size).entries.size == 25_000
+}

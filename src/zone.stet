@@ -12,6 +12,10 @@ import ./sums
 // A name is never split between pages, so this bounds the size of a page.
 const max_records_per_name = 256
 
+// An update changes at most this many names, so its history is freed at once. A release's may take
+// several changes.
+const max_rows_freed = 10_000
+
 // A name's records, in no particular order. None is there twice.
 data RecordSet { records: List<Record> }
 
@@ -485,7 +489,19 @@ pub fn Zone.forget_oldest(edit self) -> Size {
 
   @past_summaries.remove(@oldest)
   @oldest += 1
-  keys = @past.all_by(it => it.by_version).through(@oldest).keys()
+  1 + @free_forgotten()
+}
+
+pub fn Zone.has_forgotten_rows(self) -> Bool { not @forgotten_keys(1).is_empty() }
+
+// Returns some of the history's keys that no version which is still held reads.
+fn Zone.forgotten_keys(self, limit: Size) -> List<(Name, Version)> {
+  @past.all_by(it => it.by_version).through(@oldest).limit(limit).keys()
+}
+
+// Removes a batch of the rows that are left from forgotten versions, and returns how many.
+pub fn Zone.free_forgotten(edit self) -> Size {
+  keys = @forgotten_keys(max_rows_freed)
   prove every key in keys { key.1 <= @oldest }
   for key in keys {
     invariant every other: (Name, Version) {
@@ -495,5 +511,5 @@ pub fn Zone.forget_oldest(edit self) -> Size {
     @past.remove(key)
   }
 
-  keys.size + 1
+  keys.size
 }
