@@ -30,6 +30,17 @@ pub fn publish(lines: [Str]) {
   expect send("registry", ([heading[..]] + lines).join("\n")).starts_with("OK ")
 }
 
+// Begins a draft, and returns its id.
+pub fn begin() -> Text {
+  reply = send("registry", "BEGIN")
+  reply.strip_prefix("OK ") else panic("no draft: {reply}")
+}
+
+pub fn send_part(id: Str, offset: Int, lines: [Str], connection: Str = "registry") -> Text {
+  heading = "PART {id} {offset} {lines.size}"
+  send(connection, ([heading[..]] + lines).join("\n"))
+}
+
 // The reply to OPEN.
 pub data Offer { kind: Text, id: Text, serial: Text, checksum: Text, size: Int }
 

@@ -6,13 +6,11 @@ import ./access { Publisher, Secondary }
 import ./inbox { Inbox }
 import ./pages { PageSize }
 import ./plans { Plan, Replica }
-import ./records { Name }
+import ./records { max_touched_size, Name }
 import ./rejection { Rejection }
 import ./serials { serial_of, Serial }
 import ./state { database }
 import ./zone { Retention }
-
-const max_update_size = 64 << 20  // The most that the store lets one change write.
 
 pub data Settings {
   page_size: PageSize,
@@ -29,27 +27,59 @@ pub fn status() -> Text {
   "OK {contents} {serial_of(zone.oldest)} {state.transfers.count()}\n"
 }
 
-// This and `open` may need more memory than there is. Each is isolated, so that running out fails
-// it with a StopReport, and doesn't end the connection.
+// This, `add_part` and `open` may need more memory than there is. Each is isolated, so that running
+// out fails it with a StopReport, and doesn't end the connection.
 pub fn update(_publisher: Publisher, base: Serial, inbox: Inbox) -> Text {
   tasks.isolated(() => {
     edits = inbox.edits() else {
       serial = database.state().zone.serial()
       if base != serial { fail Rejection.stale(serial) }
-      Log.line("can't save a change: there isn't enough memory for its lines")
-      fail Rejection.unsaved
+      fail no_room_for_lines()
     }
 
     database.change(rules.no_caller(), (state, _) => {
       // The store would only refuse a large update once it was all in memory. One that has already
       // been applied has to be called stale, or its publisher would split it and send it again.
-      if base == state.zone.serial() and state.zone.touches_more_than(edits, max_update_size) {
+      if base == state.zone.serial() and state.zone.touches_more_than(edits, max_touched_size) {
         fail Rejection.large
       }
 
       state.zone.publish(base, edits)
       "OK {state.zone.serial()}\n"
     })
+  })
+}
+
+fn no_room_for_lines() -> Rejection {
+  Log.line("can't save a change: there isn't enough memory for its lines")
+  :unsaved
+}
+
+pub fn begin(_publisher: Publisher) -> Text {
+  database.change(rules.no_caller(), (state, tx) => {
+    tx.allow_when_full()  // It ends the draft before it, which may be what filled the memory.
+    id = tx.new_id()
+    state.drafts.begin(id)
+    "OK {id}\n"
+  })
+}
+
+pub fn add_part(_publisher: Publisher, id: Str, offset: Int, inbox: Inbox) -> Text {
+  tasks.isolated(() => {
+    lines = inbox.edits() else {
+      _ = database.state().drafts.find_at(id, offset)
+      fail no_room_for_lines()
+    }
+
+    database.change(rules.no_caller(), (state, _) => "OK {state.drafts.add(id, offset, lines)}\n")
+  })
+}
+
+pub fn drop(_publisher: Publisher, id: Str) -> Text {
+  database.change(rules.no_caller(), (state, tx) => {
+    tx.allow_when_full()
+    state.drafts.drop(id)
+    "OK\n"
   })
 }
 

@@ -85,7 +85,7 @@ pub fn Difference.checksum_after(self, before: Checksum) -> Checksum {
   checksum
 }
 
-fn hash(name: Name, record: Record) -> Checksum {
+pub fn hash(name: Name, record: Record) -> Checksum {
   sha256.sha256("{name} {record}").be64(0) else panic("a digest has 32 bytes")
 }
 

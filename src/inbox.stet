@@ -1,4 +1,4 @@
-// Holds an update's lines as they arrive, without putting its connection at risk.
+// Holds an update's or a part's lines as they arrive, without putting its connection at risk.
 //
 // When memory is short, the runtime stops a task that holds much of its own, and for a connection
 // that means no reply. Frozen values aren't the task's own, so the lines are kept in those, and are

@@ -13,6 +13,9 @@ pub type EditCount = Int where 0 <= it <= 10_000
 pub type Request =
   | status
   | update(base: Serial, count: EditCount)
+  | begin
+  | part(id: Text, offset: Int, count: EditCount)
+  | drop(id: Text)
   | open(replica: Replica?)
   | page(id: Text, after: Name?)
   | close(id: Text)
@@ -26,8 +29,10 @@ pub fn parse_sign_in(line: Str) -> (Role, Text)? {
 pub fn parse(line: Str) -> Request? {
   match line.split(' ').list()[..] {
     ["STATUS"] => :status
-    ["UPDATE", base, count] =>
-      :update(try parse_serial(base), try EditCount.of(try count.parse_digits(10)))
+    ["UPDATE", base, count] => :update(try parse_serial(base), try parse_count(count))
+    ["BEGIN"] => :begin
+    ["PART", id, offset, count] => :part(id, try offset.parse_digits(10), try parse_count(count))
+    ["DROP", id] => :drop(id)
     ["OPEN"] => :open(none)
     ["OPEN", serial] => :open(Replica { serial: try parse_serial(serial) })
     ["OPEN", serial, checksum] =>
@@ -40,6 +45,8 @@ pub fn parse(line: Str) -> Request? {
 }
 
 fn parse_serial(word: Str) -> Serial? { Serial.of(try word.parse_digits(10)) }
+
+fn parse_count(word: Str) -> EditCount? { EditCount.of(try word.parse_digits(10)) }
 
 fn parse_checksum(word: Str) -> Checksum? {
   if word.size != 16 { return none }

@@ -5,6 +5,11 @@ const max_label_size = 63
 const max_ttl = (1 << 31) - 1
 const max_record_size = 2_048
 
+// A name is never split between pages, so this bounds the size of a page.
+pub const max_records_per_name = 256
+
+pub const max_touched_size = 64 << 20  // The most that the store lets one change write.
+
 // A domain name in lower case, with no final dot.
 pub type Name = Text where is_name(it)
 
@@ -20,6 +25,22 @@ pub fn footprint(record: Record) -> Int { record.size + 32 }
 // What it adds to the footprint of its name's records, which is negative for a removal.
 pub fn Edit.growth(self) -> Int {
   if @action is :add { footprint(@record) } else { -footprint(@record) }
+}
+
+// Whether the records of the names that these edits touch take over `limit` bytes, before and after
+// together. Making the edits would copy them all, but this holds one name's at a time.
+pub fn touches_more_than(
+  edits: [read Edit],
+  limit: Size,
+  records_of: fn(Name) -> List<Record>,
+) -> Bool {
+  var size = edits.sum(change => change.growth())
+  for name in Set.of(edits.map(change => change.name)) {
+    size += 2 * records_of(name).sum(record => footprint(record))
+    if size > limit { return true }
+  }
+
+  false
 }
 
 fn is_name(text: Str) -> Bool {

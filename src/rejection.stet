@@ -6,13 +6,14 @@ pub type Rejection =
   | denied  // The token is wrong, or the caller's role doesn't allow the request.
   | busy  // The server can't take the caller now.
   | stale(now: Serial)  // An update was written for another serial.
-  | exists(line: Int)  // An update adds a record that's already there.
+  | exists(line: Int)  // An update or a part adds a record that's already there.
   | missing(line: Int)  // An update removes a record that isn't there.
-  | crowded(line: Int)  // An update gives a name too many records.
-  | large  // An update touches more than one change may write.
+  | crowded(line: Int)  // An update or a part gives a name too many records.
+  | large  // An update or a part touches more than one change may write.
   | unsaved  // There isn't the memory or the disk for a change.
   | unready  // No update has been published yet, so there's no zone to copy.
-  | gone  // The caller has no open transfer with that id.
+  | gone  // The caller has no open transfer with that id, or there's no such draft.
+  | offset(total: Int)  // A part doesn't follow the records that the draft has.
   | cursor  // A page can't begin after that name, since it has no place in the difference.
 
 pub fn Rejection.reply(self) -> Text {
@@ -28,6 +29,7 @@ pub fn Rejection.reply(self) -> Text {
     :unsaved => "ERR unsaved\n"
     :unready => "ERR unready\n"
     :gone => "ERR gone\n"
+    :offset(total) => "ERR offset {total}\n"
     :cursor => "ERR cursor\n"
   }
 }

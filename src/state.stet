@@ -2,6 +2,7 @@
 import server/saved_state
 import server/store
 import ./access { Secondary }
+import ./drafts { Drafts }
 import ./pages { PageSize }
 import ./plans { Plan }
 import ./records { Name }
@@ -13,7 +14,11 @@ import ./zone { Retention, Zone }
 // Other changes wait for a trim, so it stops once it has removed this many rows.
 const rows_per_trim = 5_000
 
-pub type State { pub zone: Zone = Zone.new(), pub transfers: Transfers = Transfers.new() }
+pub type State {
+  pub zone: Zone = Zone.new(),
+  pub transfers: Transfers = Transfers.new(),
+  pub drafts: Drafts = Drafts.new(),
+}
 
 pub State is store.Tables
 

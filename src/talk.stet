@@ -8,7 +8,7 @@ import ./access { Caller, Credentials }
 import ./commands { Settings }
 import ./inbox { Inbox }
 import ./protocol { EditCount }
-import ./records { Edit }
+import ./records { Action, Edit }
 import ./rejection { Rejection }
 
 const signed_in_idle_timeout = 5m
@@ -84,8 +84,14 @@ fn respond(edit connection: listener.Connection, caller: Caller, settings: Setti
     :status => commands.status()
     :update(base, count) => {
       publisher = caller.as_publisher()
-      commands.update(publisher, base, read_edits(edit connection, count))
+      commands.update(publisher, base, read_edits(edit connection, count, [:add, :remove]))
     }
+    :begin => commands.begin(caller.as_publisher())
+    :part(id, offset, count) => {
+      publisher = caller.as_publisher()
+      commands.add_part(publisher, id, offset, read_edits(edit connection, count, [:add]))
+    }
+    :drop(id) => commands.drop(caller.as_publisher(), id)
     :open(replica) => commands.open(caller.as_secondary(), replica, settings)
     :page(id, after) => commands.page(caller.as_secondary(), id, after, settings)
     :close(id) => commands.close(caller.as_secondary(), id)
@@ -97,12 +103,14 @@ fn read_line(edit connection: listener.Connection) -> Text {
 }
 
 // Reads all of the lines even if they don't fit, so that the next request can follow them.
-fn read_edits(edit connection: listener.Connection, count: EditCount) -> Inbox {
+fn read_edits(edit connection: listener.Connection, count: EditCount, allowed: [Action]) -> Inbox {
   var received = Inbox.new()
   for first in 0..count by inbox.batch_size {
     var batch = List<Edit>()
     for _ in first..min(first + inbox.batch_size, count) {
-      batch.push(records.parse_edit(read_line(edit connection)) else fail Rejection.syntax)
+      change = records.parse_edit(read_line(edit connection)) else fail Rejection.syntax
+      if not allowed.has(change.action) { fail Rejection.syntax }
+      batch.push(change)
     }
 
     received.add(batch)

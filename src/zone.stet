@@ -4,13 +4,10 @@ part zone_proofs
 import server/store
 import ./differences { bytes_of, has_no_repeats, Checksum, Difference }
 import ./pages { Page, PageSize }
-import ./records { footprint, Edit, Name, Record }
+import ./records { max_records_per_name, Edit, Name, Record }
 import ./rejection { Rejection }
 import ./serials { serial_of, Serial, Version }
 import ./sums
-
-// A name is never split between pages, so this bounds the size of a page.
-const max_records_per_name = 256
 
 // An update changes at most this many names, so its history is freed at once. A release's may take
 // several changes.
@@ -310,16 +307,8 @@ pub fn Zone.difference_page(
 
 // ## Publishing
 
-// Whether the records of the names that these edits touch take over `limit` bytes, before and after
-// together. Publishing would copy them all, but this holds one name's at a time.
 pub fn Zone.touches_more_than(self, edits: [read Edit], limit: Size) -> Bool {
-  var size = edits.sum(change => change.growth())
-  for name in Set.of(edits.map(change => change.name)) {
-    size += 2 * @records_now(name).sum(record => footprint(record))
-    if size > limit { return true }
-  }
-
-  false
+  records.touches_more_than(edits, limit, name => @records_now(name))
 }
 
 // Makes the edits in order, as one new version. `base` is the serial that they were written for.
