@@ -17,6 +17,7 @@ pub data Settings {
   retention: Retention,
   hold_bytes: Size,
   transfer_time: Duration,
+  draft_time: Duration,
   connections_per_caller: Int,
 }
 
@@ -55,11 +56,11 @@ fn no_room_for_lines() -> Rejection {
   :unsaved
 }
 
-pub fn begin(_publisher: Publisher) -> Text {
+pub fn begin(_publisher: Publisher, settings: Settings) -> Text {
   database.change(rules.no_caller(), (state, tx) => {
     tx.allow_when_full()  // It ends the draft before it, which may be what filled the memory.
     id = tx.new_id()
-    state.drafts.begin(id)
+    state.drafts.begin(id, tx.now + settings.draft_time)
     "OK {id}\n"
   })
 }
@@ -67,11 +68,13 @@ pub fn begin(_publisher: Publisher) -> Text {
 pub fn add_part(_publisher: Publisher, id: Str, offset: Int, inbox: Inbox) -> Text {
   tasks.isolated(() => {
     lines = inbox.edits() else {
-      _ = database.state().drafts.find_at(id, offset)
+      _ = database.state().drafts.find_at(id, offset, Clock.now())
       fail no_room_for_lines()
     }
 
-    database.change(rules.no_caller(), (state, _) => "OK {state.drafts.add(id, offset, lines)}\n")
+    database.change(rules.no_caller(), (state, tx) => {
+      "OK {state.drafts.add(id, offset, lines, tx.now)}\n"
+    })
   })
 }
 

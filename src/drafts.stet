@@ -5,8 +5,12 @@ import ./differences { Checksum }
 import ./records { max_records_per_name, max_touched_size, Edit, Name, Record }
 import ./rejection { Rejection }
 
+// Few enough that there's room to remove them when memory is full.
+const max_rows_freed = 2_000
+
 pub data Draft {
   id: Text,
+  expires: Moment,
   total: Size = 0,  // How many records it has.
   checksum: Checksum = 0,
 }
@@ -26,38 +30,53 @@ pub fn Drafts.new() -> Drafts { Drafts {} }
 
 pub fn Drafts.records_of(self, name: Name) -> List<Record> { @names.get((@number, name)) else [] }
 
-pub fn Drafts.find(self, id: Str) -> Draft {
+pub fn Drafts.has_expired(self, now: Moment) -> Bool {
+  @open is some(draft) and draft.expires <= now
+}
+
+pub fn Drafts.find(self, id: Str, now: Moment) -> Draft {
   draft = @open else fail Rejection.gone
-  if draft.id != id { fail Rejection.gone }
+  if draft.id != id or @has_expired(now) { fail Rejection.gone }
   draft
 }
 
 // Returns the draft that a part with this id and offset would add to.
-pub fn Drafts.find_at(self, id: Str, offset: Int) -> Draft {
-  draft = @find(id)
+pub fn Drafts.find_at(self, id: Str, offset: Int, now: Moment) -> Draft {
+  draft = @find(id, now)
   if offset != draft.total { fail Rejection.offset(draft.total) }
   draft
 }
 
-pub fn Drafts.begin(edit self, id: Str) {
+pub fn Drafts.begin(edit self, id: Str, expires: Moment) {
   @end()
-  @open = Draft { id }
+  @open = Draft { id, expires }
 }
 
 pub fn Drafts.drop(edit self, id: Str) {
   if @open?.id == id { @end() }
 }
 
-fn Drafts.end(edit self) {
+pub fn Drafts.end(edit self) {
   @open = none
   @number += 1
 }
 
+pub fn Drafts.has_ended_rows(self) -> Bool { not @ended_keys(1).is_empty() }
+
+fn Drafts.ended_keys(self, limit: Size) -> List<(Size, Name)> {
+  @names.all().before(@number).limit(limit).keys()
+}
+
+// Removes a batch of the rows that are left from drafts that have ended.
+pub fn Drafts.free_ended(edit self) {
+  for key in @ended_keys(max_rows_freed) { @names.remove(key) }
+}
+
 // Adds all of a part's records or none of them, and returns how many the draft then has.
-pub fn Drafts.add(edit self, id: Str, offset: Int, lines: [read Edit]) -> Size {
+pub fn Drafts.add(edit self, id: Str, offset: Int, lines: [read Edit], now: Moment) -> Size {
   require lines.all(line => line.action is :add)
 
-  draft = @find_at(id, offset)
+  draft = @find_at(id, offset, now)
   if records.touches_more_than(lines, max_touched_size, name => @records_of(name)) {
     fail Rejection.large
   }

@@ -21,7 +21,7 @@ claim never uses zone.Zone.publish except [commands.update]
 claim never uses zone.Zone.full_page except [state.State.page, commands.open]
 claim never uses zone.Zone.difference_page except [state.State.page, commands.open]
 
-type TransferTime = Duration where it >= 1s
+type TimeLimit = Duration where it >= 1s
 type ConnectionCount = Int where it >= 1
 
 data Options is cli.Cli {
@@ -32,7 +32,8 @@ data Options is cli.Cli {
   keep_serials: Size = 100_000,  // how many serials back a difference may start
   keep_bytes: Size = 67_108_864,  // roughly how much memory that history may take
   hold_bytes: Size = 268_435_456,  // how much history may be published while a transfer stays open
-  transfer_time: TransferTime = 6h,  // how long a transfer may stay open
+  transfer_time: TimeLimit = 6h,  // how long a transfer may stay open
+  draft_time: TimeLimit = 6h,  // how long a draft may wait to be released
   connections_per_caller: ConnectionCount = 64,  // how many each publisher or secondary may have
 }
 
@@ -58,6 +59,7 @@ fn main() {
     retention: Retention { serials: options.keep_serials, bytes: options.keep_bytes },
     hold_bytes: options.hold_bytes,
     transfer_time: options.transfer_time,
+    draft_time: options.draft_time,
     connections_per_caller: options.connections_per_caller,
   }
 

@@ -393,6 +393,28 @@ test "a draft ends when it's dropped or at the next BEGIN, even with memory full
   })
 }
 
+test "a draft's time isn't changed by its parts or a restart, and its end is final" {
+  with_flags(["--draft-time", "1m"], () => {
+    id = begin()
+    wait(30s)
+    restart(["--draft-time", each("1s", "1h")])
+    wait(27s)
+    expect send_part(id, 0, ["+ a 60 NS x"]) == "OK 1"
+    wait(4s)
+    move_clock(each(0s, -1h))
+    expect send_part(id, 1, []) == "ERR gone"
+  })
+}
+
+test "a draft whose time ran out while the server was down is gone at once" {
+  with_server(() => {
+    id = begin()
+    move_clock(6h)
+    restart()
+    expect send_part(id, 0, []) == "ERR gone"
+  })
+}
+
 test "a part with a removal or too many lines closes its connection, and adds nothing" {
   with_server(() => {
     id = begin()

@@ -120,12 +120,15 @@ fn can_trim(zone: Zone, oldest_needed: Version, retention: Retention) -> Bool {
 
 pub fn State.needs_tidying(self, now: Moment, retention: Retention, hold_bytes: Size) -> Bool {
   @transfers.any_expired(now, @zone, hold_bytes)
+    or @drafts.has_expired(now)
+    or @drafts.has_ended_rows()
     or @zone.has_forgotten_rows()
     or can_trim(@zone, @oldest_needed(), retention)
 }
 
-// Ends the transfers that have expired, and trims some of the history that's neither retained nor
-// needed by those that are left.
+// Ends the draft and the transfers that have expired. Then it frees some of the rows of ended
+// drafts, and trims some of the history that's neither retained nor needed by the transfers that
+// are left.
 pub fn State.tidy(edit self, now: Moment, retention: Retention, hold_bytes: Size) {
   claim if (old self).is_valid() { @is_valid() and @zone.continues(old @zone) }
 
@@ -140,6 +143,8 @@ pub fn State.tidy(edit self, now: Moment, retention: Retention, hold_bytes: Size
     if (old @zone).is_in_window(version, retention) { @zone.holds(version) }
   }
 
+  if @drafts.has_expired(now) { @drafts.end() }
+  @drafts.free_ended()
   @transfers.close_expired(now, @zone, hold_bytes)
   oldest_needed = @oldest_needed()
   var rows = @zone.free_forgotten()

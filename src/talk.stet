@@ -86,7 +86,7 @@ fn respond(edit connection: listener.Connection, caller: Caller, settings: Setti
       publisher = caller.as_publisher()
       commands.update(publisher, base, read_edits(edit connection, count, [:add, :remove]))
     }
-    :begin => commands.begin(caller.as_publisher())
+    :begin => commands.begin(caller.as_publisher(), settings)
     :part(id, offset, count) => {
       publisher = caller.as_publisher()
       commands.add_part(publisher, id, offset, read_edits(edit connection, count, [:add]))

@@ -1,4 +1,4 @@
-// The background work of ending abandoned transfers, and trimming the history that nothing needs.
+// The background work of ending abandoned transfers and drafts, and freeing what nothing needs.
 import tasks
 import server/rules
 import ./state { database }
@@ -17,9 +17,12 @@ pub fn run(retention: Retention, hold_bytes: Size) {
 fn tidy(retention: Retention, hold_bytes: Size) {
   while not tasks.is_canceled()
       and database.state().needs_tidying(Clock.now(), retention, hold_bytes) {
-    database.change(rules.no_caller(), (state, tx) => {
-      tx.allow_when_full()  // This is what makes room.
-      state.tidy(tx.now, retention, hold_bytes)
+    // If memory runs out even for this, that mustn't end the server.
+    tasks.isolated(() => {
+      database.change(rules.no_caller(), (state, tx) => {
+        tx.allow_when_full()  // This is what makes room.
+        state.tidy(tx.now, retention, hold_bytes)
+      })
     })
   }
 }
