@@ -41,10 +41,8 @@ pub fn update(_publisher: Publisher, base: Serial, inbox: Inbox) -> Text {
     database.change(rules.no_caller(), (state, _) => {
       // The store would only refuse a large update once it was all in memory. One that has already
       // been applied has to be called stale, or its publisher would split it and send it again.
-      if base == state.zone.serial() and state.zone.touches_more_than(edits, max_touched_size) {
-        fail Rejection.large
-      }
-
+      state.zone.check_base(base)
+      if state.zone.touches_more_than(edits, max_touched_size) { fail Rejection.large }
       state.zone.publish(base, edits)
       "OK {state.zone.serial()}\n"
     })

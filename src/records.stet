@@ -22,6 +22,10 @@ pub data Edit { action: Action, name: Name, record: Record }
 // Roughly the memory that a record takes while it's being worked on.
 pub fn footprint(record: Record) -> Int { record.size + 32 }
 
+pub fn footprint_of_name(name: Name, records: [Record]) -> Int {
+  name.size + 32 + records.sum(record => footprint(record))
+}
+
 // What it adds to the footprint of its name's records, which is negative for a removal.
 pub fn Edit.growth(self) -> Int {
   if @action is :add { footprint(@record) } else { -footprint(@record) }

@@ -4,7 +4,7 @@ part zone_proofs
 import server/store
 import ./differences { bytes_of, has_no_repeats, Checksum, Difference }
 import ./pages { Page, PageSize }
-import ./records { max_records_per_name, Edit, Name, Record }
+import ./records { footprint_of_name, max_records_per_name, Edit, Name, Record }
 import ./rejection { Rejection }
 import ./serials { serial_of, Serial, Version }
 import ./sums
@@ -34,6 +34,10 @@ pub data Summary {
 // How far back a new difference may start. It has to be within both limits.
 pub data Retention { serials: Size, bytes: Size }
 
+// What's become of the version after the newest. It's built in the zone's own tables, where it
+// doesn't show: a name's row in `past` says what the newest version has, as it does for any other.
+pub type NextVersion = unstarted | building(Summary) | undoing
+
 // Where a change to a name comes in the history.
 type Place = (Version, Text)
 
@@ -49,6 +53,7 @@ pub type Zone {
   pub readonly has_begun: Bool = false,
   pub readonly version: Version = 0,
   pub readonly summary: Summary = Summary {},
+  pub readonly next: NextVersion = :unstarted,
   names: store.Table<Name, RecordSet> = store.Table(),
 
   // The history reaches back to this version.
@@ -106,7 +111,8 @@ pub fn Zone.retains(self, version: Version, retention: Retention) -> Bool {
     and @history_since(version) <= retention.bytes
 }
 
-fn Zone.records_now(self, name: Name) -> List<Record> { @names.get(name)?.records else [] }
+// If a version is being built, these are the records that it has so far.
+pub fn Zone.records_now(self, name: Name) -> List<Record> { @names.get(name)?.records else [] }
 
 // Returns the first version after `since` that changed this name.
 fn Zone.next_change(self, name: Name, since: Version) -> Version? {
@@ -307,6 +313,12 @@ pub fn Zone.difference_page(
 
 // ## Publishing
 
+// Fails unless a version can be built on this serial.
+pub fn Zone.check_base(self, base: Serial) {
+  if base != @serial() { fail Rejection.stale(@serial()) }
+  if @next is not :unstarted { fail Rejection.unsaved }  // A failed release couldn't be undone.
+}
+
 pub fn Zone.touches_more_than(self, edits: [read Edit], limit: Size) -> Bool {
   records.touches_more_than(edits, limit, name => @records_now(name))
 }
@@ -344,12 +356,9 @@ pub fn Zone.publish(edit self, base: Serial, edits: [read Edit]) {
 
   claim if (old self).is_valid() { @continues(old self) }
 
-  if base != @serial() { fail Rejection.stale(@serial()) }
+  @check_base(base)
   edited = @edited_names(edits)
-  @has_begun = true
-  @past_summaries.insert(@version, @summary)
-  @version += 1
-  @summary.history_written += summary_row_size
+  @start_next()
   for name, records in edited {
     invariant @has_begun and @version == old @version + 1 and @oldest == old @oldest
     invariant if (old self).is_valid() { @is_valid() }
@@ -374,10 +383,19 @@ pub fn Zone.publish(edit self, base: Serial, edits: [read Edit]) {
 
     @set_records(name, records)
   }
+
+  @publish_next()
 }
 
-// Gives a name its records in the version that's being published.
-fn Zone.set_records(edit self, name: Name, records: List<Record>) {
+pub fn Zone.start_next(edit self) {
+  require @next is :unstarted
+
+  @has_begun = true
+  @next = :building(@summary)
+}
+
+// Gives a name its records in the version that's being built. Each name may be given them once.
+pub fn Zone.set_records(edit self, name: Name, records: List<Record>) {
   claim every record: Record {
     if (old self).is_valid() and has_no_repeats(records) {
       @has_now(name).has(record) == records.has(record)
@@ -398,11 +416,47 @@ fn Zone.set_records(edit self, name: Name, records: List<Record>) {
 
   if difference.is_empty() { return }
 
-  @summary.size += difference.growth()
-  @summary.checksum = difference.checksum_after(@summary.checksum)
-  @summary.history_written += past_row_size(name, before)
-  @past.insert((name, @version), RecordSet { records: before })
+  summary = @next_summary()
+  @next = :building(Summary {
+    size: summary.size + difference.growth(),
+    checksum: difference.checksum_after(summary.checksum),
+    history_written: summary.history_written + past_row_size(name, before),
+  })
+
+  @past.insert((name, @version + 1), RecordSet { records: before })
+  @put_records(name, records)
+}
+
+fn Zone.put_records(edit self, name: Name, records: List<Record>) {
   if records.is_empty() { @names.remove(name) } else { @names.put(name, RecordSet { records }) }
+}
+
+fn Zone.next_summary(self) -> Summary {
+  :building(summary) = @next else panic("a version is being built")
+  summary
+}
+
+// Makes the version that has been built the newest. It's a small change, however large that is.
+pub fn Zone.publish_next(edit self) {
+  @past_summaries.insert(@version, @summary)
+  @summary = @next_summary()
+  @summary.history_written += summary_row_size
+  @version += 1
+  @next = :unstarted
+}
+
+// Gives up any version that's being built, and puts back about `batch_size` bytes of the records
+// that it replaced. Another can be started once they're all back.
+pub fn Zone.undo_next(edit self, batch_size: Size) {
+  var place: Place = (@version + 1, ""), size = 0
+  @next = if @change_after(place) is none { :unstarted } else { :undoing }
+  while size < batch_size and @change_after(place) is some((name, changed)) {
+    before = @past.get((name, changed)) else panic("change_after found this row")
+    @put_records(name, before.records)
+    @past.remove((name, changed))
+    size += footprint_of_name(name, before.records)
+    place = (changed, name)
+  }
 }
 
 // Returns the records that the edits would leave under each name that they mention.

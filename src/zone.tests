@@ -62,6 +62,47 @@ test "trimming frees the history, and leaves later versions as they were" {
   expect (zone.names.size(), zone.past.size(), zone.past_summaries.size()) == (1, 0, 0)
 }
 
+// The next version changes a, removes b, leaves c as it is, and adds d.
+fn zone_with_next() -> Zone {
+  var zone = zone_after(["+ a 1 NS y, + a 1 NS x, + b 1 NS x, + c 1 NS x, + c 1 NS y"])
+  zone.start_next()
+  zone.set_records("a", ["1 NS x", "1 NS z"])
+  zone.set_records("b", [])
+  zone.set_records("c", ["1 NS y", "1 NS x"])
+  zone.set_records("d", ["1 NS x"])
+  zone
+}
+
+const first_listing: List<Text> = ["a 1 NS y", "a 1 NS x", "b 1 NS x", "c 1 NS x", "c 1 NS y"]
+
+test "a version that's being built doesn't show until it's published" {
+  var zone = zone_with_next()
+  expect (zone.version, zone.summary.size) == (1, 55)
+  expect zone.listing(1) == first_listing
+  expect zone.difference_page(0, 1, none, 99).entries.map(entry => entry.name) == ["a", "b", "c"]
+  expect zone.difference_page(0, 1, "d", 99) fails Rejection.cursor
+
+  zone.publish_next()
+  expect zone.listing(1) == first_listing
+  expect zone.listing(2) == ["a 1 NS x", "a 1 NS z", "c 1 NS x", "c 1 NS y", "d 1 NS x"]
+  expect zone.past.size() == 3 + 3
+}
+
+test "a version that's undone leaves no trace, and until then no update can follow" {
+  var zone = zone_with_next()
+  summary = copy zone.summary
+  for _ in 0..4 {
+    expect zone.publish(0, []) fails Rejection.stale(1)
+    expect zone.publish(1, []) fails Rejection.unsaved
+    zone.undo_next(1)
+    expect zone.listing(1) == first_listing and zone.summary == summary
+  }
+
+  zone.publish(1, [])
+  expect zone.listing(2) == first_listing
+  expect (zone.names.size(), zone.past.size()) == (3, 3)
+}
+
 // The bytes of text and numbers in the history's tables, where a change's key is in the index too.
 fn Zone.history_held(self) -> Int {
   keys = @past.all().keys().sum(key => key.0.size + 8)
