@@ -33,15 +33,15 @@ pub fn status() -> Text {
 pub fn update(_publisher: Publisher, base: Serial, inbox: Inbox) -> Text {
   tasks.isolated(() => {
     edits = inbox.edits() else {
-      serial = database.state().zone.serial()
-      if base != serial { fail Rejection.stale(serial) }
+      database.state().zone.check_serial(base)
       fail no_room_for_lines()
     }
 
     database.change(rules.no_caller(), (state, _) => {
       // The store would only refuse a large update once it was all in memory. One that has already
       // been applied has to be called stale, or its publisher would split it and send it again.
-      state.zone.check_base(base)
+      state.zone.check_serial(base)
+      state.zone.check_settled()
       if state.zone.touches_more_than(edits, max_touched_size) { fail Rejection.large }
       state.zone.publish(base, edits)
       "OK {state.zone.serial()}\n"

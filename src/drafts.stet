@@ -13,6 +13,7 @@ pub data Draft {
   expires: Moment,
   total: Size = 0,  // How many records it has.
   checksum: Checksum = 0,
+  staged_through: Name? = none,  // The last name that its release has reached.
 }
 
 pub type Drafts {
@@ -29,6 +30,18 @@ pub Drafts is store.Tables
 pub fn Drafts.new() -> Drafts { Drafts {} }
 
 pub fn Drafts.records_of(self, name: Name) -> List<Record> { @names.get((@number, name)) else [] }
+
+// Returns the open draft's first name after `after`.
+pub fn Drafts.name_after(self, after: Name?) -> Name? {
+  rows = @names.all().under(@number)
+  rest = if after is some(name) { rows.after((@number, name)) } else { rows }
+  rest.limit(1).keys().first()?.1
+}
+
+pub fn Drafts.set_staged_through(edit self, name: Name?) {
+  draft = @open else panic("a draft is being released")
+  @open = Draft { ..draft, staged_through: name }
+}
 
 pub fn Drafts.has_expired(self, now: Moment) -> Bool {
   @open is some(draft) and draft.expires <= now
@@ -88,7 +101,7 @@ pub fn Drafts.add(edit self, id: Str, offset: Int, lines: [read Edit], now: Mome
   }
 
   total = draft.total + lines.size
-  @open = Draft { ..draft, total, checksum }
+  @open = Draft { ..draft, total, checksum, staged_through: none }
   total
 }
 

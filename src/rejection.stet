@@ -5,7 +5,7 @@ pub type Rejection =
   | syntax  // A line can't be understood.
   | denied  // The token is wrong, or the caller's role doesn't allow the request.
   | busy  // The server can't take the caller now.
-  | stale(now: Serial)  // An update was written for another serial.
+  | stale(now: Serial)  // An update or a release was written for another serial.
   | exists(line: Int)  // An update or a part adds a record that's already there.
   | missing(line: Int)  // An update removes a record that isn't there.
   | crowded(line: Int)  // An update or a part gives a name too many records.
@@ -14,6 +14,7 @@ pub type Rejection =
   | unready  // No update has been published yet, so there's no zone to copy.
   | gone  // The caller has no open transfer with that id, or there's no such draft.
   | offset(total: Int)  // A part doesn't follow the records that the draft has.
+  | mismatch  // A release's checksum isn't that of the draft's records.
   | cursor  // A page can't begin after that name, since it has no place in the difference.
 
 pub fn Rejection.reply(self) -> Text {
@@ -30,6 +31,7 @@ pub fn Rejection.reply(self) -> Text {
     :unready => "ERR unready\n"
     :gone => "ERR gone\n"
     :offset(total) => "ERR offset {total}\n"
+    :mismatch => "ERR mismatch\n"
     :cursor => "ERR cursor\n"
   }
 }

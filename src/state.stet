@@ -2,12 +2,13 @@
 import server/saved_state
 import server/store
 import ./access { Secondary }
+import ./differences { Checksum }
 import ./drafts { Drafts }
 import ./pages { PageSize }
 import ./plans { Plan }
-import ./records { Name }
+import ./records { footprint_of_name, Name }
 import ./rejection { Rejection }
-import ./serials { serial_of, Version }
+import ./serials { serial_of, Serial, Version }
 import ./transfers { Transfers }
 import ./zone { Retention, Zone }
 
@@ -112,6 +113,55 @@ pub fn State.page(self, owner: Secondary, id: Str, after: Name?, max_size: PageS
   plan.page(@zone, after, max_size).reply(id, serial_of(plan.target), after)
 }
 
+// ## Releasing
+// A release is too large for one change. So it's started, staged in batches as the zone's next
+// version, and then finished by one small change, which is the only one that a secondary can see.
+
+pub fn State.start_release(edit self, id: Str, base: Serial, checksum: Checksum, now: Moment) {
+  @zone.check_serial(base)
+  if @drafts.find(id, now).checksum != checksum { fail Rejection.mismatch }
+  @zone.check_settled()
+  @zone.start_next()
+  @drafts.set_staged_through(none)
+}
+
+// Returns the first name after `after` that's in the zone or in the draft.
+fn State.name_to_stage(self, after: Name?) -> Name? {
+  match (@zone.name_after(after), @drafts.name_after(after)) {
+    (some(present), some(drafted)) => if present < drafted { present } else { drafted }
+    (present, drafted) => present else drafted
+  }
+}
+
+pub fn State.is_staged(self) -> Bool { @name_to_stage(@drafts.open?.staged_through) is none }
+
+// Gives more names the draft's records, until their old and new ones come to `batch_size` bytes.
+pub fn State.stage(edit self, batch_size: Size) {
+  var last = @drafts.open?.staged_through, size = 0
+  while size < batch_size and @name_to_stage(last) is some(name) {
+    drafted = @drafts.records_of(name)
+    size += footprint_of_name(name, drafted) + footprint_of_name(name, @zone.records_now(name))
+    @zone.set_records(name, drafted)
+    last = name
+  }
+
+  @drafts.set_staged_through(last)
+}
+
+pub fn State.finish_release(edit self) {
+  require @drafts.open is not none, @is_staged()
+
+  @zone.publish_next()
+  @drafts.end()
+}
+
+// ## Tidying
+
+// A release that's under way is finished, even if its draft's time runs out.
+fn State.must_end_draft(self, now: Moment) -> Bool {
+  @drafts.has_expired(now) and @zone.next is not :building(_)
+}
+
 fn State.oldest_needed(self) -> Version { @transfers.oldest_needed() else @zone.version }
 
 fn can_trim(zone: Zone, oldest_needed: Version, retention: Retention) -> Bool {
@@ -120,7 +170,7 @@ fn can_trim(zone: Zone, oldest_needed: Version, retention: Retention) -> Bool {
 
 pub fn State.needs_tidying(self, now: Moment, retention: Retention, hold_bytes: Size) -> Bool {
   @transfers.any_expired(now, @zone, hold_bytes)
-    or @drafts.has_expired(now)
+    or @must_end_draft(now)
     or @drafts.has_ended_rows()
     or @zone.has_forgotten_rows()
     or can_trim(@zone, @oldest_needed(), retention)
@@ -143,7 +193,7 @@ pub fn State.tidy(edit self, now: Moment, retention: Retention, hold_bytes: Size
     if (old @zone).is_in_window(version, retention) { @zone.holds(version) }
   }
 
-  if @drafts.has_expired(now) { @drafts.end() }
+  if @must_end_draft(now) { @drafts.end() }
   @drafts.free_ended()
   @transfers.close_expired(now, @zone, hold_bytes)
   oldest_needed = @oldest_needed()

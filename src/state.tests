@@ -28,6 +28,9 @@ type Progress {
 // A plan that has been chosen on a snapshot, and whose transfer has yet to be opened.
 type Choice { plan: Plan, base: Int?, target: Int }
 
+// The open draft.
+type Export { id: Text, lines: Lines = Set(), expires: Moment, is_being_released: Bool = false }
+
 type Model {
   first_serial: u32,
   retention: Retention,
@@ -39,6 +42,8 @@ type Model {
   waiting: List<Choice> = [],
   open: List<Progress> = [],
   opened: Int = 0,
+  draft: Export? = none,
+  drafts_begun: Int = 0,
   oldest: Int = 0,
   now: Moment = Moment.epoch(),
 }
@@ -87,8 +92,7 @@ fn Model.draw_lines(self) -> List<Text> {
 
 // Adds each record that's missing, and removes each that's there.
 fn Model.publish(edit self, edit state: State, flips: [Text]) {
-  before = @versions[@newest()]
-  var lines = copy before, edits = List<Edit>()
+  var lines = copy @versions[@newest()], edits = List<Edit>()
   for line in flips {
     sign = if lines.has(line) { "-" } else { "+" }
     if sign == "-" { lines.swap_remove(line) } else { lines.add(line) }
@@ -96,6 +100,11 @@ fn Model.publish(edit self, edit state: State, flips: [Text]) {
   }
 
   state.zone.publish(@serial(@newest()), edits.map(change => change))
+  @add_version(state, lines)
+}
+
+fn Model.add_version(edit self, state: State, take lines: Lines) {
+  before = @versions[@newest()]
   expect (state.zone.summary.size, state.zone.summary.checksum)
     == (size_of(lines), checksum_of(lines))
 
@@ -106,6 +115,95 @@ fn Model.publish(edit self, edit state: State, flips: [Text]) {
   record_bytes = kept.keys().sum(line => line.size - "{name_in(line)} ".size + 2)
   @history_sizes.push(45 + name_bytes + record_bytes)
   @versions.push(lines)
+  expect state.zone.summary.history_written == @history_since(0)
+}
+
+fn Model.draft_has_ended(self) -> Bool {
+  draft = @draft else return true
+  @now >= draft.expires and not draft.is_being_released
+}
+
+// Undoes some of a release that has failed. Returns true once there's nothing left of it.
+fn Model.undo(edit self, edit state: State) -> Bool {
+  if edit @draft is some(draft) { draft.is_being_released = false }
+  state.zone.undo_next(1 + Sim.below(400))
+  state.zone.next is :unstarted
+}
+
+// Begins a draft, which is usually given the zone's records with a few flipped, in any order.
+fn Model.begin_draft(edit self, edit state: State) {
+  @drafts_begun += 1
+  draft = Export { id: "{@drafts_begun}", expires: @now + 4s }
+  state.drafts.begin(draft.id, draft.expires)
+  @draft = draft
+
+  kept: Lines = if Sim.below(5) == 0 { Set() } else { @versions[@newest()] }
+  var lines = changes(kept, Set.of(@draw_lines())).keys()
+  while not lines.is_empty() {
+    count = 1 + Sim.below(lines.size)
+    @send_part(edit state, List.filled_by(count, _ => lines.swap_remove(Sim.below(lines.size))))
+  }
+}
+
+fn Model.send_part(edit self, edit state: State, lines: [Text]) {
+  edits = lines.map(line => records.parse_edit("+ {line}") else panic("a bad edit"))
+  part: List<read Edit> = edits.map(change => change)
+  if @draft_has_ended() {
+    expect state.drafts.add("{@drafts_begun}", 0, part, @now) fails Rejection.gone
+    return
+  }
+
+  edit draft = @draft else panic("it hasn't ended")
+  var extended = copy draft.lines
+  if lines.find_where(line => not extended.add(line)) is some(index) {
+    expect state.drafts.add(draft.id, draft.lines.size, part, @now) fails Rejection.exists(
+      index + 1
+    )
+  } else {
+    expect state.drafts.add(draft.id, draft.lines.size, part, @now) == extended.size
+    draft.lines = extended
+  }
+}
+
+// Takes one step of a release, so that anything else may come between its steps.
+fn Model.release(edit self, edit state: State) {
+  serial = @serial(@newest())
+  if state.zone.next is :undoing and not @undo(edit state) { return }
+  if @draft_has_ended() { return @begin_draft(edit state) }
+  edit draft = @draft else panic("it hasn't ended")
+  if not draft.is_being_released {
+    checksum = checksum_of(draft.lines)
+    expect state.start_release("other", serial +% 1, checksum ^ 1, @now) fails Rejection.stale(
+      serial
+    )
+    expect state.start_release("other", serial, checksum ^ 1, @now) fails Rejection.gone
+    expect state.start_release(draft.id, serial, checksum ^ 1, @now) fails Rejection.mismatch
+    state.start_release(draft.id, serial, checksum, @now)
+    draft.is_being_released = true
+  } else if not state.is_staged() {
+    state.stage(1 + Sim.below(2_000))
+  } else {
+    state.finish_release()
+    lines = copy draft.lines
+    @draft = none
+    @add_version(state, lines)
+  }
+}
+
+// A publisher's request, or a step of a release. Now and then a release fails.
+fn Model.serve_publisher(edit self, edit state: State) {
+  if Sim.below(3) > 0 { return @release(edit state) }
+  if @draft?.is_being_released == true and Sim.below(2) == 0 { return }
+  if not @undo(edit state) { return }
+  match Sim.below(8) {
+    0 => @begin_draft(edit state)
+    1 => {
+      state.drafts.drop("{@drafts_begun}")
+      @draft = none
+    }
+    2 | 3 => @send_part(edit state, @draw_lines())
+    else => @publish(edit state, @draw_lines())
+  }
 }
 
 // What a caller says of its copy's checksum.
@@ -258,6 +356,9 @@ fn Model.pass_a_second(edit self, edit state: State) {
     @now < progress.expires and @history_since(progress.target) <= @hold_bytes
   })
 
+  if @draft_has_ended() { @draft = none }
+  expect state.drafts.open?.id == @draft?.id and not state.drafts.has_ended_rows()
+
   wanted = @open.map(progress => progress.first_needed) + [@oldest_retained()]
   @oldest = max(@oldest, wanted.min() else panic("the window is always there"))
   expect serials.serial_of(state.zone.oldest) == @serial(@oldest)
@@ -283,13 +384,14 @@ fn Model.publish_in_vain(self, edit state: State) {
 type Short = Int where 0 <= it <= 20
 type NameCount = Int where 1 <= it <= 12
 
-test "overlapping transfers, updates and trims agree with the model" (
+test "overlapping transfers, updates, releases and trims agree with the model" (
   before_wrap: Short,
   kept: Short,
   kept_bytes: Short?,
   held_bytes: Short?,
   page_size: Short,
   name_count: NameCount,
+  has_drafts: Bool,
 ) {
   var state = State {}
   var model = Model {
@@ -301,8 +403,9 @@ test "overlapping transfers, updates and trims agree with the model" (
   }
 
   state.zone.begin_at(model.first_serial)
-  for _ in 0..120 {
+  for _ in 0..if has_drafts { 240 } else { 120 } {
     match Sim.below(13) {
+      0..=4 if has_drafts => model.serve_publisher(edit state)
       0..=3 => model.publish(edit state, model.draw_lines())
       4 => model.publish_in_vain(edit state)
       5 | 6 => {

@@ -114,6 +114,11 @@ pub fn Zone.retains(self, version: Version, retention: Retention) -> Bool {
 // If a version is being built, these are the records that it has so far.
 pub fn Zone.records_now(self, name: Name) -> List<Record> { @names.get(name)?.records else [] }
 
+// Returns the first name after `after` that `records_now` has records for.
+pub fn Zone.name_after(self, after: Name?) -> Name? {
+  @names.all().after(after).limit(1).keys().first()
+}
+
 // Returns the first version after `since` that changed this name.
 fn Zone.next_change(self, name: Name, since: Version) -> Version? {
   claim if result is some(changed) {
@@ -313,10 +318,13 @@ pub fn Zone.difference_page(
 
 // ## Publishing
 
-// Fails unless a version can be built on this serial.
-pub fn Zone.check_base(self, base: Serial) {
+pub fn Zone.check_serial(self, base: Serial) {
   if base != @serial() { fail Rejection.stale(@serial()) }
-  if @next is not :unstarted { fail Rejection.unsaved }  // A failed release couldn't be undone.
+}
+
+// A failed release is undone before the next request, so this only fails if that couldn't be saved.
+pub fn Zone.check_settled(self) {
+  if @next is not :unstarted { fail Rejection.unsaved }
 }
 
 pub fn Zone.touches_more_than(self, edits: [read Edit], limit: Size) -> Bool {
@@ -356,7 +364,8 @@ pub fn Zone.publish(edit self, base: Serial, edits: [read Edit]) {
 
   claim if (old self).is_valid() { @continues(old self) }
 
-  @check_base(base)
+  @check_serial(base)
+  @check_settled()
   edited = @edited_names(edits)
   @start_next()
   for name, records in edited {
