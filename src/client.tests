@@ -41,6 +41,18 @@ pub fn send_part(id: Str, offset: Int, lines: [Str], connection: Str = "registry
   send(connection, ([heading[..]] + lines).join("\n"))
 }
 
+// Begins a draft with these lines. Returns the request that would release it at this serial.
+pub fn draft(serial: Int, lines: [Str]) -> Text {
+  id = begin()
+  expect send_part(id, 0, lines) == "OK {lines.size}"
+  var checksum: u64 = 0
+  for line in lines {
+    checksum = checksum +% (sha256.sha256(line[2..]).be64(0) else panic("a short digest"))
+  }
+
+  "RELEASE {id} {serial} {checksum.hex(16)}"
+}
+
 // The reply to OPEN.
 pub data Offer { kind: Text, id: Text, serial: Text, checksum: Text, size: Int }
 

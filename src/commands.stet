@@ -3,11 +3,13 @@ import cores
 import tasks
 import server/rules
 import ./access { Publisher, Secondary }
+import ./differences { Checksum }
 import ./inbox { Inbox }
 import ./pages { PageSize }
 import ./plans { Plan, Replica }
 import ./records { max_touched_size, Name }
 import ./rejection { Rejection }
+import ./releases
 import ./serials { serial_of, Serial }
 import ./state { database }
 import ./zone { Retention }
@@ -74,6 +76,10 @@ pub fn add_part(_publisher: Publisher, id: Str, offset: Int, inbox: Inbox) -> Te
       "OK {state.drafts.add(id, offset, lines, tx.now)}\n"
     })
   })
+}
+
+pub fn release(_publisher: Publisher, id: Str, base: Serial, checksum: Checksum) -> Text {
+  "OK {releases.run(id, base, checksum)}\n"
 }
 
 pub fn drop(_publisher: Publisher, id: Str) -> Text {

@@ -8,6 +8,7 @@ import server/rules
 import server/saved_state
 import ./access { Credentials }
 import ./commands { Settings }
+import ./drafts
 import ./pages { PageSize }
 import ./serials { Serial }
 import ./state { database }
@@ -15,9 +16,14 @@ import ./talk
 import ./upkeep
 import ./zone { Retention }
 
-// **Access.** The only way to publish takes a Publisher, and the only ways to read a page take a
-// Secondary.
+// **Access.** The only ways to publish or to change a draft take a Publisher, and the only ways to
+// read a page take a Secondary.
 claim never uses zone.Zone.publish except [commands.update]
+claim never uses zone.Zone.publish_next except [commands.update, commands.release]
+claim never uses zone.Zone.set_records except [commands.update, commands.release]
+claim never uses drafts.Drafts.begin except [commands.begin]
+claim never uses drafts.Drafts.add except [commands.add_part]
+claim never uses drafts.Drafts.drop except [commands.drop]
 claim never uses zone.Zone.full_page except [state.State.page, commands.open]
 claim never uses zone.Zone.difference_page except [state.State.page, commands.open]
 

@@ -15,6 +15,7 @@ pub type Request =
   | update(base: Serial, count: EditCount)
   | begin
   | part(id: Text, offset: Int, count: EditCount)
+  | release(id: Text, base: Serial, checksum: Checksum)
   | drop(id: Text)
   | open(replica: Replica?)
   | page(id: Text, after: Name?)
@@ -32,6 +33,8 @@ pub fn parse(line: Str) -> Request? {
     ["UPDATE", base, count] => :update(try parse_serial(base), try parse_count(count))
     ["BEGIN"] => :begin
     ["PART", id, offset, count] => :part(id, try offset.parse_digits(10), try parse_count(count))
+    ["RELEASE", id, base, checksum] =>
+      :release(id, try parse_serial(base), try parse_checksum(checksum))
     ["DROP", id] => :drop(id)
     ["OPEN"] => :open(none)
     ["OPEN", serial] => :open(Replica { serial: try parse_serial(serial) })

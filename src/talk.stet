@@ -10,6 +10,7 @@ import ./inbox { Inbox }
 import ./protocol { EditCount }
 import ./records { Action, Edit }
 import ./rejection { Rejection }
+import ./releases { in_turn }
 
 const signed_in_idle_timeout = 5m
 
@@ -84,14 +85,27 @@ fn respond(edit connection: listener.Connection, caller: Caller, settings: Setti
     :status => commands.status()
     :update(base, count) => {
       publisher = caller.as_publisher()
-      commands.update(publisher, base, read_edits(edit connection, count, [:add, :remove]))
+      lines = read_edits(edit connection, count, [:add, :remove])
+      in_turn(() => commands.update(publisher, base, lines))
     }
-    :begin => commands.begin(caller.as_publisher(), settings)
+    :begin => {
+      publisher = caller.as_publisher()
+      in_turn(() => commands.begin(publisher, settings))
+    }
     :part(id, offset, count) => {
       publisher = caller.as_publisher()
-      commands.add_part(publisher, id, offset, read_edits(edit connection, count, [:add]))
+      lines = read_edits(edit connection, count, [:add])
+      in_turn(() => commands.add_part(publisher, id, offset, lines))
     }
-    :drop(id) => commands.drop(caller.as_publisher(), id)
+    :release(id, base, checksum) => {
+      publisher = caller.as_publisher()
+      connection.flush()  // Earlier replies shouldn't wait for this one.
+      in_turn(() => commands.release(publisher, id, base, checksum))
+    }
+    :drop(id) => {
+      publisher = caller.as_publisher()
+      in_turn(() => commands.drop(publisher, id))
+    }
     :open(replica) => commands.open(caller.as_secondary(), replica, settings)
     :page(id, after) => commands.page(caller.as_secondary(), id, after, settings)
     :close(id) => commands.close(caller.as_secondary(), id)

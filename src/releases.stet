@@ -1,0 +1,61 @@
+// Runs a release as a series of changes, so that secondaries' changes can come between them.
+import error
+import tasks
+import server/rules
+import server/slots
+import ./differences { Checksum }
+import ./rejection { Rejection }
+import ./serials { Serial }
+import ./state { database }
+
+// Secondaries wait for one batch, and undoing one has to fit in a memory that's full.
+const batch_size = 512 << 10
+
+// Runs a publisher's request once those before it have ended, and any release that failed or was
+// killed has been undone.
+pub fn in_turn<R, E>(request: fn() -> R fails E) -> R {
+  slots.run_when_free("publishers", () => 1, forever, () => {
+    undo_failed() catch e { Log.line("can't undo a release, and will try again: {e}") }
+    request()
+  }) else fail Rejection.busy
+}
+
+fn undo_failed() {
+  while database.state().zone.next is not :unstarted {
+    tasks.isolated(() => {
+      database.change(rules.no_caller(), (state, tx) => {
+        tx.allow_when_full()  // This is what makes room.
+        state.zone.undo_next(batch_size)
+      })
+    })
+  }
+}
+
+// Returns the new serial. It has to be called in turn.
+pub fn run(id: Str, base: Serial, checksum: Checksum) -> Serial {
+  // Whatever this has saved, nothing has been published if it fails.
+  tasks.isolated(() => stage(id, base, checksum)) catch e {
+    match e {
+      Rejection(reason) => fail reason
+      error.Error(failure) => Log.line("can't save a release: {failure}")
+      tasks.StopReport(report) => Log.line("can't save a release: {report}")
+    }
+
+    fail Rejection.unsaved
+  }
+
+  tasks.isolated(() => {
+    database.change(rules.no_caller(), (state, tx) => {
+      tx.allow_when_full()  // The room has been taken already, and this ends the draft.
+      state.finish_release()
+      state.zone.serial()
+    })
+  })
+}
+
+fn stage(id: Str, base: Serial, checksum: Checksum) {
+  database.change(rules.no_caller(), (state, tx) => state.start_release(id, base, checksum, tx.now))
+  while not database.state().is_staged() {
+    database.change(rules.no_caller(), (state, _) => state.stage(batch_size))
+  }
+}
