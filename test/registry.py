@@ -30,14 +30,14 @@ def timed(what):
 
 
 @contextlib.contextmanager
-def running_server(data="data", flags=(), **variables):
+def running_server(data="data", flags=(), first_serial=2**32 - 5, **variables):
     environment = dict(
         os.environ,
         **variables,
         PUBLISHERS=f"registry:{token('registry')}",
         SECONDARIES=",".join(f"{name}:{token(name)}" for name in SECONDARIES),
     )
-    flags = ["--listen", f"127.0.0.1:{PORT}", "--data", data, "--first-serial", str(2**32 - 5), *flags]
+    flags = ["--listen", f"127.0.0.1:{PORT}", "--data", data, "--first-serial", str(first_serial), *flags]
     server = subprocess.Popen([os.environ["PROGRAM"], *flags], env=environment, stdout=subprocess.PIPE)
     try:
         with timed("start"):
@@ -77,6 +77,18 @@ class Caller:
             serial = str((int(serial) + 1) % 2**32)
             assert reply == ["OK", serial], reply
         apply(zone, lines)
+
+    def send_part(self, draft, offset, records):
+        return self.ask(f"PART {draft} {offset} {len(records)}", *(f"+ {record}" for record in records))
+
+    def send_draft(self, records, part_size=MAX_EDITS):
+        """Returns the draft's id."""
+        draft = self.ask("BEGIN")[1]
+        for offset in range(0, len(records), part_size):
+            part = records[offset : offset + part_size]
+            reply = self.send_part(draft, offset, part)
+            assert reply == ["OK", str(offset + len(part))], reply
+        return draft
 
     def page(self, transfer, after):
         """Returns the page's lines, and whether it's the last."""
