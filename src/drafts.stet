@@ -5,9 +5,6 @@ import ./differences { Checksum }
 import ./records { max_records_per_name, max_touched_size, Edit, Name, Record }
 import ./rejection { Rejection }
 
-// Few enough that there's room to remove them when memory is full.
-const max_rows_freed = 2_000
-
 pub data Draft {
   id: Text,
   expires: Moment,
@@ -80,9 +77,9 @@ fn Drafts.ended_keys(self, limit: Size) -> List<(Size, Name)> {
   @names.all().before(@number).limit(limit).keys()
 }
 
-// Removes a batch of the rows that are left from drafts that have ended.
-pub fn Drafts.free_ended(edit self) {
-  for key in @ended_keys(max_rows_freed) { @names.remove(key) }
+// Removes up to `limit` of the rows that are left from drafts that have ended.
+pub fn Drafts.free_ended(edit self, limit: Size) {
+  for key in @ended_keys(limit) { @names.remove(key) }
 }
 
 // Adds all of a part's records or none of them, and returns how many the draft then has.

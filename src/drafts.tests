@@ -9,7 +9,7 @@ test "the rows of ended drafts are freed in batches, and the open draft's are ke
 
   for rows_left in [2_500, 1_500] {
     expect drafts.has_ended_rows()
-    drafts.free_ended()
+    drafts.free_ended(2_000)
     expect drafts.names.size() == rows_left
   }
 
@@ -17,6 +17,6 @@ test "the rows of ended drafts are freed in batches, and the open draft's are ke
   expect lines.all(line => drafts.records_of(line.name) == ["1 NS x"])
 
   drafts.drop("third")
-  drafts.free_ended()
+  drafts.free_ended(2_000)
   expect drafts.names.size() == 0
 }

@@ -3,13 +3,14 @@ import error
 import tasks
 import server/rules
 import server/slots
+import ./batches
 import ./differences { Checksum }
 import ./rejection { Rejection }
 import ./serials { Serial }
 import ./state { database }
 
-// Secondaries wait for one batch, and undoing one has to fit in a memory that's full.
-const batch_size = 512 << 10
+// A secondary's change may wait for one batch, which has about this many bytes of records.
+const batch_size = 256 << 10
 
 // Runs a publisher's request once those before it have ended, and any release that failed or was
 // killed has been undone.
@@ -21,14 +22,16 @@ pub fn in_turn<R, E>(request: fn() -> R fails E) -> R {
 }
 
 fn undo_failed() {
-  while database.state().zone.next is not :unstarted {
-    tasks.isolated(() => {
+  batches.run(
+    batch_size,
+    () => database.state().zone.next is not :unstarted,
+    size => {
       database.change(rules.no_caller(), (state, tx) => {
         tx.allow_when_full()  // This is what makes room.
-        state.zone.undo_next(batch_size)
+        state.zone.undo_next(size)
       })
-    })
-  }
+    },
+  )
 }
 
 // Returns the new serial. It has to be called in turn.

@@ -13,7 +13,7 @@ import ./transfers { Transfers }
 import ./zone { Retention, Zone }
 
 // Other changes wait for a trim, so it stops once it has removed this many rows.
-const rows_per_trim = 5_000
+pub const rows_per_trim = 5_000
 
 pub type State {
   pub zone: Zone = Zone.new(),
@@ -179,7 +179,13 @@ pub fn State.needs_tidying(self, now: Moment, retention: Retention, hold_bytes: 
 // Ends the draft and the transfers that have expired. Then it frees some of the rows of ended
 // drafts, and trims some of the history that's neither retained nor needed by the transfers that
 // are left.
-pub fn State.tidy(edit self, now: Moment, retention: Retention, hold_bytes: Size) {
+pub fn State.tidy(
+  edit self,
+  now: Moment,
+  retention: Retention,
+  hold_bytes: Size,
+  max_rows: Size = rows_per_trim,
+) {
   claim if (old self).is_valid() { @is_valid() and @zone.continues(old @zone) }
 
   // It ends the transfers whose time is up or that hold too much history, and no others.
@@ -194,15 +200,16 @@ pub fn State.tidy(edit self, now: Moment, retention: Retention, hold_bytes: Size
   }
 
   if @must_end_draft(now) { @drafts.end() }
-  @drafts.free_ended()
+  @drafts.free_ended(max_rows.ceil_div(2))
   @transfers.close_expired(now, @zone, hold_bytes)
   oldest_needed = @oldest_needed()
-  var rows = @zone.free_forgotten()
-  while rows < rows_per_trim and can_trim(@zone, oldest_needed, retention) {
+  var rows = @zone.free_forgotten(max_rows.ceil_div(2))
+  while rows < max_rows and can_trim(@zone, oldest_needed, retention) {
     invariant every version: Version {
       if (old @zone).is_in_window(version, retention) { @zone.is_in_window(version, retention) }
     }
 
-    rows += @zone.forget_oldest()
+    // The usual limit takes all of the largest update's rows, so trimming keeps up with updates.
+    rows += @zone.forget_oldest(2 * max_rows)
   }
 }

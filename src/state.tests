@@ -346,7 +346,7 @@ fn Model.fetch(edit self, edit state: State, index: Int) {
 fn Model.pass_a_second(edit self, edit state: State) {
   @now += 1s
   while state.needs_tidying(@now, @retention, @hold_bytes) {
-    state.tidy(@now, @retention, @hold_bytes)
+    state.tidy(@now, @retention, @hold_bytes, sim.one_of([1, 3, rows_per_trim]))
   }
 
   // Whatever secondaries do, the operator's two limits bound the history.
@@ -456,7 +456,7 @@ test "the store refuses to trim what an open transfer needs" {
 
 test "a version with more history than one change may free is freed over several" {
   var state = State {}
-  edits = List.filled_by(25_000, i => records.parse_edit("+ n{i} 1 NS x") else panic("a bad edit"))
+  edits = List.filled_by(13_000, i => records.parse_edit("+ n{i} 1 NS x") else panic("a bad edit"))
   state.zone.publish(0, edits.map(change => change))
 
   (now, nothing) = (Moment.epoch(), Retention { serials: 0, bytes: 0 })
@@ -467,5 +467,5 @@ test "a version with more history than one change may free is freed over several
   }
 
   expect not state.needs_tidying(now, nothing, 0)
-  expect state.zone.full_page(1, none, pages.max_page_size).entries.size == 25_000
+  expect state.zone.full_page(1, none, pages.max_page_size).entries.size == 13_000
 }

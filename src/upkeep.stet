@@ -1,9 +1,10 @@
 // The background work of ending abandoned transfers and drafts, and freeing what nothing needs.
 import tasks
 import server/rules
+import ./batches
 import ./rejection { Rejection }
 import ./releases
-import ./state { database }
+import ./state { database, rows_per_trim }
 import ./zone { Retention }
 
 const interval = 1s
@@ -29,14 +30,12 @@ fn keep_tidy(retention: Retention, hold_bytes: Size) {
 }
 
 fn tidy(retention: Retention, hold_bytes: Size) {
-  while not tasks.is_canceled()
-      and database.state().needs_tidying(Clock.now(), retention, hold_bytes) {
-    // If memory runs out even for this, that mustn't end the server.
-    tasks.isolated(() => {
-      database.change(rules.no_caller(), (state, tx) => {
-        tx.allow_when_full()  // This is what makes room.
-        state.tidy(tx.now, retention, hold_bytes)
-      })
-    })
-  }
+  batches.run(
+    rows_per_trim,
+    () => database.state().needs_tidying(Clock.now(), retention, hold_bytes),
+    max_rows => database.change(rules.no_caller(), (state, tx) => {
+      tx.allow_when_full()  // This is what makes room.
+      state.tidy(tx.now, retention, hold_bytes, max_rows)
+    }),
+  )
 }

@@ -9,10 +9,6 @@ import ./rejection { Rejection }
 import ./serials { serial_of, Serial, Version }
 import ./sums
 
-// An update changes at most this many names, so its history is freed at once. A release's may take
-// several changes.
-const max_rows_freed = 10_000
-
 // A name's records, in no particular order. None is there twice.
 data RecordSet { records: List<Record> }
 
@@ -523,8 +519,9 @@ fn Zone.edited_names(self, edits: [read Edit]) -> Map<Name, List<Record>> {
 
 // ## Trimming
 
-// Forgets how the zone was at its oldest version. Returns how many rows that removed.
-pub fn Zone.forget_oldest(edit self) -> Size {
+// Forgets how the zone was at its oldest version. Returns how many rows that removed. If the
+// version after it changed over `limit` names, the rest are left for `free_forgotten`.
+pub fn Zone.forget_oldest(edit self, limit: Size = 10_000) -> Size {
   require @oldest < @version
   claim @oldest == old @oldest + 1 and @version == old @version
   claim if (old self).is_valid() { @is_valid() }
@@ -541,7 +538,7 @@ pub fn Zone.forget_oldest(edit self) -> Size {
 
   @past_summaries.remove(@oldest)
   @oldest += 1
-  1 + @free_forgotten()
+  1 + @free_forgotten(limit)
 }
 
 pub fn Zone.has_forgotten_rows(self) -> Bool { not @forgotten_keys(1).is_empty() }
@@ -551,9 +548,9 @@ fn Zone.forgotten_keys(self, limit: Size) -> List<(Name, Version)> {
   @past.all_by(it => it.by_version).through(@oldest).limit(limit).keys()
 }
 
-// Removes a batch of the rows that are left from forgotten versions, and returns how many.
-pub fn Zone.free_forgotten(edit self) -> Size {
-  keys = @forgotten_keys(max_rows_freed)
+// Removes up to `limit` of the rows that are left from forgotten versions, and returns how many.
+pub fn Zone.free_forgotten(edit self, limit: Size) -> Size {
+  keys = @forgotten_keys(limit)
   prove every key in keys { key.1 <= @oldest }
   for key in keys {
     invariant every other: (Name, Version) {

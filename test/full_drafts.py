@@ -1,0 +1,93 @@
+#!/usr/bin/env python3
+"""Fills the built server's memory with drafts and releases."""
+import tempfile
+import time
+
+from registry import Caller, checksum, longest_name, record_of, running_server, timed
+from releases import full_copy
+
+UNSAVED = ["ERR", "unsaved"]
+SHOP = "shop.example 3600 NS ns1.host.net"
+
+
+def within_ten_seconds(request):
+    """Returns the first reply that isn't ERR unsaved."""
+    deadline = time.monotonic() + 10
+    while (reply := request()) == UNSAVED:
+        assert time.monotonic() < deadline
+        time.sleep(0.2)
+    return reply
+
+
+def fill_a_draft(registry, record):
+    """Returns the draft's id, its records and those of the part that didn't fit."""
+    draft, records = registry.ask("BEGIN")[1], []
+    while True:
+        part = [record(len(records) + n) for n in range(1000)]
+        reply = registry.send_part(draft, len(records), part)
+        if reply == UNSAVED:
+            return draft, records, part
+        records += part
+        assert reply == ["OK", str(len(records))], reply
+
+
+def end_a_full_draft(memory, record, ending):
+    with running_server(tempfile.mkdtemp(dir="."), first_serial=0, STET_MEMORY=memory):
+        registry = Caller("registry")
+        assert registry.ask("UPDATE 0 1", f"+ {SHOP}") == ["OK", "1"]
+        status = registry.ask("STATUS")
+        draft, records, refused = fill_a_draft(registry, record)
+        assert registry.ask("STATUS") == status
+        assert registry.ask(f"RELEASE {draft} 1 {checksum(records)}") == UNSAVED
+        assert registry.ask(ending.format(draft))[0] == "OK"
+        assert within_ten_seconds(lambda: registry.update([f"+ {line}" for line in refused])) == ["OK", "2"]
+
+
+def run_out_midway(memory, record):
+    """There's room for the zone and the draft, but not for the history between them."""
+    data, flags = tempfile.mkdtemp(dir="."), ["--keep-bytes", "0"]
+    with running_server(data, flags, STET_MEMORY=memory):
+        registry = Caller("registry")
+        draft, records, _ = fill_a_draft(registry, record)
+        assert registry.ask(f"DROP {draft}") == ["OK"]
+        before = records[: len(records) * 2 // 5]
+        for start in range(0, len(before), 1000):
+            lines = [f"+ {line}" for line in before[start : start + 1000]]
+            assert within_ten_seconds(lambda: registry.update(lines))[0] == "OK"
+
+        after = [line.replace(" 1 TXT ", " 2 TXT ") for line in before]
+        draft = registry.ask("BEGIN")[1]
+        for start in range(0, len(after), 1000):
+            assert within_ten_seconds(lambda: registry.send_part(draft, start, after[start : start + 1000]))[0] == "OK"
+        serial = registry.ask("STATUS")[1]
+        request = f"RELEASE {draft} {serial} {checksum(after)}"
+        assert registry.ask(request) == UNSAVED
+
+    # That server was killed with its memory full, and the release half done.
+    with running_server(data, flags, STET_MEMORY=memory):
+        registry = Caller("registry")
+        assert registry.ask("STATUS")[1:3] == [serial, checksum(before)]
+        assert registry.ask(request) == UNSAVED
+        status, serial = within_ten_seconds(lambda: registry.ask(f"UPDATE {serial} 1", f"+ {SHOP}"))
+        assert status == "OK" and full_copy() == (serial, {SHOP, *before})
+
+    with running_server(data, flags):
+        status, serial = Caller("registry").ask(f"RELEASE {draft} {serial} {checksum(after)}")
+        assert status == "OK" and full_copy() == (serial, set(after))
+
+
+def long_record(n):
+    return f"name{n}.example {record_of(400, n)}"
+
+
+def long_name(n):
+    return f"{longest_name(n)} 1 TXT x"
+
+
+if __name__ == "__main__":
+    with timed("end a draft that fills the memory"):
+        end_a_full_draft("128M", long_record, "DROP {}")
+        end_a_full_draft("40M", long_name, "BEGIN")
+    with timed("run out of memory midway through a release"):
+        run_out_midway("128M", long_record)
+        run_out_midway("40M", long_name)
