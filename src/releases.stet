@@ -16,7 +16,7 @@ const batch_size = 256 << 10
 // killed has been undone.
 pub fn in_turn<R, E>(request: fn() -> R fails E) -> R {
   slots.run_when_free("publishers", () => 1, forever, () => {
-    undo_failed() catch e { Log.line("can't undo a release, and will try again: {e}") }
+    undo_failed()
     request()
   }) else fail Rejection.busy
 }
@@ -31,7 +31,9 @@ fn undo_failed() {
         state.zone.undo_next(size)
       })
     },
-  )
+  ) catch e {
+    Log.line("can't undo a release, and will try again: {e}")
+  }
 }
 
 // Returns the new serial. It has to be called in turn.
@@ -44,6 +46,7 @@ pub fn run(id: Str, base: Serial, checksum: Checksum) -> Serial {
       tasks.StopReport(report) => Log.line("can't save a release: {report}")
     }
 
+    undo_failed()  // The publisher's next lines may need the room.
     fail Rejection.unsaved
   }
 

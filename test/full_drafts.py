@@ -61,9 +61,15 @@ def run_out_midway(memory, record):
             assert within_ten_seconds(lambda: registry.send_part(draft, start, after[start : start + 1000]))[0] == "OK"
         serial = registry.ask("STATUS")[1]
         request = f"RELEASE {draft} {serial} {checksum(after)}"
+        started = time.monotonic()
         assert registry.ask(request) == UNSAVED
+        seconds = time.monotonic() - started
+        assert full_copy() == (serial, set(before))
 
-    # That server was killed with its memory full, and the release half done.
+        # The second try is killed about when memory is fullest.
+        print(request, file=registry.stream, flush=True)
+        time.sleep(seconds / 2)
+
     with running_server(data, flags, STET_MEMORY=memory):
         registry = Caller("registry")
         assert registry.ask("STATUS")[1:3] == [serial, checksum(before)]
