@@ -6,11 +6,11 @@ import ./differences { Checksum }
 import ./drafts { Drafts }
 import ./pages { PageSize }
 import ./plans { Plan }
-import ./records { footprint_of_name, Name }
+import ./records { footprint_of_name, Name, Record }
 import ./rejection { Rejection }
 import ./serials { serial_of, Serial, Version }
 import ./transfers { Transfers }
-import ./zone { Retention, Zone }
+import ./zone { follows, precedes, Retention, Zone }
 
 // Other changes wait for a trim, so it stops once it has removed this many rows.
 pub const rows_per_trim = 5_000
@@ -35,6 +35,7 @@ pub State is saved_state.Stored {
       proved require if before.is_valid() { after.is_valid() }
       proved require if before.is_valid() { after.zone.continues(before.zone) }
       proved require after.keeps_plans(before)
+      proved require if before.is_valid() { after.drafts.continues(before.drafts) }
 
       // A zone that's published stays so, and it only becomes so with a new version.
       proved require after.zone.is_published() == before.zone.is_published()
@@ -45,14 +46,30 @@ pub State is saved_state.Stored {
 
 // **Resuming.** Each open transfer still has the history that its pages are made from.
 pub spec fn State.is_valid(self) -> Bool {
-  @zone.is_valid() and every key: (Text, Text) {
-    if @transfers.plan_under(key) is some(plan) {
-      @zone.has_begun and @zone.oldest <= plan.oldest_needed()
+  @zone.is_valid()
+    and @drafts.is_valid()
+    and @is_staged_through(@drafts.open?.staged_through)
+    and every key: (Text, Text) {
+      if @transfers.plan_under(key) is some(plan) {
+        @zone.has_begun and @zone.oldest <= plan.oldest_needed()
+      }
+    }
+}
+
+// If a version is being built, it has just the draft's records for each name up to `last`.
+spec fn State.is_staged_through(self, last: Name?) -> Bool {
+  every name: Name, record: Record {
+    if @zone.next is :building(_) and not follows(name, last) {
+      @zone.has_next(name).has(record) == @drafts.has(name).has(record)
     }
   }
 }
 
-pub proof fn a_new_state_is_valid() { claim State {}.is_valid() }
+pub proof fn a_new_state_is_valid() {
+  claim State {}.is_valid()
+
+  zone.a_new_zone_is_valid()
+}
 
 // A transfer's plan stays the same for as long as it's open.
 spec fn State.keeps_plans(self, before: State) -> Bool {
@@ -118,6 +135,22 @@ pub fn State.page(self, owner: Secondary, id: Str, after: Name?, max_size: PageS
 // version, and then finished by one small change, which is the only one that a secondary can see.
 
 pub fn State.start_release(edit self, id: Str, base: Serial, checksum: Checksum, now: Moment) {
+  claim if (old self).is_valid() { @is_valid() and @zone.looks_like(old @zone) }
+  claim if fails { identical(self, old self) }
+
+  // It's refused by the first of these checks that it fails, and by nothing else.
+  spec serial = (old @zone).version % 4_294_967_296
+  spec is_open = (old @drafts).open is some(draft) and draft.id == id and now < draft.expires
+  claim if base != serial {
+    fails Rejection.stale(_)
+  } else if not is_open {
+    fails Rejection.gone
+  } else if (old @drafts).open?.checksum != checksum {
+    fails Rejection.mismatch
+  } else {
+    succeeds == ((old @zone).next is :unstarted)
+  }
+
   @zone.check_serial(base)
   if @drafts.find(id, now).checksum != checksum { fail Rejection.mismatch }
   @zone.check_settled()
@@ -127,6 +160,13 @@ pub fn State.start_release(edit self, id: Str, base: Serial, checksum: Checksum,
 
 // Returns the first name after `after` that's in the zone or in the draft.
 fn State.name_to_stage(self, after: Name?) -> Name? {
+  claim if result is some(next) { follows(next, after) }
+  claim every name: Name {
+    if follows(name, after) and precedes(name, result) {
+      @zone.has_next(name).is_empty() and @drafts.has(name).is_empty()
+    }
+  }
+
   match (@zone.name_after(after), @drafts.name_after(after)) {
     (some(present), some(drafted)) => if present < drafted { present } else { drafted }
     (present, drafted) => present else drafted
@@ -137,8 +177,15 @@ pub fn State.is_staged(self) -> Bool { @name_to_stage(@drafts.open?.staged_throu
 
 // Gives more names the draft's records, until their old and new ones come to `batch_size` bytes.
 pub fn State.stage(edit self, batch_size: Size) {
+  // No secondary sees any of it.
+  claim if (old self).is_valid() { @is_valid() and @zone.looks_like(old @zone) }
+  claim @zone.summary == old @zone.summary
+
   var last = @drafts.open?.staged_through, size = 0
   while size < batch_size and @name_to_stage(last) is some(name) {
+    invariant if (old self).is_valid() { @zone.is_valid() and @is_staged_through(last) }
+    invariant @zone.looks_like(old @zone)
+
     drafted = @drafts.records_of(name)
     size += footprint_of_name(name, drafted) + footprint_of_name(name, @zone.records_now(name))
     @zone.set_records(name, drafted)
@@ -150,6 +197,15 @@ pub fn State.stage(edit self, batch_size: Size) {
 
 pub fn State.finish_release(edit self) {
   require @drafts.open is not none, @is_staged()
+  claim if (old self).is_valid() { @is_valid() and @zone.continues(old @zone) }
+
+  // **Releases.** One new version has exactly the draft's records, and the draft has ended.
+  claim @zone.version == old @zone.version + 1 and @zone.is_published() and @drafts.open is none
+  claim every name: Name, record: Record {
+    if (old self).is_valid() {
+      @zone.had(name, @zone.version).has(record) == (old @drafts).has(name).has(record)
+    }
+  }
 
   @zone.publish_next()
   @drafts.end()
@@ -193,6 +249,9 @@ pub fn State.tidy(
     (@transfers.plan_under(key) is not none)
       == (old @transfers).is_live(key, now, old @zone, hold_bytes)
   }
+
+  // It only ends a draft whose time is up.
+  claim if (old @drafts).open is some(draft) and now < draft.expires { @drafts.open == draft }
 
   // It never trims a version that a new difference may start at.
   claim every version: Version {

@@ -73,6 +73,9 @@ pub fn Zone.begin_at(edit self, first: Serial) {
   @has_begun = true
   @version = first
   @oldest = first
+  proof {
+    if (old self).is_valid() { same_records_same_size(self, old self) }
+  }
 }
 
 pub fn Zone.serial(self) -> Serial { serial_of(@version) }
@@ -112,6 +115,11 @@ pub fn Zone.records_now(self, name: Name) -> List<Record> { @names.get(name)?.re
 
 // Returns the first name after `after` that `records_now` has records for.
 pub fn Zone.name_after(self, after: Name?) -> Name? {
+  claim if result is some(next) { follows(next, after) }
+  claim every name: Name {
+    if follows(name, after) and precedes(name, result) { @has_next(name).is_empty() }
+  }
+
   @names.all().after(after).limit(1).keys().first()
 }
 
@@ -122,7 +130,7 @@ fn Zone.next_change(self, name: Name, since: Version) -> Version? {
       and @past.row((name, changed)) is not none
       and @is_unchanged(name, since, changed - 1)
   } else {
-    @is_unchanged(name, since, @version)
+    @is_unchanged(name, since, @version + 1)
   }
 
   @past.all().under(name).after((name, since)).limit(1).keys().first()?.1
@@ -331,7 +339,7 @@ pub fn Zone.touches_more_than(self, edits: [read Edit], limit: Size) -> Bool {
 pub fn Zone.publish(edit self, base: Serial, edits: [read Edit]) {
   claim if succeeds { @version == old @version + 1 and @oldest == old @oldest }
   claim if succeeds and (old self).is_valid() { @is_valid() }
-  claim if succeeds { @is_published() }
+  claim if succeeds { @is_published() and @next is :unstarted }
 
   // **Publishing.** The new version is the one before it with just these edits made.
   claim every name: Name, record: Record {
@@ -340,10 +348,12 @@ pub fn Zone.publish(edit self, base: Serial, edits: [read Edit]) {
     }
   }
 
-  // It's refused if and only if it's stale or has a line that isn't allowed, and then does nothing.
+  // It's refused if and only if it's stale, has a line that isn't allowed or comes before a failed
+  // release has been undone, and then does nothing.
   claim if (old self).is_valid() {
     succeeds
       == (base == old @version % 4_294_967_296
+        and (old self).next is :unstarted
         and every at, change in edits { (old self).allows(edits[..at], change) })
   }
 
@@ -354,8 +364,6 @@ pub fn Zone.publish(edit self, base: Serial, edits: [read Edit]) {
     if succeeds and (old self).is_valid() and version < @version {
       @had(name, version) == (old self).had(name, version)
     }
-  } by {
-    same_history(self, old self, name, version, old @version)
   }
 
   claim if (old self).is_valid() { @continues(old self) }
@@ -365,19 +373,15 @@ pub fn Zone.publish(edit self, base: Serial, edits: [read Edit]) {
   edited = @edited_names(edits)
   @start_next()
   for name, records in edited {
-    invariant @has_begun and @version == old @version + 1 and @oldest == old @oldest
-    invariant if (old self).is_valid() { @is_valid() }
-    invariant every key: (Name, Version) {
-      if key.1 != @version { @past.row(key) == (old @past).row(key) }
-    }
-
-    invariant every other: Name {
-      if (old self).is_valid() { @had(other, old @version) == (old self).has_now(other) }
+    invariant @next is :building(_) and @version == old @version and @oldest == old @oldest
+    invariant if (old self).is_valid() { @is_valid() and @looks_like(old self) }
+    invariant every other: Name, version: Version {
+      if (old self).is_valid() { @had(other, version) == (old self).had(other, version) }
     }
 
     invariant every other: Name, record: Record {
       if (old self).is_valid() {
-        @has_now(other).has(record)
+        @has_next(other).has(record)
           == if _rest.has(other) {
             (old self).has_now(other).has(record)
           } else {
@@ -394,24 +398,37 @@ pub fn Zone.publish(edit self, base: Serial, edits: [read Edit]) {
 
 pub fn Zone.start_next(edit self) {
   require @next is :unstarted
+  claim if (old self).is_valid() { @is_valid() and @looks_like(old self) }
+  claim every name: Name, version: Version { @had(name, version) == (old self).had(name, version) }
 
   @has_begun = true
   @next = :building(@summary)
+  proof the_next_version_is_unseen(self, old self)
+  proof {
+    if (old self).is_valid() { the_table_has_the_size(self) }
+  }
 }
 
 // Gives a name its records in the version that's being built. Each name may be given them once.
 pub fn Zone.set_records(edit self, name: Name, records: List<Record>) {
   claim every record: Record {
     if (old self).is_valid() and has_no_repeats(records) {
-      @has_now(name).has(record) == records.has(record)
+      @has_next(name).has(record) == records.has(record)
     }
   }
 
   claim every other: Name {
-    other == name or @has_now(other) == (old self).has_now(other)
+    other == name or @has_next(other) == (old self).has_next(other)
   }
 
-  claim if (old self).is_valid() and has_no_repeats(records) { @summary.size == bytes_in(@names) }
+  claim if (old self).is_valid() and has_no_repeats(records) { @is_valid() }
+  claim (@next is :building(_)) == ((old self).next is :building(_))
+
+  // Nothing that a secondary can read is changed.
+  claim @looks_like(old self)
+  claim every other: Name, version: Version {
+    @had(other, version) == (old self).had(other, version)
+  }
 
   before = @records_now(name)
   difference = differences.between(name, before, records)
@@ -430,6 +447,11 @@ pub fn Zone.set_records(edit self, name: Name, records: List<Record>) {
 
   @past.insert((name, @version + 1), RecordSet { records: before })
   @put_records(name, records)
+  prove if (old self).is_valid() and has_no_repeats(records) {
+    @next_summary().size == bytes_in(@names)
+  }
+
+  proof the_next_version_is_unseen(self, old self)
 }
 
 fn Zone.put_records(edit self, name: Name, records: List<Record>) {
@@ -443,29 +465,71 @@ fn Zone.next_summary(self) -> Summary {
 
 // Makes the version that has been built the newest. It's a small change, however large that is.
 pub fn Zone.publish_next(edit self) {
+  claim @version == old @version + 1 and @oldest == old @oldest
+  claim @is_published() and @next is :unstarted
+  claim if (old self).is_valid() { @is_valid() and @continues(old self) }
+  claim every name: Name {
+    if (old self).is_valid() { @had(name, @version) == (old self).has_next(name) }
+  }
+
+  claim every name: Name, version: Version {
+    if (old self).is_valid() and version < @version {
+      @had(name, version) == (old self).had(name, version)
+    }
+  }
+
   @past_summaries.insert(@version, @summary)
   @summary = @next_summary()
   @summary.history_written += summary_row_size
   @version += 1
   @next = :unstarted
+  proof {
+    if (old self).is_valid() { the_table_has_the_size(self) }
+  }
+
+  prove every name: Name, version: Version {
+    if (old self).is_valid() and version < @version {
+      @had(name, version) == (old self).had(name, version)
+    }
+  } by {
+    same_history(self, old self, name, version, old @version)
+  }
 }
 
 // Gives up any version that's being built, and puts back about `batch_size` bytes of the records
 // that it replaced. Another can be started once they're all back.
 pub fn Zone.undo_next(edit self, batch_size: Size) {
+  claim if (old self).is_valid() { @is_valid() and @looks_like(old self) }
+  claim @next is not :building(_)
+
   var place: Place = (@version + 1, ""), size = 0
   @next = if @change_after(place) is none { :unstarted } else { :undoing }
   while size < batch_size and @change_after(place) is some((name, changed)) {
+    invariant place.0 > @version
+    invariant if (old self).is_valid() { @has_no_future() and @has_no_record_twice() }
+    invariant every other: Name {
+      if (old self).is_valid() { @has_now(other) == (old self).has_now(other) }
+    }
+
+    invariant every key: (Name, Version) {
+      if key.1 <= @version { @past.row(key) == (old @past).row(key) }
+    }
+
     before = @past.get((name, changed)) else panic("change_after found this row")
     @put_records(name, before.records)
     @past.remove((name, changed))
     size += footprint_of_name(name, before.records)
     place = (changed, name)
   }
+
+  proof {
+    if (old self).is_valid() { the_next_version_is_unseen(self, old self) }
+  }
 }
 
 // Returns the records that the edits would leave under each name that they mention.
 fn Zone.edited_names(self, edits: [read Edit]) -> Map<Name, List<Record>> {
+  require @next is :unstarted
   claim if succeeds and @is_valid() {
     every _, records in result { has_no_repeats(records) }
   }
@@ -478,6 +542,10 @@ fn Zone.edited_names(self, edits: [read Edit]) -> Map<Name, List<Record>> {
 
   claim if @is_valid() {
     succeeds == every at, change in edits { @allows(edits[..at], change) }
+  }
+
+  prove every name: Name {
+    if @is_valid() { @has_now(name) == @has_next(name) }
   }
 
   var edited = Map<Name, List<Record>>()
@@ -529,8 +597,6 @@ pub fn Zone.forget_oldest(edit self, limit: Size = 10_000) -> Size {
   // **Trimming.** The versions that are left read as they did before.
   claim every name: Name, version: Version {
     if @holds(version) { @had(name, version) == (old self).had(name, version) }
-  } by {
-    same_history(self, old self, name, version, @version)
   }
 
   claim @continues(old self)
@@ -538,6 +604,7 @@ pub fn Zone.forget_oldest(edit self, limit: Size = 10_000) -> Size {
 
   @past_summaries.remove(@oldest)
   @oldest += 1
+  proof the_next_version_is_unseen(self, old self)
   1 + @free_forgotten(limit)
 }
 
@@ -550,6 +617,9 @@ fn Zone.forgotten_keys(self, limit: Size) -> List<(Name, Version)> {
 
 // Removes up to `limit` of the rows that are left from forgotten versions, and returns how many.
 pub fn Zone.free_forgotten(edit self, limit: Size) -> Size {
+  claim if (old self).is_valid() { @is_valid() }
+  claim if @oldest <= @version { @looks_like(old self) }
+
   keys = @forgotten_keys(limit)
   prove every key in keys { key.1 <= @oldest }
   for key in keys {
@@ -558,6 +628,16 @@ pub fn Zone.free_forgotten(edit self, limit: Size) -> Size {
     }
 
     @past.remove(key)
+  }
+
+  proof {
+    if @oldest <= @version { same_records_same_size(self, old self) }
+  }
+
+  prove every name: Name, version: Version {
+    if @holds(version) { @had(name, version) == (old self).had(name, version) }
+  } by {
+    same_history(self, old self, name, version, @version)
   }
 
   keys.size

@@ -2,11 +2,12 @@
 part of zone
 
 pub spec fn Zone.is_valid(self) -> Bool {
-  (@has_begun or @version == 0)
+  (@has_begun or (@version == 0 and @next is :unstarted))
     and @oldest <= @version
     and @has_no_future()
     and @has_no_record_twice()
-    and @summary.size == bytes_in(@names)
+    and @summary.size == @bytes_now()
+    and (if @next is :building(summary) { summary.size == bytes_in(@names) })
     and (every version: Version { not @holds(version) or @summary_of(version) is not none })
 }
 
@@ -15,19 +16,29 @@ spec fn bytes_in(names: store.Table<Name, RecordSet>) -> Int {
   names.entries().sum(((name, set)) => bytes_of(name, set.records))
 }
 
+// The size of the newest version, whatever has been built of the next.
+spec fn Zone.bytes_now(self) -> Int {
+  opaque
+  @known_names().sum(name => bytes_of(name, @had(name, @version)))
+}
+
 spec fn Zone.has_no_future(self) -> Bool {
   every key: (Name, Version) {
-    if key.1 > @version { @past.row(key) is none }
+    if key.1 > @version + 1 or (key.1 > @version and @next is :unstarted) { @past.row(key) is none }
   }
 }
 
 spec fn Zone.has_no_record_twice(self) -> Bool {
-  (every name: Name { has_no_repeats(@has_now(name)) }) and every key: (Name, Version) {
+  (every name: Name { has_no_repeats(@has_next(name)) }) and every key: (Name, Version) {
     if @past.row(key) is some(before) { has_no_repeats(before.records) }
   }
 }
 
-pub proof fn a_new_zone_is_valid() { claim Zone.new().is_valid() }
+pub proof fn a_new_zone_is_valid() {
+  claim Zone.new().is_valid()
+
+  the_table_has_the_size(Zone.new())
+}
 
 pub proof fn a_new_zone_is_unpublished() { claim not Zone.new().is_published() }
 
@@ -45,6 +56,16 @@ pub spec fn Zone.had(self, name: Name, version: Version) -> [Record] {
 }
 
 spec fn Zone.has_now(self, name: Name) -> [Record] {
+  if @replaced(name) is some(before) { before.records } else { @has_next(name) }
+}
+
+// What the next version has replaced under a name. The last version there can be has no next.
+spec fn Zone.replaced(self, name: Name) -> RecordSet? {
+  if @version < Int.max_value() { @past.row((name, @version + 1)) } else { none }
+}
+
+// The records that a name would have if the next version were published now.
+pub spec fn Zone.has_next(self, name: Name) -> [Record] {
   if @names.row(name) is some(set) { set.records } else { [] }
 }
 
@@ -83,8 +104,17 @@ pub proof fn the_summary_has_the_size(zone: Zone) {
   claim zone.summary.size
     == zone.known_names().sum(name => bytes_of(name, zone.had(name, zone.version)))
 
+  unfold zone.bytes_now()
+}
+
+// With nothing built of a next version, the table of names is the newest.
+proof fn the_table_has_the_size(zone: Zone) {
+  require every name: Name { zone.replaced(name) is none }
+  claim zone.bytes_now() == bytes_in(zone.names)
+
+  unfold zone.bytes_now()
   present = zone.names.entries().map(row => row.0)
-  prove zone.summary.size == present.sum(name => bytes_of(name, zone.had(name, zone.version)))
+  prove bytes_in(zone.names) == present.sum(name => bytes_of(name, zone.had(name, zone.version)))
   sums.same_terms_same_sum(
     present,
     zone.known_names(),
@@ -92,12 +122,26 @@ pub proof fn the_summary_has_the_size(zone: Zone) {
   )
 }
 
+proof fn same_records_same_size(a: Zone, b: Zone) {
+  require every name: Name { a.has_now(name) == b.has_now(name) }
+  claim a.bytes_now() == b.bytes_now()
+
+  unfold a.bytes_now()
+  unfold b.bytes_now()
+  prove b.known_names().sum(name => bytes_of(name, a.had(name, a.version))) == b.bytes_now()
+  sums.same_terms_same_sum(
+    a.known_names(),
+    b.known_names(),
+    name => bytes_of(name, a.had(name, a.version)),
+  )
+}
+
 // In these two, none is no bound at all.
-spec fn follows(name: Name, bound: Name?) -> Bool {
+pub spec fn follows(name: Name, bound: Name?) -> Bool {
   if bound is some(other) { name > other } else { true }
 }
 
-spec fn precedes(name: Name, bound: Name?) -> Bool {
+pub spec fn precedes(name: Name, bound: Name?) -> Bool {
   if bound is some(other) { name < other } else { true }
 }
 
@@ -160,6 +204,29 @@ pub spec fn Zone.continues(self, earlier: Zone) -> Bool {
         (@past.row((name, version)) is none) == (earlier.past.row((name, version)) is none)
       }
     })
+}
+
+// Whether nothing has been published or trimmed since `earlier`, and each version reads as it did.
+pub spec fn Zone.looks_like(self, earlier: Zone) -> Bool {
+  @continues(earlier)
+    and @version == earlier.version
+    and @oldest == earlier.oldest
+    and @summary == earlier.summary
+}
+
+// Two zones read alike if they only differ in what they've built of the next version.
+proof fn the_next_version_is_unseen(a: Zone, b: Zone) {
+  require a.version == b.version, every name: Name { a.has_now(name) == b.has_now(name) }
+  require every key: (Name, Version) {
+    if key.1 <= a.version { a.past.row(key) == b.past.row(key) }
+  }
+
+  claim a.bytes_now() == b.bytes_now()
+  claim every name: Name, version: Version { a.had(name, version) == b.had(name, version) } by {
+    if version <= a.version { same_history(a, b, name, version, a.version) }
+  }
+
+  same_records_same_size(a, b)
 }
 
 // So what's proved of each change holds of any number of them.
