@@ -244,7 +244,6 @@ proof fn a_full_copy_has_the_zones_size(plan: Plan, current: Zone) {
   require current.is_valid(), plan.base is none, plan.target == current.version
   claim plan.bytes(current) == current.summary.size
 
-  zone.the_summary_has_the_size(current)
   prove every name: Name {
     plan.bytes_for(current, name) == differences.bytes_of(name, current.had(name, current.version))
   }

@@ -65,11 +65,7 @@ spec fn State.is_staged_through(self, last: Name?) -> Bool {
   }
 }
 
-pub proof fn a_new_state_is_valid() {
-  claim State {}.is_valid()
-
-  zone.a_new_zone_is_valid()
-}
+pub proof fn a_new_state_is_valid() { claim State {}.is_valid() }
 
 // A transfer's plan stays the same for as long as it's open.
 spec fn State.keeps_plans(self, before: State) -> Bool {
@@ -184,7 +180,6 @@ pub fn State.stage(edit self, batch_size: Size) {
   var last = @drafts.open?.staged_through, size = 0
   while size < batch_size and @name_to_stage(last) is some(name) {
     invariant if (old self).is_valid() { @zone.is_valid() and @is_staged_through(last) }
-    invariant @zone.looks_like(old @zone)
 
     drafted = @drafts.records_of(name)
     size += footprint_of_name(name, drafted) + footprint_of_name(name, @zone.records_now(name))

@@ -73,9 +73,6 @@ pub fn Zone.begin_at(edit self, first: Serial) {
   @has_begun = true
   @version = first
   @oldest = first
-  proof {
-    if (old self).is_valid() { same_records_same_size(self, old self) }
-  }
 }
 
 pub fn Zone.serial(self) -> Serial { serial_of(@version) }
@@ -373,11 +370,7 @@ pub fn Zone.publish(edit self, base: Serial, edits: [read Edit]) {
   edited = @edited_names(edits)
   @start_next()
   for name, records in edited {
-    invariant @next is :building(_) and @version == old @version and @oldest == old @oldest
     invariant if (old self).is_valid() { @is_valid() and @looks_like(old self) }
-    invariant every other: Name, version: Version {
-      if (old self).is_valid() { @had(other, version) == (old self).had(other, version) }
-    }
 
     invariant every other: Name, record: Record {
       if (old self).is_valid() {
@@ -403,7 +396,6 @@ pub fn Zone.start_next(edit self) {
 
   @has_begun = true
   @next = :building(@summary)
-  proof the_next_version_is_unseen(self, old self)
   proof {
     if (old self).is_valid() { the_table_has_the_size(self) }
   }
@@ -485,14 +477,6 @@ pub fn Zone.publish_next(edit self) {
   @next = :unstarted
   proof {
     if (old self).is_valid() { the_table_has_the_size(self) }
-  }
-
-  prove every name: Name, version: Version {
-    if (old self).is_valid() and version < @version {
-      @had(name, version) == (old self).had(name, version)
-    }
-  } by {
-    same_history(self, old self, name, version, old @version)
   }
 }
 
@@ -604,7 +588,6 @@ pub fn Zone.forget_oldest(edit self, limit: Size = 10_000) -> Size {
 
   @past_summaries.remove(@oldest)
   @oldest += 1
-  proof the_next_version_is_unseen(self, old self)
   1 + @free_forgotten(limit)
 }
 

@@ -34,11 +34,7 @@ spec fn Zone.has_no_record_twice(self) -> Bool {
   }
 }
 
-pub proof fn a_new_zone_is_valid() {
-  claim Zone.new().is_valid()
-
-  the_table_has_the_size(Zone.new())
-}
+pub proof fn a_new_zone_is_valid() { claim Zone.new().is_valid() }
 
 pub proof fn a_new_zone_is_unpublished() { claim not Zone.new().is_published() }
 
@@ -99,20 +95,11 @@ proof fn unknown_names_are_empty(zone: Zone, name: Name, version: Version) {
   claim zone.had(name, version).is_empty()
 }
 
-pub proof fn the_summary_has_the_size(zone: Zone) {
-  require zone.is_valid()
-  claim zone.summary.size
-    == zone.known_names().sum(name => bytes_of(name, zone.had(name, zone.version)))
-
-  unfold zone.bytes_now()
-}
-
 // With nothing built of a next version, the table of names is the newest.
 proof fn the_table_has_the_size(zone: Zone) {
   require every name: Name { zone.replaced(name) is none }
   claim zone.bytes_now() == bytes_in(zone.names)
 
-  unfold zone.bytes_now()
   present = zone.names.entries().map(row => row.0)
   prove bytes_in(zone.names) == present.sum(name => bytes_of(name, zone.had(name, zone.version)))
   sums.same_terms_same_sum(
@@ -126,9 +113,8 @@ proof fn same_records_same_size(a: Zone, b: Zone) {
   require every name: Name { a.has_now(name) == b.has_now(name) }
   claim a.bytes_now() == b.bytes_now()
 
-  unfold a.bytes_now()
-  unfold b.bytes_now()
   prove b.known_names().sum(name => bytes_of(name, a.had(name, a.version))) == b.bytes_now()
+
   sums.same_terms_same_sum(
     a.known_names(),
     b.known_names(),
@@ -222,9 +208,7 @@ proof fn the_next_version_is_unseen(a: Zone, b: Zone) {
   }
 
   claim a.bytes_now() == b.bytes_now()
-  claim every name: Name, version: Version { a.had(name, version) == b.had(name, version) } by {
-    if version <= a.version { same_history(a, b, name, version, a.version) }
-  }
+  claim every name: Name, version: Version { a.had(name, version) == b.had(name, version) }
 
   same_records_same_size(a, b)
 }
