@@ -1,7 +1,10 @@
 # Notes
 
 ## Open questions
-None.
+- Should a restart with another `--draft-time` apply to the draft that's open? For now it doesn't,
+  since `--transfer-time` doesn't either.
+- Does "an update's limits" mean that a part can be `large`? For now it can, which takes names that
+  hold over 32 MiB in the draft already. Splitting the part gets it through.
 
 ## Rules that must always hold
 1. If I apply a transfer to my copy, I have exactly the zone at the serial that it states, even

@@ -2,7 +2,8 @@
 
 A TCP server that brings a registry's secondary name servers up to date. A secondary calls with the
 serial of its copy, and gets either the net difference or the whole zone, whichever is smaller, in
-checked pages that it can resume. The zone, its history and the open transfers are saved on disk.
+checked pages that it can resume. The registry publishes edits, or a whole zone at once. The zone,
+its history, the open transfers and any draft are saved on disk.
 
     stet build
     PUBLISHERS=registry:change-me-publisher SECONDARIES=ns1:change-me-secondary \
@@ -12,8 +13,9 @@ Each variable is a list of `name:token`, separated by commas. Give each secondar
 random token. The server exits with status 2 if a token is under 16 bytes, has a space or is in both
 lists. There's no TLS, so use a private network or a tunnel.
 
-A new folder isn't served until an update has been published in it. After the first run, set
-`DATA_THERE=1`, and the server won't start if its folder is missing.
+A new folder isn't served until an update or a release has been published in it. After the first
+run, set `DATA_THERE=1`, and the server won't start if its folder is missing. Once a folder has had
+a draft, a build from before drafts won't open it.
 
 | Flag | Default | What it sets |
 |-|-|-|
@@ -24,6 +26,7 @@ A new folder isn't served until an update has been published in it. After the fi
 | `--keep-bytes` | 67108864 | Roughly how much memory that history may take. Allow for twice this |
 | `--hold-bytes` | 268435456 | How much history may be published after a transfer's serial before it's ended, counted as for `--keep-bytes` |
 | `--transfer-time` | `6h` | How long a transfer may stay open, holding its history |
+| `--draft-time` | `6h` | How long a draft may wait to be released, from its `BEGIN` |
 | `--connections-per-caller` | 64 | How many connections each publisher or secondary may have at once |
 
 The zone is kept in memory too. A million names with two records each took about 250 MB.
@@ -73,6 +76,40 @@ A secondary that has serial 1 never hears of typo.example. Your id and digest wi
     > OPEN 3
     CURRENT 3 78d1de23c0a4b015
 
+## Releasing a whole zone
+The registry can also send its whole export as a draft, in parts, and release that as one serial.
+The server works out what changed, which here is that shop.example goes and cafe.example comes:
+
+    > BEGIN
+    OK 066475bfc6481084cbe24ac4969115d4
+    > PART 066475bfc6481084cbe24ac4969115d4 0 2
+    > + cafe.example 3600 NS ns1.host.net
+    > + bank.example 3600 NS ns1.host.net
+    OK 2
+    > PART 066475bfc6481084cbe24ac4969115d4 2 1
+    > + bank.example 3600 NS ns2.host.net
+    OK 3
+    > RELEASE 066475bfc6481084cbe24ac4969115d4 3 d8d00de8d74caaf5
+    OK 4
+
+- **The draft.** There's one, which any publisher with its id may use. It survives lost connections
+  and restarts, and ends when it's released or dropped, at the next `BEGIN`, or after
+  `--draft-time`.
+- **Parts** have an update's limits, but only `+` lines, in any order. `offset` is how many records
+  the draft has already, and `ERR offset` says where to resume.
+- **`RELEASE`** makes the zone exactly the draft's records, and removes all others. It takes their
+  checksum, which you should work out from your export. It counts as one update, and is never
+  `large`.
+- **Meanwhile** secondaries are answered from the old zone, and publishers wait, except for
+  `STATUS`. If the release fails or the server is killed, the draft is kept and you can send
+  `RELEASE` again.
+
+A million names with two records each took 7 to 11 seconds to send, on a machine with four cores.
+Releasing them took 11 seconds with all of them changed, and 5 with none. The server's memory peaked
+at 275 MB, with `STET_MEMORY=512M`. slow/million.py measures that. Allow room for the zone three
+times over: as it was, as it will be, and as the draft. A release that changes most of a large zone
+may add more history than `--hold-bytes`, which ends the transfers that are open.
+
 ## The protocol
 Requests and replies are lines of words, with one space between them. A record line is `+` or `-`,
 and then `name ttl TYPE data`. test/registry.py has a whole secondary.
@@ -82,6 +119,10 @@ and then `name ttl TYPE data`. test/registry.py has a whole secondary.
 | anyone, first | `AUTH publisher token` or `AUTH secondary token` | `OK` |
 | either | `STATUS` | `OK serial checksum size oldest-serial-held open-transfers` |
 | publisher | `UPDATE current-serial count`, and that many record lines | `OK new-serial` |
+| publisher | `BEGIN` | `OK id`, for a new, empty draft |
+| publisher | `PART id offset count`, and that many record lines | `OK total`, the number of records now in the draft |
+| publisher | `RELEASE id current-serial checksum` | `OK new-serial` |
+| publisher | `DROP id` | `OK`, even if there's no such draft |
 | secondary | `OPEN`, `OPEN serial` or `OPEN serial checksum` | `DIFF` or `FULL`, and then `id serial checksum size`. Or `CURRENT serial checksum` |
 | secondary | `PAGE id after` | `PAGE id serial after count more` (or `last`), that many record lines, and `CHECK digest` |
 | secondary | `CLOSE id` | `OK` |
@@ -101,60 +142,75 @@ and then `name ttl TYPE data`. test/registry.py has a whole secondary.
 | `ERR` | Meaning |
 |-|-|
 | `syntax`, `denied`, `busy` | A bad line, a wrong token or role, or no room for another connection. The connection closes |
-| `stale serial` | The zone isn't at the update's serial, but at this one |
+| `stale serial` | The zone isn't at the update's or the release's serial, but at this one |
 | `exists n`, `missing n`, `crowded n` | Record line n adds what's there, removes what isn't, or gives a name too many records |
-| `large` | The update is too large to save, so split it |
-| `unready` | No update has been published in this folder yet, so keep your copy and try later |
-| `gone` | You have no such transfer, so open another |
+| `large` | The update or the part is too large to save, so split it |
+| `unready` | Nothing has been published in this folder yet, so keep your copy and try later |
+| `gone` | You have no such transfer, or there's no such draft, so start another |
+| `offset total` | The draft has this many records, so resume from there |
+| `mismatch` | That isn't the checksum of the draft's records |
 | `cursor` | `after` isn't a name that changed in this difference |
-| `unsaved` | There isn't enough memory for it, or the disk is full or failed. Nothing changed. Splitting an update may help |
-| `unconfirmed` | It may have been saved. Sending the same update again can't apply it twice |
+| `unsaved` | There isn't enough memory for it, or the disk is full or failed. Nothing changed. Splitting an update or a part may help |
+| `unconfirmed` | It may have been saved. Sending the same update, part or release again can't apply it twice |
 
-An update that gets no reply, as when the server is killed, may have been saved too. A `PAGE` that
-there isn't memory for closes its connection, and can be asked for again on another.
+An update, a part or a release that gets no reply, as when the server is killed, may have been saved
+too. A `PAGE` that there isn't memory for closes its connection, and can be asked for again on
+another.
 
 ## What's proved
-- **A new folder.** Until an update has been published, nobody is offered a transfer, found `CURRENT`
-  or sent a page. Any update that succeeds ends that, and no later change brings it back. The next
-  two points apply from then on.
-- **Transfers.** Fetch a transfer's pages in turn, with any updates and trims between them and any
-  page sizes. The last page comes, and applying them gives exactly the zone at the transfer's
-  serial. No name comes twice, so its records are never split, and no line is needless or repeated.
-- **The choice.** If your serial is in the retained window, and any checksum that you gave is the one
-  saved for it, the plan is the difference unless the full copy has fewer bytes. Otherwise it's the
-  full copy. The stated size is what the record lines take. A serial is matched with the latest
+- **A new folder.** Until an update or a release has been published, nobody is offered a transfer,
+  found `CURRENT` or sent a page. Any that succeeds ends that, and no later change brings it back.
+  The next two points apply from then on.
+- **Transfers.** Fetch a transfer's pages in turn, with any updates, steps of releases and trims
+  between them and any page sizes. The last page comes, and applying them gives exactly the zone at
+  the transfer's serial. No name comes twice, so its records are never split, and no line is
+  needless or repeated.
+- **The choice.** If your serial is in the retained window, and any checksum that you gave is the
+  one saved for it, the plan is the difference unless the full copy has fewer bytes. Otherwise it's
+  the full copy. The stated size is what the record lines take. A serial is matched with the latest
   version that has it, wherever serials wrap. If the history is trimmed before the transfer is
   saved, it becomes a full copy. You're only found `CURRENT` if you have the newest serial and gave
   no wrong checksum.
 - **Updates.** A new version is the one before it with just the update's edits made. Apart from its
-  size or trouble saving it, an update is refused exactly when it's stale, adds what's there, removes
-  what isn't or crowds a name, and then nothing changes.
+  size, or trouble saving it or undoing a failed release, an update is refused exactly when it's
+  stale, adds what's there, removes what isn't or crowds a name, and then nothing changes.
+- **Drafts.** A new draft is empty. A part is only taken with the draft's id and at its offset. It
+  adds just its own records, or if it's refused, nothing. An open draft's records don't change
+  unless its total does, and tidying only ends a draft whose time is up.
+- **Releases.** A release is checked for `stale`, `gone` and `mismatch`, in that order, and one
+  that's refused by them changes nothing. Until its last step, and while it's undone, the zone's
+  serial, records, size and checksum read as they did. That step adds one version, which has exactly
+  the draft's records, and ends the draft.
 - **History.** No change that the server saves alters the records, size or checksum of a version
   that's still held, trims what an open transfer needs, or alters that transfer's plan. Tidying ends
   just the transfers that have passed their time or `--hold-bytes`, and never trims the retained
   window.
-- **Access.** Publishing is only reached with a publisher's role, and pages with a secondary's. A
-  page or its refusal depends on no other secondary's transfers, and opening or closing a transfer
-  ends none of theirs.
+- **Access.** Publishing, and beginning, filling or dropping a draft, are only reached with a
+  publisher's role, and pages with a secondary's. A page or its refusal depends on no other
+  secondary's transfers, and opening or closing a transfer ends none of theirs.
 
 **Where the proofs stop.** They begin at a parsed request, and end at a page's names and records.
 They don't rule out a panic. They trust the store's tables, and that each snapshot is a state which
 the server's own changes led to. Nothing checks a folder that was altered by other means.
 
 **Also checked at run time:** a change isn't saved if it would trim history that an open transfer
-needs, or move the zone back.
+needs, or move the zone back. A release's last step isn't taken while a name is left to do.
 
 **Only tested:**
 - parsing, and checking tokens at startup and at sign-in
 - that src/inbox.stet and src/commands.stet pass each request on as it came
 - the text of replies, including digests and an error's line number
-- that a checksum is the sum described above, and how `--keep-bytes` and `--hold-bytes` count history
+- that a checksum, a zone's or a draft's, is the sum described above
+- how `--keep-bytes` and `--hold-bytes` count history, and that a name which didn't change adds none
+- that a release, or its undoing, gets to its end, and that publishers take turns, so that the draft
+  which is published is the one which was checked
+- which parts are refused as `exists`, `crowded` or `large`, and that a good one is taken
 - which updates are too `large`, and that running out of memory for one gets a true reply
 - that a caller keeps to `--connections-per-caller`
 - that pages keep to `--page-size`, and which transfer a ninth one closes
-- that tidying does happen, on time and with memory full, and that an update itself ends nobody's
-  transfer
+- that tidying does happen, on time and with memory full, that it frees an ended draft, and that an
+  update or a release itself ends nobody's transfer
 - surviving crashes and bad disks
 
 The tests compare random histories with a plain model, simulate faults and races, and run the built
-server with 100,000 names, and with its memory full.
+server with 100,000 names, killed during releases, and with its memory full.
