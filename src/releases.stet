@@ -53,6 +53,8 @@ pub fn run(id: Str, base: Serial, checksum: Checksum) -> Serial {
   tasks.isolated(() => {
     database.change(rules.no_caller(), (state, tx) => {
       tx.allow_when_full()  // The room has been taken already, and this ends the draft.
+
+      // allow(slow-guard): It looks up one name in each table, once for each release.
       state.finish_release()
       state.zone.serial()
     })
