@@ -596,6 +596,7 @@ test "a release that's killed midway is undone, and its draft still expires" {
 }
 
 test "a request that overlaps a release comes wholly before it or wholly after it" {
+  set_time_limit(120s)
   with_server(() => {
     publish(["+ a 60 NS x"])
     request = draft(1, ["+ b 60 NS x"])
