@@ -1,10 +1,9 @@
 # Notes
 
 ## Open questions
-- Should a restart with another `--draft-time` apply to the draft that's open? For now it doesn't,
-  since `--transfer-time` doesn't either.
-- Does "an update's limits" mean that a part can be `large`? For now it can, which takes names that
-  hold over 32 MiB in the draft already. Splitting the part gets it through.
+- Should a serial be allowed to come round again? Three jumps can now bring one back, and then it
+  doesn't say which copy a secondary has. For now it's published as chosen, and to keep rule 1, a
+  caller that gives it without a checksum gets a full copy, even if it's the newest serial.
 
 ## Rules that must always hold
 1. If I apply a transfer to my copy, I have exactly the zone at the serial that it states, even
@@ -21,10 +20,15 @@
 8. I'm never sent a zone, or told that I'm current, before the registry has published one.
 9. After a release, the zone is exactly the records that I sent, and a difference across it has only
    lines that really changed.
+10. What I publish has exactly the serial that I chose, even after a restart.
+11. A jump uses up no more of the retained history than any other update.
 
 ## Other rules
-- Each update adds one to the serial, even if it's empty or its lines cancel out. Its lines apply in
-  order. A publisher can't choose the serial.
+- Each update gets a new serial, even if it's empty or its lines cancel out. Its lines apply in
+  order. The serial goes up by one, unless the publisher chooses one that's ahead by 1 to
+  2147483647, modulo 2^32. Any other is `behind`, which is checked straight after `stale`.
+- However far it jumps, an update counts as one for `--keep-serials`, and adds the same bytes for
+  `--keep-bytes` and `--hold-bytes`.
 - A folder is served from its first update on, even if that's empty or only part of a first load,
   and even if the zone is emptied later. A refused update doesn't count.
 - An earlier release could open a transfer on a folder with no update. There rule 8 comes before
@@ -33,8 +37,8 @@
   name 256 records. An update is `large` if the names that it touches hold over about 64 MiB, before
   and after together, counting 32 bytes more for each record.
 - An update or an `OPEN` that there isn't memory for gets `ERR unsaved`, and its connection goes on.
-  Such an update's lines may not have been checked against the zone, but a stale one is still stale.
-  If memory runs out once the saving has begun, the reply is `ERR unconfirmed`.
+  Such an update's lines may not have been checked against the zone, but it's still `stale` or
+  `behind`. If memory runs out once the saving has begun, the reply is `ERR unconfirmed`.
 - A release counts as one update in every rule, but is never `large`. Only the names whose records
   it changes add history. Secondaries are answered from the old zone while it's under way.
 - There's one draft, which any publisher with its id may use. It survives restarts, and secondaries
@@ -52,8 +56,13 @@
   leading zeros, a type is in upper case, and data is printable ASCII that isn't interpreted. The
   server makes no SOA record.
 - If the difference and the full copy are the same size, the difference is sent.
-- A serial from the future gets a full copy. A caller's checksum is optional, and without it a wrong
-  copy only shows in the checksum of the result.
+- A serial that was skipped, or is from the future, gets a full copy. A caller's checksum is
+  optional, and without it a copy that was never published only shows in the checksum of the result.
+- If a serial has been used more than once, the caller's checksum says which version it has. Without
+  one it gets a full copy, unless all of those versions are still held and have the same checksum.
+- For that, the serials of trimmed versions are remembered, as up to 10,000 runs of consecutive
+  numbers. After that many, skipped numbers may count as used, which only shows once the serial has
+  gone all the way round. What a build from before chosen serials trimmed isn't remembered.
 - A full copy is in the byte order of its names. A difference is in the order that they first
   changed, and a name's removals come before its additions. A transfer with nothing to send has one
   empty page.
