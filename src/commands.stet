@@ -10,9 +10,9 @@ import ./plans { Plan, Replica }
 import ./records { max_touched_size, Name }
 import ./rejection { Rejection }
 import ./releases
-import ./serials { serial_of, Serial }
+import ./serials { Serial }
 import ./state { database }
-import ./zone { Retention }
+import ./zone { Retention, Zone }
 
 pub data Settings {
   page_size: PageSize,
@@ -27,7 +27,7 @@ pub fn status() -> Text {
   state = database.state()
   zone = state.zone
   contents = "{zone.serial()} {zone.summary.checksum.hex(16)} {zone.summary.size}"
-  "OK {contents} {serial_of(zone.oldest)} {state.transfers.count()}\n"
+  "OK {contents} {zone.serial_at(zone.oldest)} {state.transfers.count()}\n"
 }
 
 // This, `add_part` and `open` may need more memory than there is. Each is isolated, so that running
@@ -97,19 +97,21 @@ pub fn open(secondary: Secondary, replica: Replica?, settings: Settings) -> Text
     snapshot = database.state()
     chosen = cores.compute(() => plans.choose(snapshot.zone, replica, settings.retention))
       else fail Rejection.busy
-    if chosen.is_up_to_date() { return "CURRENT {describe_target(chosen)}\n" }
+    if chosen.is_up_to_date() { return "CURRENT {describe_target(chosen, snapshot.zone)}\n" }
 
     database.change(rules.no_caller(), (state, tx) => {
       tx.allow_when_full()  // A zone that can't grow can still be copied.
       id = tx.new_id()
       plan = state.open_transfer(secondary, id, chosen, tx.now + settings.transfer_time)
       kind = if plan.base is none { "FULL" } else { "DIFF" }
-      "{kind} {id} {describe_target(plan)} {plan.size}\n"
+      "{kind} {id} {describe_target(plan, state.zone)} {plan.size}\n"
     })
   })
 }
 
-fn describe_target(plan: Plan) -> Text { "{serial_of(plan.target)} {plan.checksum.hex(16)}" }
+fn describe_target(plan: Plan, zone: Zone) -> Text {
+  "{zone.serial_at(plan.target)} {plan.checksum.hex(16)}"
+}
 
 pub fn page(secondary: Secondary, id: Str, after: Name?, settings: Settings) -> Text {
   state = database.state()

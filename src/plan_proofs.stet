@@ -32,8 +32,8 @@ spec fn Plan.bytes(self, zone: Zone) -> Int {
 // Whether a difference for this replica may start at `base`.
 spec fn may_start_at(zone: Zone, base: Version, replica: Replica?, retention: Retention) -> Bool {
   replica is some(given)
-    and base % 4_294_967_296 == given.serial
-    and zone.version - base < 4_294_967_296
+    and zone.has_serial(base, given.serial)
+    and (every other: Version { other <= base or not zone.has_serial(other, given.serial) })
     and zone.is_in_window(base, retention)
     and (given.checksum is none or given.checksum == zone.summary_of(base)?.checksum)
 }

@@ -70,9 +70,9 @@ pub fn choose(
   }
 
   // A difference starts at the caller's own serial, and only within the retained history.
-  claim if succeeds and result.base is some(base) {
+  claim if succeeds and zone.is_valid() and result.base is some(base) {
     replica is some(given)
-      and base % 4_294_967_296 == given.serial
+      and zone.has_serial(base, given.serial)
       and zone.oldest <= base <= zone.version
       and zone.version - base <= retention.serials
       and may_start_at(zone, base, replica, retention)
@@ -81,7 +81,7 @@ pub fn choose(
   // A caller is only told that it's up to date if it has the newest serial, and no wrong checksum.
   claim if succeeds and zone.is_valid() and result.is_up_to_date() {
     replica is some(given)
-      and given.serial == zone.version % 4_294_967_296
+      and zone.has_serial(zone.version, given.serial)
       and (given.checksum is none or given.checksum == zone.summary.checksum)
   }
 
@@ -125,10 +125,12 @@ fn Plan.measure(self, zone: Zone, limit: Size, batch_size: PageSize) -> Size? {
 // Returns the version that the replica is a copy of, if the retained history reaches it.
 fn base_for(zone: Zone, replica: Replica, retention: Retention) -> Version? {
   claim every base: Version {
-    (result == base) == may_start_at(zone, base, replica, retention)
+    if zone.is_valid() {
+      (result == base) == may_start_at(zone, base, replica, retention)
+    }
   }
 
-  base = try serials.version_of(replica.serial, zone.oldest, zone.version)
+  base = try zone.versions_with(replica.serial).max()
   if not zone.retains(base, retention) { return none }
   if replica.checksum is some(checksum) and checksum != zone.summary_at(base).checksum {
     return none

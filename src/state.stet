@@ -8,7 +8,7 @@ import ./pages { PageSize }
 import ./plans { Plan }
 import ./records { footprint_of_name, Name, Record }
 import ./rejection { Rejection }
-import ./serials { serial_of, Serial, Version }
+import ./serials { Serial, Version }
 import ./transfers { Transfers }
 import ./zone { follows, precedes, Retention, Zone }
 
@@ -107,8 +107,7 @@ pub fn State.page(self, owner: Secondary, id: Str, after: Name?, max_size: PageS
   // It's the page of the caller's own plan, under that plan's serial.
   claim if succeeds {
     own is some(plan)
-      and result
-        == plan.page(@zone, after, max_size).reply(id, u32(plan.target % 4_294_967_296), after)
+      and result == plan.page(@zone, after, max_size).reply(id, @zone.serial_at(plan.target), after)
   }
 
   // Nothing is sent before the first update, though an earlier release may have opened a transfer.
@@ -123,7 +122,7 @@ pub fn State.page(self, owner: Secondary, id: Str, after: Name?, max_size: PageS
 
   plan = @transfers.plan(owner, id)
   if not @zone.is_published() { fail Rejection.unready }
-  plan.page(@zone, after, max_size).reply(id, serial_of(plan.target), after)
+  plan.page(@zone, after, max_size).reply(id, @zone.serial_at(plan.target), after)
 }
 
 // ## Releasing
@@ -135,9 +134,8 @@ pub fn State.start_release(edit self, id: Str, base: Serial, checksum: Checksum,
   claim if fails { identical(self, old self) }
 
   // It's refused by the first of these checks that it fails, and by nothing else.
-  spec serial = (old @zone).version % 4_294_967_296
   spec is_open = (old @drafts).open is some(draft) and draft.id == id and now < draft.expires
-  claim if base != serial {
+  claim if not (old @zone).has_serial((old @zone).version, base) {
     fails Rejection.stale(_)
   } else if not is_open {
     fails Rejection.gone
@@ -202,7 +200,7 @@ pub fn State.finish_release(edit self) {
     }
   }
 
-  @zone.publish_next()
+  @zone.publish_next(@zone.serial() +% 1)
   @drafts.end()
 }
 

@@ -361,7 +361,7 @@ fn Model.pass_a_second(edit self, edit state: State) {
 
   wanted = @open.map(progress => progress.first_needed) + [@oldest_retained()]
   @oldest = max(@oldest, wanted.min() else panic("the window is always there"))
-  expect serials.serial_of(state.zone.oldest) == @serial(@oldest)
+  expect state.zone.serial_at(state.zone.oldest) == @serial(@oldest)
   expect state.transfers.count() == @open.size
 }
 

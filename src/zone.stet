@@ -6,7 +6,7 @@ import ./differences { bytes_of, has_no_repeats, Checksum, Difference }
 import ./pages { Page, PageSize }
 import ./records { footprint_of_name, max_records_per_name, Edit, Name, Record }
 import ./rejection { Rejection }
-import ./serials { serial_of, Serial, Version }
+import ./serials { is_ahead, serial_count, serial_of, Serial, Unwrapped, Version }
 import ./sums
 
 // A name's records, in no particular order. None is there twice.
@@ -25,9 +25,11 @@ pub data Summary {
   size: Size = 0,  // How many bytes its records take in a full copy.
   checksum: Checksum = 0,
   history_written: Size = 0,  // Roughly how many bytes of history all versions so far have added.
+  skipped: Unwrapped = 0,     // How many serials all versions so far have jumped over.
 }
 
-// How far back a new difference may start. It has to be within both limits.
+// How far back a new difference may start. It has to be within both limits. `serials` counts the
+// ones that were published, and not those that were skipped.
 pub data Retention { serials: Size, bytes: Size }
 
 // What's become of the version after the newest. It's built in the zone's own tables, where it
@@ -75,7 +77,7 @@ pub fn Zone.begin_at(edit self, first: Serial) {
   @oldest = first
 }
 
-pub fn Zone.serial(self) -> Serial { serial_of(@version) }
+pub fn Zone.serial(self) -> Serial { serial_of(@version + @summary.skipped) }
 
 // Whether there has ever been an update. Even an empty one writes some history.
 pub fn Zone.is_published(self) -> Bool { @summary.history_written > 0 }
@@ -90,6 +92,42 @@ pub fn Zone.summary_at(self, version: Version) -> Summary {
 
   if version == @version { return @summary }
   @past_summaries.get(version) else panic("each version that's held has a summary")
+}
+
+fn Zone.unwrapped_at(self, version: Version) -> Unwrapped { version + @summary_at(version).skipped }
+
+pub fn Zone.serial_at(self, version: Version) -> Serial {
+  claim @has_serial(version, result)
+
+  serial_of(@unwrapped_at(version))
+}
+
+// Returns the versions held that have this serial. Each time round, at most one has it.
+pub fn Zone.versions_with(self, serial: Serial) -> List<Version> {
+  claim every version: Version {
+    if @is_valid() { result.has(version) == @has_serial(version, serial) }
+  }
+
+  first = @unwrapped_at(@oldest)
+  var found = List<Version>()
+  var wanted = @unwrapped_at(@version) - Int(@serial() -% serial)
+  while wanted >= first {
+    if @version_at(wanted) is some(version) { found.push(version) }
+    wanted -= serial_count
+  }
+
+  found
+}
+
+// Unwrapped serials rise with the versions, so a binary search finds one, and no index is needed.
+fn Zone.version_at(self, wanted: Unwrapped) -> Version? {
+  var low = @oldest, high = @version
+  while low < high {
+    middle = low + (high - low) / 2
+    if @unwrapped_at(middle) < wanted { low = middle + 1 } else { high = middle }
+  }
+
+  if @unwrapped_at(low) == wanted { low } else { none }
 }
 
 // Roughly the memory taken by the history of the updates after this version.
@@ -349,7 +387,7 @@ pub fn Zone.publish(edit self, base: Serial, edits: [read Edit]) {
   // release has been undone, and then does nothing.
   claim if (old self).is_valid() {
     succeeds
-      == (base == old @version % 4_294_967_296
+      == ((old self).has_serial(old @version, base)
         and (old self).next is :unstarted
         and every at, change in edits { (old self).allows(edits[..at], change) })
   }
@@ -386,7 +424,7 @@ pub fn Zone.publish(edit self, base: Serial, edits: [read Edit]) {
     @set_records(name, records)
   }
 
-  @publish_next()
+  @publish_next(base +% 1)
 }
 
 pub fn Zone.start_next(edit self) {
@@ -432,6 +470,7 @@ pub fn Zone.set_records(edit self, name: Name, records: List<Record>) {
 
   summary = @next_summary()
   @next = :building(Summary {
+    ..summary,
     size: summary.size + difference.growth(),
     checksum: difference.checksum_after(summary.checksum),
     history_written: summary.history_written + past_row_size(name, before),
@@ -456,7 +495,9 @@ fn Zone.next_summary(self) -> Summary {
 }
 
 // Makes the version that has been built the newest. It's a small change, however large that is.
-pub fn Zone.publish_next(edit self) {
+pub fn Zone.publish_next(edit self, serial: Serial) {
+  require is_ahead(serial, @serial())
+  claim @has_serial(@version, serial)
   claim @version == old @version + 1 and @oldest == old @oldest
   claim @is_published() and @next is :unstarted
   claim if (old self).is_valid() { @is_valid() and @continues(old self) }
@@ -470,8 +511,9 @@ pub fn Zone.publish_next(edit self) {
     }
   }
 
+  skipped = @summary.skipped + Int(serial -% @serial()) - 1
   @past_summaries.insert(@version, @summary)
-  @summary = @next_summary()
+  @summary = Summary { ..@next_summary(), skipped }
   @summary.history_written += summary_row_size
   @version += 1
   @next = :unstarted

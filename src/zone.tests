@@ -62,6 +62,32 @@ test "trimming frees the history, and leaves later versions as they were" {
   expect (zone.names.size(), zone.past.size(), zone.past_summaries.size()) == (1, 0, 0)
 }
 
+fn Zone.jump_to(edit self, serial: Serial) {
+  @start_next()
+  @publish_next(serial)
+}
+
+test "a serial is found on either side of a wrap" {
+  var zone = Zone.new()
+  zone.begin_at(4_294_967_294)
+  for serial in [4_294_967_295, 0, 1] { zone.jump_to(u32(serial)) }
+  expect zone.versions_with(4_294_967_294) == [zone.oldest]
+  expect zone.versions_with(1) == [zone.version]
+  expect zone.versions_with(each(4_294_967_293, 2, 1 << 31)).is_empty()
+}
+
+test "a serial is found each time that it comes round, and one that was skipped never is" {
+  var zone = Zone.new()
+  for _ in 0..2 {
+    for serial in [10, 2_000_000_000, 4_000_000_000] { zone.jump_to(u32(serial)) }
+  }
+
+  expect zone.versions_with(10).sorted() == [1, 4]
+  expect zone.versions_with(each(9, 11, 3_000_000_000, 4_000_000_001)).is_empty()
+  for _ in 0..2 { _ = zone.forget_oldest() }
+  expect zone.versions_with(10) == [4] and zone.serial_at(zone.oldest) == 2_000_000_000
+}
+
 // The next version changes a, removes b, leaves c as it is, and adds d.
 fn zone_with_next() -> Zone {
   var zone = zone_after(["+ a 1 NS y, + a 1 NS x, + b 1 NS x, + c 1 NS x, + c 1 NS y"])
@@ -82,7 +108,7 @@ test "a version that's being built doesn't show until it's published" {
   expect zone.difference_page(0, 1, none, 99).entries.map(entry => entry.name) == ["a", "b", "c"]
   expect zone.difference_page(0, 1, "d", 99) fails Rejection.cursor
 
-  zone.publish_next()
+  zone.publish_next(2)
   expect zone.listing(1) == first_listing
   expect zone.listing(2) == ["a 1 NS x", "a 1 NS z", "c 1 NS x", "c 1 NS y", "d 1 NS x"]
   expect zone.past.size() == 3 + 3
@@ -107,7 +133,7 @@ test "a version that's undone leaves no trace, and until then no update can foll
 fn Zone.history_held(self) -> Int {
   keys = @past.all().keys().sum(key => key.0.size + 8)
   records = @past.all().values().sum(set => set.records.sum(record => record.size))
-  2 * keys + records + @past_summaries.size() * 4 * 8
+  2 * keys + records + @past_summaries.size() * 5 * 8
 }
 
 type Few = Int where 0 <= it <= 30

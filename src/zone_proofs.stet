@@ -9,6 +9,17 @@ pub spec fn Zone.is_valid(self) -> Bool {
     and @summary.size == @bytes_now()
     and (if @next is :building(summary) { summary.size == bytes_in(@names) })
     and (every version: Version { not @holds(version) or @summary_of(version) is not none })
+    and @skips_only_forward()
+}
+
+spec fn Zone.skips_only_forward(self) -> Bool {
+  every earlier: Version, later: Version {
+    if @oldest <= earlier <= later <= @version
+        and @summary_of(earlier) is some(first)
+        and @summary_of(later) is some(second) {
+      first.skipped <= second.skipped
+    }
+  }
 }
 
 spec fn bytes_in(names: store.Table<Name, RecordSet>) -> Int {
@@ -163,6 +174,13 @@ spec fn Zone.differs(self, name: Name, base: Version, target: Version) -> Bool {
 
 pub spec fn Zone.summary_of(self, version: Version) -> Summary? {
   if version == @version { @summary } else { @past_summaries.row(version) }
+}
+
+// Whether a version is held, and has this serial.
+pub spec fn Zone.has_serial(self, version: Version, serial: Serial) -> Bool {
+  @oldest <= version <= @version
+    and @summary_of(version) is some(summary)
+    and (version + summary.skipped) % 4_294_967_296 == serial
 }
 
 // Whether a version is held, and is recent enough by both of the operator's limits.
