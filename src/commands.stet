@@ -32,20 +32,20 @@ pub fn status() -> Text {
 
 // This, `add_part` and `open` may need more memory than there is. Each is isolated, so that running
 // out fails it with a StopReport, and doesn't end the connection.
-pub fn update(_publisher: Publisher, base: Serial, inbox: Inbox) -> Text {
+pub fn update(_publisher: Publisher, base: Serial, inbox: Inbox, chosen: Serial?) -> Text {
   tasks.isolated(() => {
     edits = inbox.edits() else {
-      database.state().zone.check_serial(base)
+      _ = database.state().zone.check_serials(base, chosen)
       fail no_room_for_lines()
     }
 
     database.change(rules.no_caller(), (state, _) => {
       // The store would only refuse a large update once it was all in memory. One that has already
       // been applied has to be called stale, or its publisher would split it and send it again.
-      state.zone.check_serial(base)
+      _ = state.zone.check_serials(base, chosen)
       state.zone.check_settled()
       if state.zone.touches_more_than(edits, max_touched_size) { fail Rejection.large }
-      state.zone.publish(base, edits)
+      state.zone.publish(base, edits, chosen)
       "OK {state.zone.serial()}\n"
     })
   })
@@ -78,8 +78,14 @@ pub fn add_part(_publisher: Publisher, id: Str, offset: Int, inbox: Inbox) -> Te
   })
 }
 
-pub fn release(_publisher: Publisher, id: Str, base: Serial, checksum: Checksum) -> Text {
-  "OK {releases.run(id, base, checksum)}\n"
+pub fn release(
+  _publisher: Publisher,
+  id: Str,
+  base: Serial,
+  checksum: Checksum,
+  chosen: Serial?,
+) -> Text {
+  "OK {releases.run(id, base, checksum, chosen)}\n"
 }
 
 pub fn drop(_publisher: Publisher, id: Str) -> Text {

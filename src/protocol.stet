@@ -12,10 +12,10 @@ pub type EditCount = Int where 0 <= it <= 10_000
 
 pub type Request =
   | status
-  | update(base: Serial, count: EditCount)
+  | update(base: Serial, count: EditCount, chosen: Serial?)
   | begin
   | part(id: Text, offset: Int, count: EditCount)
-  | release(id: Text, base: Serial, checksum: Checksum)
+  | release(id: Text, base: Serial, checksum: Checksum, chosen: Serial?)
   | drop(id: Text)
   | open(replica: Replica?)
   | page(id: Text, after: Name?)
@@ -30,11 +30,15 @@ pub fn parse_sign_in(line: Str) -> (Role, Text)? {
 pub fn parse(line: Str) -> Request? {
   match line.split(' ').list()[..] {
     ["STATUS"] => :status
-    ["UPDATE", base, count] => :update(try parse_serial(base), try parse_count(count))
+    ["UPDATE", base, count] => :update(try parse_serial(base), try parse_count(count), none)
+    ["UPDATE", base, count, chosen] =>
+      :update(try parse_serial(base), try parse_count(count), try parse_serial(chosen))
     ["BEGIN"] => :begin
     ["PART", id, offset, count] => :part(id, try offset.parse_digits(10), try parse_count(count))
     ["RELEASE", id, base, checksum] =>
-      :release(id, try parse_serial(base), try parse_checksum(checksum))
+      :release(id, try parse_serial(base), try parse_checksum(checksum), none)
+    ["RELEASE", id, base, checksum, chosen] =>
+      :release(id, try parse_serial(base), try parse_checksum(checksum), try parse_serial(chosen))
     ["DROP", id] => :drop(id)
     ["OPEN"] => :open(none)
     ["OPEN", serial] => :open(Replica { serial: try parse_serial(serial) })

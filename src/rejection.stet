@@ -6,6 +6,7 @@ pub type Rejection =
   | denied  // The token is wrong, or the caller's role doesn't allow the request.
   | busy  // The server can't take the caller now.
   | stale(now: Serial)  // An update or a release was written for another serial.
+  | behind  // The serial that it chose isn't ahead of the zone's.
   | exists(line: Int)  // An update or a part adds a record that's already there.
   | missing(line: Int)  // An update removes a record that isn't there.
   | crowded(line: Int)  // An update or a part gives a name too many records.
@@ -23,6 +24,7 @@ pub fn Rejection.reply(self) -> Text {
     :denied => "ERR denied\n"
     :busy => "ERR busy\n"
     :stale(now) => "ERR stale {now}\n"
+    :behind => "ERR behind\n"
     :exists(line) => "ERR exists {line}\n"
     :missing(line) => "ERR missing {line}\n"
     :crowded(line) => "ERR crowded {line}\n"

@@ -37,9 +37,9 @@ fn undo_failed() {
 }
 
 // Returns the new serial. It has to be called in turn.
-pub fn run(id: Str, base: Serial, checksum: Checksum) -> Serial {
+pub fn run(id: Str, base: Serial, checksum: Checksum, chosen: Serial?) -> Serial {
   // Whatever this has saved, nothing has been published if it fails.
-  tasks.isolated(() => stage(id, base, checksum)) catch e {
+  serial = tasks.isolated(() => stage(id, base, checksum, chosen)) catch e {
     match e {
       Rejection(reason) => fail reason
       error.Error(failure) => Log.line("can't save a release: {failure}")
@@ -55,15 +55,20 @@ pub fn run(id: Str, base: Serial, checksum: Checksum) -> Serial {
       tx.allow_when_full()  // The room has been taken already, and this ends the draft.
 
       // allow(slow-guard): It looks up one name in each table, once for each release.
-      state.finish_release()
+      state.finish_release(serial)
       state.zone.serial()
     })
   })
 }
 
-fn stage(id: Str, base: Serial, checksum: Checksum) {
-  database.change(rules.no_caller(), (state, tx) => state.start_release(id, base, checksum, tx.now))
+fn stage(id: Str, base: Serial, checksum: Checksum, chosen: Serial?) -> Serial {
+  serial = database.change(rules.no_caller(), (state, tx) => {
+    state.start_release(id, base, checksum, tx.now, chosen)
+  })
+
   while not database.state().is_staged() {
     database.change(rules.no_caller(), (state, _) => state.stage(batch_size))
   }
+
+  serial
 }

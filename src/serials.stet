@@ -16,10 +16,14 @@ pub fn serial_of(unwrapped: Unwrapped) -> Serial { u32(unwrapped % serial_count)
 expect serial_of(serial_count - 1) == 4_294_967_295
 expect serial_of(serial_count) == 0
 
+// Whether a serial was chosen, and isn't ahead by 1 to 2147483647, modulo 2^32.
+pub spec fn is_behind(chosen: Serial?, current: Serial) -> Bool {
+  chosen is some(serial)
+    and not (1 <= (Int(serial) - Int(current)).floor_mod(4_294_967_296) <= 2_147_483_647)
+}
+
 // Whether `serial` comes after `current`, as DNS counts (RFC 1982).
 pub fn is_ahead(serial: Serial, current: Serial) -> Bool {
-  claim result == (1 <= (Int(serial) - Int(current)).floor_mod(4_294_967_296) <= 2_147_483_647)
-
   0 < serial -% current < serial_count / 2
 }
 

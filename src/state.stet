@@ -129,7 +129,16 @@ pub fn State.page(self, owner: Secondary, id: Str, after: Name?, max_size: PageS
 // A release is too large for one change. So it's started, staged in batches as the zone's next
 // version, and then finished by one small change, which is the only one that a secondary can see.
 
-pub fn State.start_release(edit self, id: Str, base: Serial, checksum: Checksum, now: Moment) {
+// Returns the serial to finish it with.
+pub fn State.start_release(
+  edit self,
+  id: Str,
+  base: Serial,
+  checksum: Checksum,
+  now: Moment,
+  chosen: Serial? = none,
+) -> Serial {
+  claim if succeeds { result == (chosen else (base +% 1)) }
   claim if (old self).is_valid() { @is_valid() and @zone.looks_like(old @zone) }
   claim if fails { identical(self, old self) }
 
@@ -137,6 +146,8 @@ pub fn State.start_release(edit self, id: Str, base: Serial, checksum: Checksum,
   spec is_open = (old @drafts).open is some(draft) and draft.id == id and now < draft.expires
   claim if not (old @zone).has_serial((old @zone).version, base) {
     fails Rejection.stale(_)
+  } else if serials.is_behind(chosen, base) {
+    fails Rejection.behind
   } else if not is_open {
     fails Rejection.gone
   } else if (old @drafts).open?.checksum != checksum {
@@ -145,11 +156,12 @@ pub fn State.start_release(edit self, id: Str, base: Serial, checksum: Checksum,
     succeeds == ((old @zone).next is :unstarted)
   }
 
-  @zone.check_serial(base)
+  serial = @zone.check_serials(base, chosen)
   if @drafts.find(id, now).checksum != checksum { fail Rejection.mismatch }
   @zone.check_settled()
   @zone.start_next()
   @drafts.set_staged_through(none)
+  serial
 }
 
 // Returns the first name after `after` that's in the zone or in the draft.
@@ -188,19 +200,20 @@ pub fn State.stage(edit self, batch_size: Size) {
   @drafts.set_staged_through(last)
 }
 
-pub fn State.finish_release(edit self) {
+pub fn State.finish_release(edit self, serial: Serial) {
   require @drafts.open is not none, @is_staged()
   claim if (old self).is_valid() { @is_valid() and @zone.continues(old @zone) }
 
   // **Releases.** One new version has exactly the draft's records, and the draft has ended.
   claim @zone.version == old @zone.version + 1 and @zone.is_published() and @drafts.open is none
+  claim @zone.has_serial(@zone.version, serial)
   claim every name: Name, record: Record {
     if (old self).is_valid() {
       @zone.had(name, @zone.version).has(record) == (old @drafts).has(name).has(record)
     }
   }
 
-  @zone.publish_next(@zone.serial() +% 1)
+  @zone.publish_next(serial)
   @drafts.end()
 }
 

@@ -178,12 +178,12 @@ fn Model.release(edit self, edit state: State) {
     )
     expect state.start_release("other", serial, checksum ^ 1, @now) fails Rejection.gone
     expect state.start_release(draft.id, serial, checksum ^ 1, @now) fails Rejection.mismatch
-    state.start_release(draft.id, serial, checksum, @now)
+    _ = state.start_release(draft.id, serial, checksum, @now)
     draft.is_being_released = true
   } else if not state.is_staged() {
     state.stage(1 + Sim.below(2_000))
   } else {
-    state.finish_release()
+    state.finish_release(serial +% 1)
     lines = copy draft.lines
     @draft = none
     @add_version(state, lines)

@@ -83,10 +83,10 @@ fn sign_in(edit connection: listener.Connection, credentials: Credentials) -> Ca
 fn respond(edit connection: listener.Connection, caller: Caller, settings: Settings) -> Text {
   match protocol.parse(read_line(edit connection)) else fail Rejection.syntax {
     :status => commands.status()
-    :update(base, count) => {
+    :update(base, count, chosen) => {
       publisher = caller.as_publisher()
       lines = read_edits(edit connection, count, [:add, :remove])
-      in_turn(() => commands.update(publisher, base, lines))
+      in_turn(() => commands.update(publisher, base, lines, chosen))
     }
     :begin => {
       publisher = caller.as_publisher()
@@ -97,10 +97,10 @@ fn respond(edit connection: listener.Connection, caller: Caller, settings: Setti
       lines = read_edits(edit connection, count, [:add])
       in_turn(() => commands.add_part(publisher, id, offset, lines))
     }
-    :release(id, base, checksum) => {
+    :release(id, base, checksum, chosen) => {
       publisher = caller.as_publisher()
       connection.flush()  // Earlier replies shouldn't wait for this one.
-      in_turn(() => commands.release(publisher, id, base, checksum))
+      in_turn(() => commands.release(publisher, id, base, checksum, chosen))
     }
     :drop(id) => {
       publisher = caller.as_publisher()

@@ -357,8 +357,12 @@ pub fn Zone.difference_page(
 
 // ## Publishing
 
-pub fn Zone.check_serial(self, base: Serial) {
+// Returns the serial for an update or a release that was written for `base`.
+pub fn Zone.check_serials(self, base: Serial, chosen: Serial?) -> Serial {
   if base != @serial() { fail Rejection.stale(@serial()) }
+  serial = chosen else (base +% 1)
+  if not is_ahead(serial, base) { fail Rejection.behind }
+  serial
 }
 
 // A failed release is undone before the next request, so this only fails if that couldn't be saved.
@@ -371,7 +375,7 @@ pub fn Zone.touches_more_than(self, edits: [read Edit], limit: Size) -> Bool {
 }
 
 // Makes the edits in order, as one new version. `base` is the serial that they were written for.
-pub fn Zone.publish(edit self, base: Serial, edits: [read Edit]) {
+pub fn Zone.publish(edit self, base: Serial, edits: [read Edit], chosen: Serial? = none) {
   claim if succeeds { @version == old @version + 1 and @oldest == old @oldest }
   claim if succeeds and (old self).is_valid() { @is_valid() }
   claim if succeeds { @is_published() and @next is :unstarted }
@@ -383,11 +387,15 @@ pub fn Zone.publish(edit self, base: Serial, edits: [read Edit]) {
     }
   }
 
-  // It's refused if and only if it's stale, has a line that isn't allowed or comes before a failed
-  // release has been undone, and then does nothing.
+  // **Serials.** It has the one that was chosen, or else the next.
+  claim if succeeds { @has_serial(@version, chosen else (base +% 1)) }
+
+  // It's refused if and only if it's stale or behind, has a line that isn't allowed or comes before
+  // a failed release has been undone, and then does nothing.
   claim if (old self).is_valid() {
     succeeds
       == ((old self).has_serial(old @version, base)
+        and not serials.is_behind(chosen, base)
         and (old self).next is :unstarted
         and every at, change in edits { (old self).allows(edits[..at], change) })
   }
@@ -403,7 +411,7 @@ pub fn Zone.publish(edit self, base: Serial, edits: [read Edit]) {
 
   claim if (old self).is_valid() { @continues(old self) }
 
-  @check_serial(base)
+  serial = @check_serials(base, chosen)
   @check_settled()
   edited = @edited_names(edits)
   @start_next()
@@ -424,7 +432,7 @@ pub fn Zone.publish(edit self, base: Serial, edits: [read Edit]) {
     @set_records(name, records)
   }
 
-  @publish_next(base +% 1)
+  @publish_next(serial)
 }
 
 pub fn Zone.start_next(edit self) {
@@ -498,6 +506,10 @@ fn Zone.next_summary(self) -> Summary {
 pub fn Zone.publish_next(edit self, serial: Serial) {
   require is_ahead(serial, @serial())
   claim @has_serial(@version, serial)
+
+  // However far the serial jumps, it's one version, and counts for the same bytes of history.
+  claim (old self).next is :building(built)
+    and @summary.history_written == built.history_written + 45
   claim @version == old @version + 1 and @oldest == old @oldest
   claim @is_published() and @next is :unstarted
   claim if (old self).is_valid() { @is_valid() and @continues(old self) }
