@@ -778,6 +778,43 @@ test "whatever fails, a chosen serial is published with its records, or else is 
   })
 }
 
+// Takes the serial from 100 all the way round to 100 again, where the zone has b in place of a.
+// Returns the checksums of those two versions.
+fn reuse_a_serial() -> (Text, Text) {
+  expect send("registry", "UPDATE 0 2 100\n{padding}\n+ a 60 NS x") == "OK 100"
+  first = send("ns1", "STATUS")
+  expect send("registry", "UPDATE 100 1 2000000000\n- a 60 NS x") == "OK 2000000000"
+  expect send("registry", "UPDATE 2000000000 0 4000000000") == "OK 4000000000"
+  expect send("registry", "UPDATE 4000000000 1 100\n+ b 60 NS x") == "OK 100"
+  second = send("ns1", "STATUS")
+  (first.split(' ').list()[2], second.split(' ').list()[2])
+}
+
+test "a serial that has come round again needs a checksum to say which copy it is" {
+  with_server(() => {
+    (first, second) = reuse_a_serial()
+    expect open("ns1", "OPEN 100").kind == "FULL"
+    expect send("ns1", "OPEN 100 {second}") == "CURRENT 100 {second}"
+    expect fetch_rest("ns1", open("ns1", "OPEN 100 {first}")) == [["- a 60 NS x", "+ b 60 NS x"]]
+
+    publish(["+ c 60 NS x"])
+    expect open("ns1", "OPEN 100").kind == "FULL"
+    expect fetch_rest("ns1", open("ns1", "OPEN 100 {second}")) == [["+ c 60 NS x"]]
+    expect open("ns1", "OPEN 2000000000").kind == "DIFF"
+  })
+}
+
+test "a serial that has come round to the same records needs no checksum" {
+  with_server(() => {
+    publish(["+ a 60 NS x"])
+    for (base, chosen) in [(1, 2_000_000_000), (2_000_000_000, 4_000_000_000), (4_000_000_000, 1)] {
+      expect send("registry", "UPDATE {base} 0 {chosen}") == "OK {chosen}"
+    }
+
+    expect send("ns1", "OPEN 1") == "CURRENT 1 11f5b543544bdff3"
+  })
+}
+
 // ## Full copies
 
 test "a page is filled with whole names, and a name that's too large gets its own" {

@@ -29,13 +29,23 @@ spec fn Plan.bytes(self, zone: Zone) -> Int {
   zone.known_names().sum(name => @bytes_for(zone, name))
 }
 
-// Whether a difference for this replica may start at `base`.
+// Whether the replica could be a copy of this version, going by what its caller has said.
+spec fn may_be_copy_of(zone: Zone, version: Version, replica: Replica) -> Bool {
+  zone.has_serial(version, replica.serial)
+    and (replica.checksum is none or replica.checksum == zone.summary_of(version)?.checksum)
+}
+
+// Whether a difference for this replica may start at `base`. That's the latest version that it
+// could be a copy of, and they all have to agree.
 spec fn may_start_at(zone: Zone, base: Version, replica: Replica?, retention: Retention) -> Bool {
   replica is some(given)
-    and zone.has_serial(base, given.serial)
-    and (every other: Version { other <= base or not zone.has_serial(other, given.serial) })
+    and may_be_copy_of(zone, base, given)
     and zone.is_in_window(base, retention)
-    and (given.checksum is none or given.checksum == zone.summary_of(base)?.checksum)
+    and every other: Version {
+      if may_be_copy_of(zone, other, given) {
+        other <= base and zone.summary_of(other)?.checksum == zone.summary_of(base)?.checksum
+      }
+    }
 }
 
 // Where a name comes in the transfer. With none, it's the place before every name.

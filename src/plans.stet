@@ -130,13 +130,20 @@ fn base_for(zone: Zone, replica: Replica, retention: Retention) -> Version? {
     }
   }
 
-  base = try zone.versions_with(replica.serial).max()
-  if not zone.retains(base, retention) { return none }
-  if replica.checksum is some(checksum) and checksum != zone.summary_at(base).checksum {
-    return none
-  }
+  versions = zone.versions_with(replica.serial)
+  checksum = try (replica.checksum else implied_checksum(zone, versions))
+  base = try versions.filter(version => zone.summary_at(version).checksum == checksum).max()
+  if zone.retains(base, retention) { base } else { none }
+}
 
-  base
+// Jumps can bring a serial round again, and then it may not say which copy its caller has.
+fn implied_checksum(zone: Zone, versions: [Version]) -> Checksum? {
+  checksum = zone.summary_at(try versions.first()).checksum
+  if versions.all(version => zone.summary_at(version).checksum == checksum) {
+    checksum
+  } else {
+    none
+  }
 }
 
 // The history may be trimmed between choosing a plan and opening its transfer. The caller is then

@@ -29,15 +29,22 @@ type Progress {
 type Choice { plan: Plan, base: Int?, target: Int }
 
 // The open draft.
-type Export { id: Text, lines: Lines = Set(), expires: Moment, is_being_released: Bool = false }
+type Export {
+  id: Text,
+  lines: Lines = Set(),
+  expires: Moment,
+  is_being_released: Bool = false,
+  serial: u32 = 0,  // What it's being released as.
+}
 
 type Model {
-  first_serial: u32,
+  has_jumps: Bool,
   retention: Retention,
   hold_bytes: Size,
   page_size: pages.PageSize,
   name_count: Int,  // How many of `names` this run draws from. With few, changes often cancel out.
   versions: List<Lines> = [Set()],
+  serials: List<u32>,
   history_sizes: List<Int> = [0],  // How many bytes of history each version added.
   waiting: List<Choice> = [],
   open: List<Progress> = [],
@@ -68,7 +75,20 @@ fn names_in(lines: Lines) -> Set<Text> { Set.of(lines.map(line => name_in(line))
 
 fn Model.newest(self) -> Int { @versions.size - 1 }
 
-fn Model.serial(self, position: Int) -> u32 { u32.wrap(Int(@first_serial) + position) }
+fn Model.serial(self, position: Int) -> u32 { @serials[position] }
+
+// With few places to land, a serial often comes round again, or lands on one that was skipped.
+fn Model.draw_serial(self) -> u32? {
+  if not @has_jumps or Sim.below(3) == 0 { return none }
+  current = Int(@serial(@newest()))
+  if Sim.below(8) == 0 { return u32.wrap(current + sim.one_of([1, 2, 2_147_483_647])) }
+  quarter = 1 << 30
+  u32.wrap((current / quarter + 1) * quarter + Sim.below(4))
+}
+
+fn Model.draw_serial_behind(self) -> u32 {
+  u32.wrap(Int(@serial(@newest())) + sim.one_of([0, -1, 2_147_483_648]))
+}
 
 fn Model.history_since(self, position: Int) -> Int { @history_sizes[position + 1..].sum() }
 
@@ -99,11 +119,13 @@ fn Model.publish(edit self, edit state: State, flips: [Text]) {
     edits.push(records.parse_edit("{sign} {line}") else panic("a bad edit"))
   }
 
-  state.zone.publish(@serial(@newest()), edits.map(change => change))
-  @add_version(state, lines)
+  chosen = @draw_serial()
+  state.zone.publish(@serial(@newest()), edits.map(change => change), chosen)
+  @add_version(state, lines, chosen else (@serial(@newest()) +% 1))
 }
 
-fn Model.add_version(edit self, state: State, take lines: Lines) {
+fn Model.add_version(edit self, state: State, take lines: Lines, serial: u32) {
+  expect state.zone.serial() == serial
   before = @versions[@newest()]
   expect (state.zone.summary.size, state.zone.summary.checksum)
     == (size_of(lines), checksum_of(lines))
@@ -115,6 +137,7 @@ fn Model.add_version(edit self, state: State, take lines: Lines) {
   record_bytes = kept.keys().sum(line => line.size - "{name_in(line)} ".size + 2)
   @history_sizes.push(45 + name_bytes + record_bytes)
   @versions.push(lines)
+  @serials.push(serial)
   expect state.zone.summary.history_written == @history_since(0)
 }
 
@@ -170,23 +193,26 @@ fn Model.release(edit self, edit state: State) {
   serial = @serial(@newest())
   if state.zone.next is :undoing and not @undo(edit state) { return }
   if @draft_has_ended() { return @begin_draft(edit state) }
+  (chosen, behind) = (@draw_serial(), @draw_serial_behind())
   edit draft = @draft else panic("it hasn't ended")
   if not draft.is_being_released {
     checksum = checksum_of(draft.lines)
     expect state.start_release("other", serial +% 1, checksum ^ 1, @now) fails Rejection.stale(
       serial
     )
+    expect state.start_release("other", serial, checksum ^ 1, @now, behind) fails Rejection.behind
     expect state.start_release("other", serial, checksum ^ 1, @now) fails Rejection.gone
     expect state.start_release(draft.id, serial, checksum ^ 1, @now) fails Rejection.mismatch
-    _ = state.start_release(draft.id, serial, checksum, @now)
+    draft.serial = chosen else (serial +% 1)
+    expect state.start_release(draft.id, serial, checksum, @now, chosen) == draft.serial
     draft.is_being_released = true
   } else if not state.is_staged() {
     state.stage(1 + Sim.below(2_000))
   } else {
-    state.finish_release(serial +% 1)
-    lines = copy draft.lines
+    released = copy draft
+    state.finish_release(released.serial)
     @draft = none
-    @add_version(state, lines)
+    @add_version(state, released.lines, released.serial)
   }
 }
 
@@ -209,11 +235,27 @@ fn Model.serve_publisher(edit self, edit state: State) {
 // What a caller says of its copy's checksum.
 type Check = omitted | right | of_newest | damaged
 
+// Returns the version that a caller's copy is taken for, if what it says leaves no doubt.
+fn Model.base_for(self, serial: u32, checksum: u64?) -> Int? {
+  var base: Int? = none
+  for position in @oldest..=@newest() {
+    if @serial(position) != serial { continue }
+    if checksum is some(given) and given != checksum_of(@versions[position]) { continue }
+    if base is some(earlier) and @versions[earlier] != @versions[position] { return none }
+    base = position
+  }
+
+  base
+}
+
 // A secondary calls with the serial from `age` versions ago, which may be one that never was.
 fn Model.choose(edit self, state: State, age: Int, check: Check) {
-  base = @newest() - age
+  position = @newest() - age
+  nearest = position.clamp(0, @newest())
+  miss = if @has_jumps and Sim.below(8) == 0 { 1 } else { 0 }
+  serial = u32.wrap(Int(@serial(nearest)) + position - nearest - miss)
   newest = @versions[@newest()]
-  held: Lines = @versions.get(base) else Set()
+  held: Lines = @versions.get(position) else Set()
   checksum: u64? = match check {
     :omitted => none
     :right => checksum_of(held)
@@ -221,10 +263,11 @@ fn Model.choose(edit self, state: State, age: Int, check: Check) {
     :damaged => checksum_of(held) ^ (u64(1) << Sim.below(64))
   }
 
-  is_difference = @oldest_retained() <= base <= @newest()
-    and (checksum is none or checksum == checksum_of(held))
-    and size_of(changes(held, newest)) <= size_of(newest)
-  replica = plans.Replica { serial: @serial(base), checksum }
+  base = @base_for(serial, checksum)
+  is_difference = base is some(since)
+    and since >= @oldest_retained()
+    and size_of(changes(@versions[since], newest)) <= size_of(newest)
+  replica = plans.Replica { serial, checksum }
   if @newest() == 0 {
     expect plans.choose(state.zone, replica, @retention) fails Rejection.unready
     expect plans.choose(state.zone, none, @retention) fails Rejection.unready
@@ -233,7 +276,16 @@ fn Model.choose(edit self, state: State, age: Int, check: Check) {
 
   chosen = plans.choose(state.zone, replica, @retention, batch_size: 1 + Sim.below(100))
   expect chosen == plans.choose(state.zone, replica, @retention)
-  expect chosen.is_up_to_date() == (is_difference and age == 0)
+  expect chosen.is_up_to_date() == (is_difference and base == @newest())
+
+  // A caller that tells the truth is never taken to have another copy.
+  if chosen.base is some(since)
+      and @serials.get(position) == serial
+      and check is :omitted | :right
+      and position >= @oldest {
+    expect @versions[since - Int(@serial(0))] == held
+  }
+
   if chosen.is_up_to_date() { return }
   @waiting.push(Choice {
     plan: chosen,
@@ -314,6 +366,7 @@ fn Progress.apply(edit self, lines: [Str], page_size: Int) {
 
 // Fetches the next page of an open transfer, and closes it after the last.
 fn Model.fetch(edit self, edit state: State, index: Int) {
+  serial = @serial(@open[index].target)
   edit progress = @open[index]
   owner = access.secondary(progress.owner)
   stranger = access.secondary(sim.one_of(secondaries.filter(name => name != progress.owner)))
@@ -325,9 +378,7 @@ fn Model.fetch(edit self, edit state: State, index: Int) {
   reply = state.page(owner, progress.id, after, @page_size)
   lines = reply.lines()
   progress.apply(lines[1..lines.size - 1], @page_size)
-  expect lines[0].starts_with(
-    "PAGE {progress.id} {u32.wrap(Int(@first_serial) + progress.target)} "
-  )
+  expect lines[0].starts_with("PAGE {progress.id} {serial} ")
   if lines[0].ends_with(" more") {
     expect lines.size > 2
     return
@@ -350,7 +401,7 @@ fn Model.pass_a_second(edit self, edit state: State) {
   }
 
   // Whatever secondaries do, the operator's two limits bound the history.
-  expect @history_since(state.zone.oldest - Int(@first_serial)) <= @retention.bytes + @hold_bytes
+  expect @history_since(state.zone.oldest - Int(@serial(0))) <= @retention.bytes + @hold_bytes
 
   @open = @open.filter(progress => {
     @now < progress.expires and @history_since(progress.target) <= @hold_bytes
@@ -365,15 +416,15 @@ fn Model.pass_a_second(edit self, edit state: State) {
   expect state.transfers.count() == @open.size
 }
 
-// Sends an update that goes wrong on its last line, or that's for another serial.
+// Sends an update that goes wrong on its last line, or whose serials are wrong.
 fn Model.publish_in_vain(self, edit state: State) {
   line = "{names[Sim.below(@name_count)]} {sim.one_of(contents)}"
   is_there = @versions[@newest()].has(line)
   flip = records.parse_edit("{if is_there { "-" } else { "+" }} {line}") else panic("a bad edit")
   serial = @serial(@newest())
-  expect state.zone.publish(@serial(@newest() + sim.one_of([1, -1])), [flip]) fails Rejection.stale(
-    _
-  )
+  other = u32.wrap(Int(serial) + sim.one_of([1, -1]))
+  expect state.zone.publish(other, [flip]) fails Rejection.stale(_)
+  expect state.zone.publish(serial, [flip, flip], @draw_serial_behind()) fails Rejection.behind
   if is_there {
     expect state.zone.publish(serial, [flip, flip]) fails Rejection.missing(2)
   } else {
@@ -392,17 +443,19 @@ test "overlapping transfers, updates, releases and trims agree with the model" (
   page_size: Short,
   name_count: NameCount,
   has_drafts: Bool,
+  has_jumps: Bool,
 ) {
   var state = State {}
   var model = Model {
-    first_serial: u32.wrap(-before_wrap),
+    has_jumps,
+    serials: [u32.wrap(-before_wrap)],
     retention: Retention { serials: kept, bytes: kept_bytes.map(n => n * 80) else (1 << 30) },
     hold_bytes: held_bytes.map(n => n * 135) else (1 << 30),
     page_size: 1 + 5 * page_size,
     name_count,
   }
 
-  state.zone.begin_at(model.first_serial)
+  state.zone.begin_at(model.serial(0))
   for _ in 0..if has_drafts { 240 } else { 120 } {
     match Sim.below(13) {
       0..=4 if has_drafts => model.serve_publisher(edit state)
