@@ -804,6 +804,20 @@ test "a serial that has come round again needs a checksum to say which copy it i
   })
 }
 
+test "a caller older than the history gets a full copy, even if its serial has come round again" {
+  with_flags(["--keep-serials", "1"], () => {
+    (first, second) = reuse_a_serial()
+    expect oldest_held() == "4000000000"
+    restart()
+    for replica in ["100", "100 {first}"] { expect open("ns1", "OPEN {replica}").kind == "FULL" }
+    expect send("ns1", "OPEN 100 {second}") == "CURRENT 100 {second}"
+
+    // This one was skipped the first time round.
+    publish([])
+    expect send("ns1", "OPEN 101") == "CURRENT 101 {second}"
+  })
+}
+
 test "a serial that has come round to the same records needs no checksum" {
   with_server(() => {
     publish(["+ a 60 NS x"])

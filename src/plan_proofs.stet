@@ -41,6 +41,7 @@ spec fn may_start_at(zone: Zone, base: Version, replica: Replica?, retention: Re
   replica is some(given)
     and may_be_copy_of(zone, base, given)
     and zone.is_in_window(base, retention)
+    and (given.checksum is not none or not zone.has_forgotten(given.serial))
     and every other: Version {
       if may_be_copy_of(zone, other, given) {
         other <= base and zone.summary_of(other)?.checksum == zone.summary_of(base)?.checksum

@@ -130,14 +130,16 @@ fn base_for(zone: Zone, replica: Replica, retention: Retention) -> Version? {
     }
   }
 
+  // Jumps can bring a serial round again, and then only a checksum says which copy its caller has.
+  if replica.checksum is none and zone.has_forgotten(replica.serial) { return none }
   versions = zone.versions_with(replica.serial)
-  checksum = try (replica.checksum else implied_checksum(zone, versions))
+  checksum = try (replica.checksum else shared_checksum(zone, versions))
   base = try versions.filter(version => zone.summary_at(version).checksum == checksum).max()
   if zone.retains(base, retention) { base } else { none }
 }
 
-// Jumps can bring a serial round again, and then it may not say which copy its caller has.
-fn implied_checksum(zone: Zone, versions: [Version]) -> Checksum? {
+// Returns none unless all of these versions have the same checksum.
+fn shared_checksum(zone: Zone, versions: [Version]) -> Checksum? {
   checksum = zone.summary_at(try versions.first()).checksum
   if versions.all(version => zone.summary_at(version).checksum == checksum) {
     checksum

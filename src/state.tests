@@ -238,8 +238,9 @@ type Check = omitted | right | of_newest | damaged
 // Returns the version that a caller's copy is taken for, if what it says leaves no doubt.
 fn Model.base_for(self, serial: u32, checksum: u64?) -> Int? {
   var base: Int? = none
-  for position in @oldest..=@newest() {
+  for position in 0..=@newest() {
     if @serial(position) != serial { continue }
+    if position < @oldest and checksum is none { return none }
     if checksum is some(given) and given != checksum_of(@versions[position]) { continue }
     if base is some(earlier) and @versions[earlier] != @versions[position] { return none }
     base = position
@@ -281,8 +282,7 @@ fn Model.choose(edit self, state: State, age: Int, check: Check) {
   // A caller that tells the truth is never taken to have another copy.
   if chosen.base is some(since)
       and @serials.get(position) == serial
-      and check is :omitted | :right
-      and position >= @oldest {
+      and check is :omitted | :right {
     expect @versions[since - Int(@serial(0))] == held
   }
 

@@ -6,6 +6,7 @@ import ./differences { bytes_of, has_no_repeats, Checksum, Difference }
 import ./pages { Page, PageSize }
 import ./records { footprint_of_name, max_records_per_name, Edit, Name, Record }
 import ./rejection { Rejection }
+import ./serial_sets { SerialSet }
 import ./serials { is_ahead, serial_count, serial_of, Serial, Unwrapped, Version }
 import ./sums
 
@@ -60,6 +61,8 @@ pub type Zone {
   past: store.Table<(Name, Version), RecordSet, store.InMemory, PastIndexes> = store.Table(),
   // A row for each version that's held, apart from the newest.
   past_summaries: store.Table<Version, Summary> = store.Table(),
+  // The serials of the versions before the oldest, which a secondary may still call with.
+  forgotten_serials: SerialSet = SerialSet.new(),
 }
 
 pub Zone is store.Tables
@@ -118,6 +121,8 @@ pub fn Zone.versions_with(self, serial: Serial) -> List<Version> {
 
   found
 }
+
+pub fn Zone.has_forgotten(self, serial: Serial) -> Bool { @forgotten_serials.has(serial) }
 
 // Unwrapped serials rise with the versions, so a binary search finds one, and no index is needed.
 fn Zone.version_at(self, wanted: Unwrapped) -> Version? {
@@ -640,6 +645,7 @@ pub fn Zone.forget_oldest(edit self, limit: Size = 10_000) -> Size {
   claim @continues(old self)
   claim @summary == old @summary
 
+  @forgotten_serials.add(@serial_at(@oldest))
   @past_summaries.remove(@oldest)
   @oldest += 1
   1 + @free_forgotten(limit)

@@ -1,0 +1,54 @@
+// A set of serials that takes little room, however many are added.
+import server/store
+import ./serials { Serial }
+
+// That's 27 years of a jump a day.
+const usual_max_runs = 10_000
+
+// Each row is a run of consecutive serials, from its key to its value.
+pub type SerialSet { runs: store.Table<Serial, Serial> = store.Table() }
+
+pub SerialSet is store.Tables
+
+pub fn SerialSet.new() -> SerialSet { SerialSet {} }
+
+// Returns the last run that begins at this serial or below it.
+fn SerialSet.run_for(self, serial: Serial) -> (Serial, Serial)? {
+  @runs.all().through(serial).reversed().limit(1).to_list().first()
+}
+
+pub fn SerialSet.has(self, serial: Serial) -> Bool {
+  @run_for(serial) is some((_, last)) and serial <= last
+}
+
+// Once there are `max_runs`, a run is stretched to reach the serial, and takes in those between.
+pub fn SerialSet.add(edit self, serial: Serial, max_runs: Size = usual_max_runs) {
+  // No serial is ever lost, and while there's room no other is gained.
+  claim every other: Serial {
+    if other == serial or (old self).has(other) {
+      @has(other)
+    } else {
+      not @has(other) or (old @runs).size() >= max_runs
+    }
+  }
+
+  is_full = @runs.size() >= max_runs
+  match @run_for(serial) {
+    some((first, last)) if is_full or Int(serial) - 1 <= last => @runs.put(first, max(last, serial))
+    none if is_full => @runs.put(0, serial)
+    else => @runs.put(serial, serial)
+  }
+}
+
+test "consecutive serials take one row" {
+  var set = SerialSet.new()
+  for serial in 5..100 { set.add(u32(serial)) }
+  expect set.runs.size() == 1
+  expect set.has(each(5, 99)) and not set.has(each(4, 100))
+}
+
+test "a set that's full stops growing, and loses nothing" (added: List<Serial>) {
+  var set = SerialSet.new()
+  for serial in added { set.add(serial, max_runs: 3) }
+  expect set.runs.size() <= 4 and added.all(serial => set.has(serial))
+}
