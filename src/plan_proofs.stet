@@ -41,12 +41,27 @@ spec fn may_start_at(zone: Zone, base: Version, replica: Replica?, retention: Re
   replica is some(given)
     and may_be_copy_of(zone, base, given)
     and zone.is_in_window(base, retention)
-    and (given.checksum is not none or not zone.has_forgotten(given.serial))
+    and (given.checksum is not none or not zone.may_have_used(given.serial))
     and every other: Version {
       if may_be_copy_of(zone, other, given) {
         other <= base and zone.summary_of(other)?.checksum == zone.summary_of(base)?.checksum
       }
     }
+}
+
+// **Serials that come round again.** A secondary copied `version` when the zone was `then`. However
+// much later it calls with just that serial, it's never taken for a copy with another checksum.
+pub proof fn a_copy_is_never_mistaken(
+  then: Zone,
+  version: Version,
+  serial: Serial,
+  now: Zone,
+  base: Version,
+  retention: Retention,
+) {
+  require then.has_begun, then.has_serial(version, serial), now.continues(then)
+  require may_start_at(now, base, Replica { serial }, retention)
+  claim now.holds(version) and now.summary_of(base)?.checksum == then.summary_of(version)?.checksum
 }
 
 // Where a name comes in the transfer. With none, it's the place before every name.

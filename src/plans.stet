@@ -81,7 +81,7 @@ pub fn choose(
   // A caller is only told that it's up to date if it has the newest serial, and no wrong checksum.
   claim if succeeds and zone.is_valid() and result.is_up_to_date() {
     replica is some(given)
-      and zone.has_serial(zone.version, given.serial)
+      and given.serial == zone.serial_now()
       and (given.checksum is none or given.checksum == zone.summary.checksum)
   }
 

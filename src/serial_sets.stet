@@ -12,23 +12,45 @@ pub SerialSet is store.Tables
 
 pub fn SerialSet.new() -> SerialSet { SerialSet {} }
 
+// No two runs overlap.
+pub spec fn SerialSet.is_valid(self) -> Bool {
+  every first: Serial, later: Serial {
+    if @runs.row(first) is some(last) and first < later <= last { @runs.row(later) is none }
+  }
+}
+
+pub spec fn SerialSet.covers(self, serial: Serial) -> Bool {
+  any first: Serial { @runs.row(first) is some(last) and first <= serial <= last }
+}
+
 // Returns the last run that begins at this serial or below it.
 fn SerialSet.run_for(self, serial: Serial) -> (Serial, Serial)? {
+  claim if result is some((first, last)) { first <= serial and @runs.row(first) == last }
+  claim every other: Serial {
+    if other <= serial and @runs.row(other) is not none {
+      result is some((first, _)) and other <= first
+    }
+  }
+
   @runs.all().through(serial).reversed().limit(1).to_list().first()
 }
 
 pub fn SerialSet.has(self, serial: Serial) -> Bool {
+  claim if @is_valid() { result == @covers(serial) }
+
   @run_for(serial) is some((_, last)) and serial <= last
 }
 
 // Once there are `max_runs`, a run is stretched to reach the serial, and takes in those between.
 pub fn SerialSet.add(edit self, serial: Serial, max_runs: Size = usual_max_runs) {
+  claim if (old self).is_valid() { @is_valid() }
+
   // No serial is ever lost, and while there's room no other is gained.
   claim every other: Serial {
-    if other == serial or (old self).has(other) {
-      @has(other)
+    if other == serial or (old self).covers(other) {
+      @covers(other)
     } else {
-      not @has(other) or (old @runs).size() >= max_runs
+      not @covers(other) or (old @runs).size() >= max_runs
     }
   }
 

@@ -144,7 +144,7 @@ pub fn State.start_release(
 
   // It's refused by the first of these checks that it fails, and by nothing else.
   spec is_open = (old @drafts).open is some(draft) and draft.id == id and now < draft.expires
-  claim if not (old @zone).has_serial((old @zone).version, base) {
+  claim if base != (old @zone).serial_now() {
     fails Rejection.stale(_)
   } else if serials.is_behind(chosen, base) {
     fails Rejection.behind
@@ -206,7 +206,7 @@ pub fn State.finish_release(edit self, serial: Serial) {
 
   // **Releases.** One new version has exactly the draft's records, and the draft has ended.
   claim @zone.version == old @zone.version + 1 and @zone.is_published() and @drafts.open is none
-  claim @zone.has_serial(@zone.version, serial)
+  claim @zone.serial_now() == serial
   claim every name: Name, record: Record {
     if (old self).is_valid() {
       @zone.had(name, @zone.version).has(record) == (old @drafts).has(name).has(record)

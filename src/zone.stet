@@ -115,6 +115,16 @@ pub fn Zone.versions_with(self, serial: Serial) -> List<Version> {
   var found = List<Version>()
   var wanted = @unwrapped_at(@version) - Int(@serial() -% serial)
   while wanted >= first {
+    invariant wanted.floor_mod(4_294_967_296) == serial
+    invariant every version: Version {
+      if @is_valid() {
+        found.has(version)
+          == (@has_serial(version, serial)
+            and @summary_of(version) is some(summary)
+            and version + summary.skipped > wanted)
+      }
+    }
+
     if @version_at(wanted) is some(version) { found.push(version) }
     wanted -= serial_count
   }
@@ -126,8 +136,16 @@ pub fn Zone.has_forgotten(self, serial: Serial) -> Bool { @forgotten_serials.has
 
 // Unwrapped serials rise with the versions, so a binary search finds one, and no index is needed.
 fn Zone.version_at(self, wanted: Unwrapped) -> Version? {
+  claim every version: Version {
+    if @is_valid() { (result == version) == @has_unwrapped(version, wanted) }
+  }
+
   var low = @oldest, high = @version
   while low < high {
+    invariant every version: Version {
+      if @is_valid() and @has_unwrapped(version, wanted) { low <= version <= high }
+    }
+
     middle = low + (high - low) / 2
     if @unwrapped_at(middle) < wanted { low = middle + 1 } else { high = middle }
   }
@@ -393,13 +411,13 @@ pub fn Zone.publish(edit self, base: Serial, edits: [read Edit], chosen: Serial?
   }
 
   // **Serials.** It has the one that was chosen, or else the next.
-  claim if succeeds { @has_serial(@version, chosen else (base +% 1)) }
+  claim if succeeds { @serial_now() == (chosen else (base +% 1)) }
 
   // It's refused if and only if it's stale or behind, has a line that isn't allowed or comes before
   // a failed release has been undone, and then does nothing.
   claim if (old self).is_valid() {
     succeeds
-      == ((old self).has_serial(old @version, base)
+      == (base == (old self).serial_now()
         and not serials.is_behind(chosen, base)
         and (old self).next is :unstarted
         and every at, change in edits { (old self).allows(edits[..at], change) })
@@ -510,7 +528,7 @@ fn Zone.next_summary(self) -> Summary {
 // Makes the version that has been built the newest. It's a small change, however large that is.
 pub fn Zone.publish_next(edit self, serial: Serial) {
   require is_ahead(serial, @serial())
-  claim @has_serial(@version, serial)
+  claim @serial_now() == serial
 
   // However far the serial jumps, it's one version, and counts for the same bytes of history.
   claim (old self).next is :building(built)

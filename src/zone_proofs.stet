@@ -10,6 +10,7 @@ pub spec fn Zone.is_valid(self) -> Bool {
     and (if @next is :building(summary) { summary.size == bytes_in(@names) })
     and (every version: Version { not @holds(version) or @summary_of(version) is not none })
     and @skips_only_forward()
+    and @forgotten_serials.is_valid()
 }
 
 spec fn Zone.skips_only_forward(self) -> Bool {
@@ -176,6 +177,13 @@ pub spec fn Zone.summary_of(self, version: Version) -> Summary? {
   if version == @version { @summary } else { @past_summaries.row(version) }
 }
 
+spec fn Zone.has_unwrapped(self, version: Version, unwrapped: Unwrapped) -> Bool {
+  @holds(version) and @summary_of(version)?.skipped == unwrapped - version
+}
+
+// The newest version's serial.
+pub spec fn Zone.serial_now(self) -> Int { (@version + @summary.skipped) % 4_294_967_296 }
+
 // Whether a version is held, and has this serial.
 pub spec fn Zone.has_serial(self, version: Version, serial: Serial) -> Bool {
   @oldest <= version <= @version
@@ -195,6 +203,7 @@ pub spec fn Zone.is_in_window(self, version: Version, retention: Retention) -> B
 pub spec fn Zone.continues(self, earlier: Zone) -> Bool {
   @oldest >= earlier.oldest
     and @version >= earlier.version
+    and @remembers_serials(earlier)
     and (every version: Version {
       if @oldest <= version <= earlier.version {
         @summary_of(version) == earlier.summary_of(version)
@@ -206,6 +215,20 @@ pub spec fn Zone.continues(self, earlier: Zone) -> Bool {
     and (every name: Name, version: Version {
       if @oldest < version <= earlier.version {
         (@past.row((name, version)) is none) == (earlier.past.row((name, version)) is none)
+      }
+    })
+}
+
+// Whether a version that's no longer held may have had this serial.
+pub spec fn Zone.may_have_used(self, serial: Serial) -> Bool { @forgotten_serials.covers(serial) }
+
+// Whether the serial of each version that has been trimmed is still known to have been used.
+spec fn Zone.remembers_serials(self, earlier: Zone) -> Bool {
+  (@has_begun or not earlier.has_begun)
+    and (every serial: Serial { @may_have_used(serial) or not earlier.may_have_used(serial) })
+    and (every version: Version, serial: Serial {
+      if earlier.has_begun and version < @oldest and earlier.has_serial(version, serial) {
+        @may_have_used(serial)
       }
     })
 }
