@@ -113,7 +113,6 @@ proof fn the_table_has_the_size(zone: Zone) {
   claim zone.bytes_now() == bytes_in(zone.names)
 
   present = zone.names.entries().map(row => row.0)
-  prove bytes_in(zone.names) == present.sum(name => bytes_of(name, zone.had(name, zone.version)))
   sums.same_terms_same_sum(
     present,
     zone.known_names(),
