@@ -209,6 +209,22 @@ def catch_up_at_size():
         assert server.wait(30) == 0
 
 
+def jump_at_size():
+    """The largest update takes the longest jump, and then the serial goes round a thousand times."""
+    with running_server(tempfile.mkdtemp(dir="."), first_serial=0):
+        registry, ns0 = Caller("registry"), Caller("ns0")
+        zone = {f"{longest_name(n)} {longest_record(0)}" for n in range(MAX_EDITS)}
+        first = serial = 2**31 - 1
+        assert registry.ask(f"UPDATE 0 {MAX_EDITS} {first}", *(f"+ {record}" for record in zone)) == ["OK", str(first)]
+        for turn in range(4000):
+            base, serial = serial, (serial + 2**30) % 2**32
+            assert registry.ask(f"UPDATE {base} 1 {serial}", f"+ n{turn} 1 NS x") == ["OK", str(serial)]
+
+        assert serial == first and Transfer(ns0, first, zone).kind == "FULL"
+        transfer = Transfer(ns0, f"{first} {checksum(zone)}", zone)
+        assert transfer.kind == "DIFF" and transfer.finish(ns0) == zone | {f"n{n} 1 NS x" for n in range(4000)}
+
+
 def connect_until_busy(name):
     callers = []
     with contextlib.suppress(Busy):
@@ -244,11 +260,14 @@ def refuse_large_updates(name_count, record_size, memory):
             lines = [edit(sign, n, i) for n in range(name_count) for sign, i in steps]
             assert registry.ask(f"UPDATE {status[1]} {len(lines)}", *lines) == ["ERR", "large"]
             assert registry.ask(f"UPDATE 1000000 {len(lines)}", *lines) == ["ERR", "stale", status[1]]
+            assert registry.ask(f"UPDATE {status[1]} {len(lines)} {status[1]}", *lines) == ["ERR", "behind"]
         assert registry.ask("STATUS")[:4] == status[:4]
 
 
 if __name__ == "__main__":
     catch_up_at_size()
+    with timed("jump with the largest update, and go round and round"):
+        jump_at_size()
     with timed("refuse large updates in little memory"):
         refuse_large_updates(300, 2048, "500M")
         refuse_large_updates(2500, 240, "500M")
