@@ -15,14 +15,15 @@ lists. There's no TLS, so use a private network or a tunnel.
 
 A new folder isn't served until an update or a release has been published in it. After the first
 run, set `DATA_THERE=1`, and the server won't start if its folder is missing. Once a folder has had
-a draft, a build from before drafts won't open it.
+a draft, a build from before drafts won't open it. Once its serial has jumped or its history has been
+trimmed, nor will a build from before chosen serials.
 
 | Flag | Default | What it sets |
 |-|-|-|
 | `--data` | `data` | The folder that the zone is saved in |
 | `--first-serial` | 0 | The serial of the empty zone, if the folder is new |
 | `--page-size` | 65536 | How many bytes of records fit in a page. A larger name gets a page of its own |
-| `--keep-serials` | 100000 | How many serials back a difference may start |
+| `--keep-serials` | 100000 | How many updates and releases back a difference may start, however far they jump |
 | `--keep-bytes` | 67108864 | Roughly how much memory that history may take. Allow for twice this |
 | `--hold-bytes` | 268435456 | How much history may be published after a transfer's serial before it's ended, counted as for `--keep-bytes` |
 | `--transfer-time` | `6h` | How long a transfer may stay open, holding its history |
@@ -110,18 +111,39 @@ at 275 MB, with `STET_MEMORY=512M`. slow/million.py measures that. Allow room fo
 times over: as it was, as it will be, and as the draft. A release that changes most of a large zone
 may add more history than `--hold-bytes`, which ends the transfers that are open.
 
+## Choosing serials
+An update or a release may end with the serial that it's to have, such as the date in your SOA
+record. Without one, the serial goes up by one.
+
+    > UPDATE 4 1 2027010700
+    > + shop.example 3600 NS ns1.host.net
+    OK 2027010700
+    > UPDATE 2027010700 0
+    OK 2027010701
+    > UPDATE 2027010701 0 2027010600
+    ERR behind
+
+- **It has to be ahead** of the current serial as DNS counts: by 1 to 2147483647, modulo 2^32. On a
+  new folder, the current one is `--first-serial`.
+- **A jump is one update,** however far it goes. A caller that gives a skipped number gets a full
+  copy.
+- **If jumps bring a serial round again,** it no longer says which copy a secondary has. One that
+  sends its checksum with `OPEN` is served as usual, and one that doesn't may get a full copy each
+  time that it gives that serial. NOTES.md has the exact rule.
+
 ## The protocol
 Requests and replies are lines of words, with one space between them. A record line is `+` or `-`,
-and then `name ttl TYPE data`. test/registry.py has a whole secondary.
+and then `name ttl TYPE data`. A word in brackets may be left out. test/registry.py has a whole
+secondary.
 
 | Who | Request | Reply |
 |-|-|-|
 | anyone, first | `AUTH publisher token` or `AUTH secondary token` | `OK` |
 | either | `STATUS` | `OK serial checksum size oldest-serial-held open-transfers` |
-| publisher | `UPDATE current-serial count`, and that many record lines | `OK new-serial` |
+| publisher | `UPDATE current-serial count [new-serial]`, and that many record lines | `OK new-serial` |
 | publisher | `BEGIN` | `OK id`, for a new, empty draft |
 | publisher | `PART id offset count`, and that many record lines | `OK total`, the number of records now in the draft |
-| publisher | `RELEASE id current-serial checksum` | `OK new-serial` |
+| publisher | `RELEASE id current-serial checksum [new-serial]` | `OK new-serial` |
 | publisher | `DROP id` | `OK`, even if there's no such draft |
 | secondary | `OPEN`, `OPEN serial` or `OPEN serial checksum` | `DIFF` or `FULL`, and then `id serial checksum size`. Or `CURRENT serial checksum` |
 | secondary | `PAGE id after` | `PAGE id serial after count more` (or `last`), that many record lines, and `CHECK digest` |
@@ -143,6 +165,7 @@ and then `name ttl TYPE data`. test/registry.py has a whole secondary.
 |-|-|
 | `syntax`, `denied`, `busy` | A bad line, a wrong token or role, or no room for another connection. The connection closes |
 | `stale serial` | The zone isn't at the update's or the release's serial, but at this one |
+| `behind` | The serial that you chose isn't ahead of the zone's |
 | `exists n`, `missing n`, `crowded n` | Record line n adds what's there, removes what isn't, or gives a name too many records |
 | `large` | The update or the part is too large to save, so split it |
 | `unready` | Nothing has been published in this folder yet, so keep your copy and try later |
@@ -151,7 +174,7 @@ and then `name ttl TYPE data`. test/registry.py has a whole secondary.
 | `mismatch` | That isn't the checksum of the draft's records |
 | `cursor` | `after` isn't a name that changed in this difference |
 | `unsaved` | There isn't enough memory for it, or the disk is full or failed. Nothing changed. Splitting an update or a part may help |
-| `unconfirmed` | It may have been saved. Sending the same update, part or release again can't apply it twice |
+| `unconfirmed` | It may have been saved. Sending the same update, part or release again can't apply it twice, unless the serial has gone all the way round meanwhile |
 
 An update, a part or a release that gets no reply, as when the server is killed, may have been saved
 too. A `PAGE` that there isn't memory for closes its connection, and can be asked for again on
@@ -167,24 +190,29 @@ another.
   needless or repeated.
 - **The choice.** If your serial is in the retained window, and any checksum that you gave is the
   one saved for it, the plan is the difference unless the full copy has fewer bytes. Otherwise it's
-  the full copy. The stated size is what the record lines take. A serial is matched with the latest
-  version that has it, wherever serials wrap. If the history is trimmed before the transfer is
-  saved, it becomes a full copy. You're only found `CURRENT` if you have the newest serial and gave
-  no wrong checksum.
-- **Updates.** A new version is the one before it with just the update's edits made. Apart from its
-  size, or trouble saving it or undoing a failed release, an update is refused exactly when it's
-  stale, adds what's there, removes what isn't or crowds a name, and then nothing changes.
+  the full copy. The stated size is what the record lines take. If the history is trimmed before the
+  transfer is saved, it becomes a full copy. You're only found `CURRENT` if you have the newest
+  serial and gave no wrong checksum.
+- **A serial that comes round again** is the exception to that choice. With a checksum, it's matched
+  with the latest version that has both. Without, you get the full copy if the versions that have it
+  differ in their checksums, or one may have been trimmed. So however long ago you took your copy,
+  its serial is never taken for a version with another checksum. That leaves out versions that a
+  build from before chosen serials trimmed.
+- **Updates.** A new version is the one before it with just the update's edits made. It has the
+  serial that was chosen, or else the next, and is one version however far that jumps. Apart from
+  its size, or trouble saving it or undoing a failed release, an update is refused exactly when it's
+  stale or behind, adds what's there, removes what isn't or crowds a name, and then nothing changes.
 - **Drafts.** A new draft is empty. A part is only taken with the draft's id and at its offset. It
   adds just its own records, or if it's refused, nothing. An open draft's records don't change
   unless its total does, and tidying only ends a draft whose time is up.
-- **Releases.** A release is checked for `stale`, `gone` and `mismatch`, in that order, and one
-  that's refused by them changes nothing. Until its last step, and while it's undone, the zone's
-  serial, records, size and checksum read as they did. That step adds one version, which has exactly
-  the draft's records, and ends the draft.
-- **History.** No change that the server saves alters the records, size or checksum of a version
-  that's still held, trims what an open transfer needs, or alters that transfer's plan. Tidying ends
-  just the transfers that have passed their time or `--hold-bytes`, and never trims the retained
-  window.
+- **Releases.** A release is checked for `stale`, `behind`, `gone` and `mismatch`, in that order,
+  and one that's refused by them changes nothing. Until its last step, and while it's undone, the
+  zone's serial, records, size and checksum read as they did. That step adds one version, which has
+  exactly the draft's records and the serial that the step is given, and ends the draft.
+- **History.** No change that the server saves alters the serial, records, size or checksum of a
+  version that's still held, trims what an open transfer needs, or alters that transfer's plan.
+  Tidying ends just the transfers that have passed their time or `--hold-bytes`, and never trims the
+  retained window.
 - **Access.** Publishing, and beginning, filling or dropping a draft, are only reached with a
   publisher's role, and pages with a secondary's. A page or its refusal depends on no other
   secondary's transfers, and opening or closing a transfer ends none of theirs.
@@ -198,10 +226,13 @@ needs, or move the zone back. A release's last step isn't taken while a name is 
 
 **Only tested:**
 - parsing, and checking tokens at startup and at sign-in
-- that src/inbox.stet and src/commands.stet pass each request on as it came
+- that src/inbox.stet and src/commands.stet pass each request on as it came, and that
+  src/releases.stet gives a release's last step the serial that was checked
+- that an update is `behind` before it's anything but `stale`
 - the text of replies, including digests and an error's line number
 - that a checksum, a zone's or a draft's, is the sum described above
 - how `--keep-bytes` and `--hold-bytes` count history, and that a name which didn't change adds none
+- that a serial which was skipped isn't remembered as trimmed, and that the list of those stays small
 - that a release, or its undoing, gets to its end, and that publishers take turns, so that the draft
   which is published is the one which was checked
 - which parts are refused as `exists`, `crowded` or `large`, and that a good one is taken
@@ -210,7 +241,7 @@ needs, or move the zone back. A release's last step isn't taken while a name is 
 - that pages keep to `--page-size`, and which transfer a ninth one closes
 - that tidying does happen, on time and with memory full, that it frees an ended draft, and that an
   update or a release itself ends nobody's transfer
-- surviving crashes and bad disks
+- surviving crashes and bad disks, and opening a folder from before chosen serials
 
 The tests compare random histories with a plain model, simulate faults and races, and run the built
 server with 100,000 names, killed during releases, and with its memory full.

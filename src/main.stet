@@ -35,7 +35,7 @@ data Options is cli.Cli {
   data: cli.File?,  // the folder that holds the zone (data by default)
   first_serial: Serial = 0,  // the serial of the empty zone, if the folder is new
   page_size: PageSize = 65_536,  // how many bytes of records fit in a page
-  keep_serials: Size = 100_000,  // how many serials back a difference may start
+  keep_serials: Size = 100_000,  // how many updates back a difference may start
   keep_bytes: Size = 67_108_864,  // roughly how much memory that history may take
   hold_bytes: Size = 268_435_456,  // how much history may be published while a transfer stays open
   transfer_time: TimeLimit = 6h,  // how long a transfer may stay open
