@@ -1,0 +1,47 @@
+# Reviews
+
+## 2027-01-07, at a92a56f
+**No bug found.** All of this was tried on the built server:
+- 120 random runs of 500 steps against a separate model, with updates, releases, jumps, laps, trims,
+  restarts, names that begin one another, and pages of 1 byte and up
+- requests cut off midway, CRLF, odd serials, extreme flags, and hanging up during a release
+- 24 kills and SIGTERMs during releases that jump, each with a transfer open
+- a log that was cut short, damaged or removed, a folder replaced in use or reached by a link, two
+  servers on one folder, and writes that fail during a release
+- a folder that the previous build left midway through a release
+- successive releases of a million names, names with 256 records, and 20 secondaries at once
+- full memory, 600 strangers' connections, and a secondary that never reads its pages
+
+### For the owner to decide
+README.md or NOTES.md allows each of these, but each could hurt. The worst comes first.
+
+1. **A secondary that sends no checksum can be told that a wrong copy is right.** It only finds out
+   if it compares the checksum in the reply with its own. Should `OPEN serial` need a checksum?
+   - *Moving to this server.* Start with `--first-serial 2027010700`, the serial that the
+     secondaries have from your old system, and publish the zone as 2027010800. `OPEN 2027010700`
+     gets a `DIFF` from the empty zone, so a secondary keeps every record that has since gone.
+     `FULL` would be the same size, and right.
+   - *Losing the folder.* Publish other records in a new folder under the same date, 2027010700.
+     `OPEN 2027010700` gets `CURRENT`. Dates make such a repeat likely.
+   - *Going round after an upgrade.* With the previous build and `--keep-serials 1`, publish bank
+     and shop as 1, remove shop, and send two empty updates. Once that's trimmed, start this build
+     and jump to 2147483651, 4294967295 and 1. `OPEN 1` gets `CURRENT 1`. Add cafe, and it gets a
+     `DIFF` of just `+ cafe`, so the secondary keeps shop, against rule 1.
+2. **A draft that fills the memory stops updates, and can stop secondaries too.** With
+   `STET_MEMORY=256M`, send 16 updates of 10,000 lines like `+ n1.example 3600 NS ns1.host.net`, and
+   then parts of 400-byte records until one is `unsaved`. `OPEN 10`, which was a `DIFF` of 2.3 MB,
+   now gets `ERR unsaved` each time, even after a restart, and so did a one-line update. That lasts
+   until the draft ends, which may be six hours. A bare `OPEN` still gets the whole zone, but nothing
+   tells a secondary to try that. With 512M, only the update was refused. Should a draft have a
+   limit, and should such an `OPEN` get the full copy?
+3. **A few secondaries can lock the registry out.** With `STET_MEMORY=128M`, four secondaries with
+   64 idle connections each take all 256, and the publisher's `AUTH` gets `ERR busy`. Should some
+   be kept for publishers?
+4. **A secondary that sends no checksum may fetch the whole zone at every call.** Publish
+   2027010700, mistype the next as 2072010700, and go back by way of 4219494347 to 2027010700.
+   `OPEN 2027010700` gets `FULL` until the next update, though it's the newest serial. With
+   `--keep-serials 5`, after 10,100 jumps of 60 from 1800000000 and one lap, so did 1800603030 and
+   1800603031, which had never been used. This is the open question in NOTES.md.
+5. **`--first-serial` is fixed at the first start, and not at the first update.** Start once without
+   it, publish nothing, and start again with `--first-serial 3000000000`. It's ignored without a
+   word, and `UPDATE 3000000000 0` gets `ERR stale 0`. Elsewhere README.md calls such a folder new.
