@@ -181,58 +181,68 @@ too. A `PAGE` that there isn't memory for closes its connection, and can be aske
 another.
 
 ## What's proved
+A *version* is the zone as one update or release left it. The *window* is the history within
+`--keep-serials` and `--keep-bytes`. *Tidying* is the background work that ends expired transfers
+and drafts, and trims history.
+
 - **A new folder.** Until an update or a release has been published, nobody is offered a transfer,
-  found `CURRENT` or sent a page. Any that succeeds ends that, and no later change brings it back.
-  The next two points apply from then on.
-- **Transfers.** Fetch a transfer's pages in turn, with any updates, steps of releases and trims
-  between them and any page sizes. The last page comes, and applying them gives exactly the zone at
-  the transfer's serial. No name comes twice, so its records are never split, and no line is
-  needless or repeated.
-- **The choice.** If your serial is in the retained window, and any checksum that you gave is the
-  one saved for it, the plan is the difference unless the full copy has fewer bytes. Otherwise it's
-  the full copy. The stated size is what the record lines take. If the history is trimmed before the
-  transfer is saved, it becomes a full copy. You're only found `CURRENT` if you have the newest
-  serial and gave no wrong checksum.
-- **A serial that comes round again** is the exception to that choice. With a checksum, it's matched
-  with the latest version that has both. Without, you get the full copy if the versions that have it
-  differ in their checksums, or one may have been trimmed. So however long ago you took your copy,
-  its serial is never taken for a version with another checksum. That leaves out versions that a
-  build from before chosen serials trimmed.
+  found `CURRENT` or sent a page. The first one ends that for good, and the next three points apply
+  from then on.
+- **Transfers.** Fetch an open transfer's pages in turn, whatever is published or trimmed meanwhile
+  and whatever the page size. The last page comes, and applying them gives exactly the zone at the
+  transfer's serial. No name comes twice, so its records are never split, and no line is needless
+  or repeated.
+- **Difference or full copy.** If your serial is in the window, and any checksum that you gave is
+  right for it, you get the difference unless the full copy has fewer bytes. Otherwise, or if that
+  history is trimmed while your `OPEN` waits, you get the full copy. The stated size is what the
+  record lines take. You're only found `CURRENT` if you have the newest serial and gave no wrong
+  checksum.
+- **A serial that comes round again** is the exception to that choice. If you give a checksum,
+  you're matched with the latest version that has both. If you don't, you get the full copy when the
+  versions with that serial differ in their checksums, or when it's on the server's list of trimmed
+  serials. So however old your copy is, it's never taken for a version with another checksum. It's
+  proved that each trimmed serial goes on that list. That unused serials stay off it, and so don't
+  cost you needless full copies, is only tested.
 - **Updates.** A new version is the one before it with just the update's edits made. It has the
-  serial that was chosen, or else the next, and is one version however far that jumps. Apart from
-  its size, or trouble saving it or undoing a failed release, an update is refused exactly when it's
-  stale or behind, adds what's there, removes what isn't or crowds a name, and then nothing changes.
+  serial that was chosen, or else the next, and is one version however far that jumps. An update is
+  refused exactly when it's stale or behind, adds what's there, removes what isn't or crowds a name,
+  and then nothing changes. That leaves out `large`, `unsaved` and `unconfirmed`.
 - **Drafts.** A new draft is empty. A part is only taken with the draft's id and at its offset. It
   adds just its own records, or if it's refused, nothing. An open draft's records don't change
   unless its total does, and tidying only ends a draft whose time is up.
 - **Releases.** A release is checked for `stale`, `behind`, `gone` and `mismatch`, in that order,
-  and one that's refused by them changes nothing. Until its last step, and while it's undone, the
-  zone's serial, records, size and checksum read as they did. That step adds one version, which has
-  exactly the draft's records and the serial that the step is given, and ends the draft.
-- **History.** No change that the server saves alters the serial, records, size or checksum of a
-  version that's still held, trims what an open transfer needs, or alters that transfer's plan.
-  Tidying ends just the transfers that have passed their time or `--hold-bytes`, and never trims the
-  retained window.
-- **Access.** Publishing, and beginning, filling or dropping a draft, are only reached with a
-  publisher's role, and pages with a secondary's. A page or its refusal depends on no other
+  and one that's refused by them changes nothing. While it's under way, or being undone after a
+  failure, the zone's serial, records, size and checksum read as they did. Its last step adds one
+  version, which has exactly the draft's records, and ends the draft. That this version gets the
+  serial that you chose is proved for the first step and the last, but only tested between them.
+- **History.** A version's serial, records, size and checksum never change while it's held. An open
+  transfer keeps its history, and what it sends never changes. Tidying ends just the transfers that
+  have passed their time or `--hold-bytes`, and never trims the window.
+- **Access.** Only a caller signed in as a publisher can publish, or begin, fill or drop a draft,
+  and only one signed in as a secondary can get pages. A page or its refusal depends on no other
   secondary's transfers, and opening or closing a transfer ends none of theirs.
 
+**The proofs suppose that your copy is one that this folder published.** If it came from another
+system, from a folder that was lost, or from after the backup that was restored, its serial may mean
+other records here. The same goes for a serial that has come round again, if a build from before
+chosen serials trimmed its first use. Without your checksum, you may then get a wrong difference or
+`CURRENT`, so always send it with `OPEN`.
+
 **Where the proofs stop.** They begin at a parsed request, and end at a page's names and records.
-They don't rule out a panic. They trust the store's tables, and that each snapshot is a state which
-the server's own changes led to. Nothing checks a folder that was altered by other means.
+They don't rule out a panic, or a refusal for lack of memory. They trust the store to give back what
+the server saved, and don't cover a folder that was altered by other means.
 
 **Also checked at run time:** a change isn't saved if it would trim history that an open transfer
 needs, or move the zone back. A release's last step isn't taken while a name is left to do.
 
 **Only tested:**
 - parsing, and checking tokens at startup and at sign-in
-- that src/inbox.stet and src/commands.stet pass each request on as it came, and that
-  src/releases.stet gives a release's last step the serial that was checked
+- that each request and each flag reaches the proved code as it was given
 - that an update is `behind` before it's anything but `stale`
 - the text of replies, including digests and an error's line number
 - that a checksum, a zone's or a draft's, is the sum described above
 - how `--keep-bytes` and `--hold-bytes` count history, and that a name which didn't change adds none
-- that a serial which was skipped isn't remembered as trimmed, and that the list of those stays small
+- that the list of trimmed serials stays small
 - that a release, or its undoing, gets to its end, and that publishers take turns, so that the draft
   which is published is the one which was checked
 - which parts are refused as `exists`, `crowded` or `large`, and that a good one is taken
