@@ -45,3 +45,41 @@ README.md or NOTES.md allows each of these, but each could hurt. The worst comes
 5. **`--first-serial` is fixed at the first start, and not at the first update.** Start once without
    it, publish nothing, and start again with `--first-serial 3000000000`. It's ignored without a
    word, and `UPDATE 3000000000 0` gets `ERR stale 0`. Elsewhere README.md calls such a folder new.
+
+## 2027-01-07, at f305372
+**No bug found.** This looked where the review above didn't, all on the built server:
+- two publishers and four secondaries at once for ten minutes in all, with each copy compared to what
+  was published, across kills, SIGTERMs, `STET_TAKE_OVER`, log rewrites and copies of the live folder
+- going back to the builds from before drafts and before chosen serials, and then forward again
+- the timeouts in real time, with callers that pause, trickle, pipeline or close only their own half
+- 64 `OPEN`s from one secondary, 250 secondaries at once, and 30 of the largest updates or parts at
+  once in 128M and 256M
+- 120,000 changes to one name, 25,000 laps of the serial, and releases of names with 256 records
+- README.md's settings for 128 MB, through 3,000 updates, 41 releases and 154 abandoned transfers
+- odd token lists, odd `--data` paths, a folder that has other files, and zone-file spellings
+
+Not tried: a clock that's moved, or a disk that's really full. A limit on file size stood in for that.
+
+### For the owner to decide
+README.md or NOTES.md allows each of these, but each could hurt. The worst comes first.
+
+1. **A checksum worked out from an ordinary export is refused.** Send a part with
+   `+ Shop.Example. 3600 NS ns1.host.net.`, and release it with that line's checksum,
+   `9fe7868cd2b6b0b5`. It gets `ERR mismatch`, as if a part were lost. The checksum has to be taken
+   with the name in lower case and without its final dot. README.md says to work it out from your
+   export, and no page says to respell the names first. Should README.md?
+2. **While nothing can be written, no secondary can start to catch up.** With the running server's
+   limit on file size set to 1,000 bytes, a bare `OPEN` and one from the serial before got
+   `ERR unsaved`, and so did `CLOSE`. An open transfer could still be fetched, and `OPEN` worked again
+   once the limit was lifted. Should a transfer be offered that wouldn't survive a restart?
+3. **A secondary that's one serial behind can get five times the bytes that it needs.** With no
+   flags, release a million names with two `NS` records each, and then the same with a third for
+   half of them. `OPEN 1` with the right checksum gets `FULL` with 114 MB, where the difference is
+   23 MB. That one release passes `--keep-bytes`, which counts all of a changed name's old records.
+   With a third record for 420,000 names, it got `DIFF`. Should the serial before the newest always
+   be retained?
+4. **A zone that fills the memory may refuse even one removal.** With `STET_MEMORY=128M`,
+   `--keep-bytes 1048576` and `--hold-bytes 8388608`, publish names with 256 records of 2,048 bytes,
+   one to an update, until the 182nd is `unsaved`. An update that removes one record then gets
+   `ERR unsaved` each time, even after a restart. With one or two records to a name, removals of 32
+   lines usually got through, and those of 10,000 never did. Should removals be given more room?
