@@ -335,6 +335,31 @@ test "a zone that has been emptied is still served, once all of its history has 
   })
 }
 
+test "a caller with the empty zone's serial gets a full copy, unless its checksum says it's empty" {
+  with_flags(["--first-serial", "2027010700"], () => {
+    expect send_delegations("UPDATE 2027010700 2 2027010800", "+ bank ns1, + cafe ns1")
+      == "OK 2027010800"
+    if each(false, true) { restart() }
+    full = open("ns1", "OPEN 2027010700")
+    expect (full.kind, full.serial, full.checksum, full.size)
+      == ("FULL", "2027010800", "ad61602634aedfa6", 72)
+    from_empty = open("ns1", "OPEN 2027010700 0000000000000000")
+    expect (from_empty.kind, from_empty.size) == ("DIFF", 72)
+
+    expect send_delegations("UPDATE 2027010800 1", "+ shop ns1") == "OK 2027010801"
+    later = open("ns1", "OPEN 2027010800")
+    expect (later.kind, later.size) == ("DIFF", 36)
+  })
+}
+
+test "the empty zone's serial gets a full copy when it's the default, too" {
+  with_server(() => {
+    expect send_delegations("UPDATE 0 1", "+ bank ns1") == "OK 1"
+    offer = open("ns1", "OPEN 0")
+    expect (offer.kind, offer.size) == ("FULL", 36)
+  })
+}
+
 // ## Drafts
 
 test "a draft keeps its parts through a power failure, and any publisher's connection may resume it" {
