@@ -78,6 +78,12 @@ pub fn choose(
       and may_start_at(zone, base, replica, retention)
   }
 
+  // A serial alone is only taken for a copy that could have been sent, and the empty zone that a
+  // folder begins with never is.
+  claim if succeeds and zone.is_valid() and result.base is some(base) {
+    zone.was_published(base) or replica?.checksum == zone.summary_of(base)?.checksum
+  }
+
   // A caller is only told that it's up to date if it has the newest serial, and no wrong checksum.
   claim if succeeds and zone.is_valid() and result.is_up_to_date() {
     replica is some(given)

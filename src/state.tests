@@ -240,7 +240,7 @@ fn Model.base_for(self, serial: u32, checksum: u64?) -> Int? {
   var base: Int? = none
   for position in 0..=@newest() {
     if @serial(position) != serial { continue }
-    if position < @oldest and checksum is none { return none }
+    if (position == 0 or position < @oldest) and checksum is none { return none }
     if checksum is some(given) and given != checksum_of(@versions[position]) { continue }
     if base is some(earlier) and @versions[earlier] != @versions[position] { return none }
     base = position
@@ -285,6 +285,9 @@ fn Model.choose(edit self, state: State, age: Int, check: Check) {
       and check is :omitted | :right {
     expect @versions[since - Int(@serial(0))] == held
   }
+
+  // Nobody was sent the empty zone, so a caller with its serial may have any records.
+  expect chosen.base is none or serial != @serial(0) or checksum is not none
 
   if chosen.is_up_to_date() { return }
   @waiting.push(Choice {

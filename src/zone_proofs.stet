@@ -176,6 +176,11 @@ pub spec fn Zone.summary_of(self, version: Version) -> Summary? {
   if version == @version { @summary } else { @past_summaries.row(version) }
 }
 
+// Whether an update or a release made this version. Each of those writes some history.
+pub spec fn Zone.was_published(self, version: Version) -> Bool {
+  @summary_of(version) is some(summary) and summary.history_written > 0
+}
+
 spec fn Zone.has_unwrapped(self, version: Version, unwrapped: Unwrapped) -> Bool {
   @holds(version) and @summary_of(version)?.skipped == unwrapped - version
 }
