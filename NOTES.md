@@ -1,13 +1,8 @@
 # Notes
 
-## Open questions
-- Should a serial be allowed to come round again? Three jumps can now bring one back, and then it
-  doesn't say which copy a secondary has. For now it's published as chosen, and to keep rule 1, a
-  caller that gives it without a checksum gets a full copy, even if it's the newest serial.
-
 ## Rules that must always hold
-1. If I apply a transfer to my copy, I have exactly the zone at the serial that it states, even
-   when serials wrap around, and whatever is published meanwhile.
+1. If my copy came from this folder, a transfer gives me exactly the zone at the serial that it
+   states, even when serials wrap around, and whatever is published meanwhile.
 2. I'm never sent a record that came and went while I was away, nor any other line that I don't need.
 3. I get the smaller of the difference and the full copy, and the full copy if I'm older than the
    retained history.
@@ -58,6 +53,8 @@
 - If the difference and the full copy are the same size, the difference is sent.
 - A serial that was skipped, or is from the future, gets a full copy. A caller's checksum is
   optional, and without it a copy that was never published only shows in the checksum of the result.
+- The serial of the empty zone that a folder began with gets a full copy unless a checksum comes
+  with it, even once it has come round again.
 - If a serial has been used more than once, the caller's checksum says which version it has. Without
   one it gets a full copy, unless all of those versions are still held and have the same checksum.
 - For that, the serials of trimmed versions are remembered, as up to 10,000 runs of consecutive

@@ -944,7 +944,7 @@ test "changes that all cancel out leave one empty page" {
   with_server(() => {
     publish(["+ a 60 NS x"])
     publish(["- a 60 NS x"])
-    offer = open("ns1", "OPEN 0")
+    offer = open("ns1", "OPEN 0 0000000000000000")
     expect (offer.kind, offer.serial, offer.size) == ("DIFF", "2", 0)
     expect fetch_rest("ns1", offer) == [[]]
   })

@@ -36,7 +36,7 @@ spec fn may_be_copy_of(zone: Zone, version: Version, replica: Replica) -> Bool {
 }
 
 // Whether a difference for this replica may start at `base`. That's the latest version that it
-// could be a copy of, and they all have to agree.
+// could be a copy of, and they all have to agree. Without a checksum, none may be the empty zone.
 spec fn may_start_at(zone: Zone, base: Version, replica: Replica?, retention: Retention) -> Bool {
   replica is some(given)
     and may_be_copy_of(zone, base, given)
@@ -44,7 +44,9 @@ spec fn may_start_at(zone: Zone, base: Version, replica: Replica?, retention: Re
     and (given.checksum is not none or not zone.may_have_used(given.serial))
     and every other: Version {
       if may_be_copy_of(zone, other, given) {
-        other <= base and zone.summary_of(other)?.checksum == zone.summary_of(base)?.checksum
+        other <= base
+          and zone.summary_of(other)?.checksum == zone.summary_of(base)?.checksum
+          and (given.checksum is not none or zone.was_published(other))
       }
     }
 }
@@ -62,6 +64,9 @@ pub proof fn a_copy_is_never_mistaken(
   require then.has_begun, then.has_serial(version, serial), now.continues(then)
   require may_start_at(now, base, Replica { serial }, retention)
   claim now.holds(version) and now.summary_of(base)?.checksum == then.summary_of(version)?.checksum
+
+  // If that was the empty zone, which it can't have copied, it's never taken for any.
+  claim then.was_published(version)
 }
 
 // Where a name comes in the transfer. With none, it's the place before every name.

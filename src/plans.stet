@@ -144,14 +144,16 @@ fn base_for(zone: Zone, replica: Replica, retention: Retention) -> Version? {
   if zone.retains(base, retention) { base } else { none }
 }
 
-// Returns none unless all of these versions have the same checksum.
+// Returns none unless all of these versions were published, and have the same checksum. Nobody was
+// sent the empty zone, so a caller with its serial got its records from somewhere else.
 fn shared_checksum(zone: Zone, versions: [Version]) -> Checksum? {
   checksum = zone.summary_at(try versions.first()).checksum
-  if versions.all(version => zone.summary_at(version).checksum == checksum) {
-    checksum
-  } else {
-    none
-  }
+  is_shared = versions.all(version => {
+    summary = zone.summary_at(version)
+    summary.is_published() and summary.checksum == checksum
+  })
+
+  if is_shared { checksum } else { none }
 }
 
 // The history may be trimmed between choosing a plan and opening its transfer. The caller is then

@@ -29,6 +29,9 @@ pub data Summary {
   skipped: Unwrapped = 0,     // How many serials all versions so far have jumped over.
 }
 
+// Only the empty zone that a folder begins with wasn't. Even an empty update writes some history.
+pub fn Summary.is_published(self) -> Bool { @history_written > 0 }
+
 // How far back a new difference may start. It has to be within both limits. `serials` counts the
 // ones that were published, and not those that were skipped.
 pub data Retention { serials: Size, bytes: Size }
@@ -82,8 +85,8 @@ pub fn Zone.begin_at(edit self, first: Serial) {
 
 pub fn Zone.serial(self) -> Serial { serial_of(@version + @summary.skipped) }
 
-// Whether there has ever been an update. Even an empty one writes some history.
-pub fn Zone.is_published(self) -> Bool { @summary.history_written > 0 }
+// Whether there has ever been an update.
+pub fn Zone.is_published(self) -> Bool { @summary.is_published() }
 
 // ## Reading
 
