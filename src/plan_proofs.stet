@@ -69,6 +69,20 @@ pub proof fn a_copy_is_never_mistaken(
   claim then.was_published(version)
 }
 
+// The same for a version that a build from before chosen serials trimmed, when no serial could be
+// skipped. That's if it trimmed no more than 2^31 of them.
+pub proof fn an_unlisted_copy_is_never_mistaken(
+  then: Zone,
+  version: Version,
+  now: Zone,
+  base: Version,
+  retention: Retention,
+) {
+  require then.has_unlisted_past(), then.summary_of(then.oldest)?.skipped == 0
+  require then.oldest - 2_147_483_648 <= version < then.oldest, now.continues(then)
+  claim not may_start_at(now, base, Replica { serial: serials.serial_of(version) }, retention)
+}
+
 // Where a name comes in the transfer. With none, it's the place before every name.
 spec fn Plan.place_of(self, zone: Zone, name: Name?) -> (Int, Str) {
   if @base is some(base) { return zone.place_of(name, base) }

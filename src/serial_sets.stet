@@ -12,6 +12,8 @@ pub SerialSet is store.Tables
 
 pub fn SerialSet.new() -> SerialSet { SerialSet {} }
 
+pub fn SerialSet.is_empty(self) -> Bool { @runs.size() == 0 }
+
 // No two runs overlap.
 pub spec fn SerialSet.is_valid(self) -> Bool {
   every first: Serial, later: Serial {

@@ -62,6 +62,12 @@ test "trimming frees the history, and leaves later versions as they were" {
   expect (zone.names.size(), zone.past.size(), zone.past_summaries.size()) == (1, 0, 0)
 }
 
+// Trims as a build from before chosen serials did.
+pub fn trim_without_listing(edit zone: Zone) {
+  _ = zone.forget_oldest()
+  zone.forgotten_serials = SerialSet.new()
+}
+
 fn Zone.jump_to(edit self, serial: Serial) {
   @start_next()
   @publish_next(serial)

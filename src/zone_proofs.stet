@@ -224,7 +224,19 @@ pub spec fn Zone.continues(self, earlier: Zone) -> Bool {
 }
 
 // Whether a version that's no longer held may have had this serial.
-pub spec fn Zone.may_have_used(self, serial: Serial) -> Bool { @forgotten_serials.covers(serial) }
+// Of a past that isn't listed, all that's known is that it came before the oldest.
+pub spec fn Zone.may_have_used(self, serial: Serial) -> Bool {
+  @forgotten_serials.covers(serial)
+    or (@has_unlisted_past()
+      and @summary_of(@oldest) is some(first)
+      and (Int(serial) - @oldest - first.skipped).floor_mod(4_294_967_296) > 2_147_483_647)
+}
+
+// Whether versions have been trimmed, but none of their serials is listed. That's how a build from
+// before chosen serials left a zone.
+pub spec fn Zone.has_unlisted_past(self) -> Bool {
+  @has_begun and @was_published(@oldest) and @forgotten_serials.is_empty()
+}
 
 // Whether the serial of each version that has been trimmed is still known to have been used.
 spec fn Zone.remembers_serials(self, earlier: Zone) -> Bool {
