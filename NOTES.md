@@ -59,7 +59,7 @@
   one it gets a full copy, unless all of those versions are still held and have the same checksum.
 - For that, the serials of trimmed versions are remembered, as up to 10,000 runs of consecutive
   numbers. After that many, skipped numbers may count as used, which only shows once the serial has
-  gone all the way round. What a build from before chosen serials trimmed isn't remembered.
+  gone all the way round.
 - A full copy is in the byte order of its names. A difference is in the order that they first
   changed, and a name's removals come before its additions. A transfer with nothing to send has one
   empty page.

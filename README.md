@@ -130,6 +130,11 @@ record. Without one, the serial goes up by one.
 - **If jumps bring a serial round again,** it no longer says which copy a secondary has. One that
   sends its checksum with `OPEN` is served as usual, and one that doesn't may get a full copy each
   time that it gives that serial. NOTES.md has the exact rule.
+- **A build from before chosen serials didn't list what it trimmed.** So in a folder that it
+  trimmed, the 2147483648 serials before the oldest one that it left all count as used, for good.
+  Without a checksum, each of those gets a full copy. That oldest serial and the 2147483647 after it
+  are served as usual. This rule doesn't reach a folder that was trimmed again by a build that had
+  chosen serials but not the rule, so there secondaries should send their checksums.
 
 ## The protocol
 Requests and replies are lines of words, with one space between them. A record line is `+` or `-`,

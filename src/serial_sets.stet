@@ -43,6 +43,17 @@ pub fn SerialSet.has(self, serial: Serial) -> Bool {
   @run_for(serial) is some((_, last)) and serial <= last
 }
 
+// Gives an empty set the serials from `first` to `last`, which may wrap around.
+pub fn SerialSet.start_with(edit self, first: Serial, last: Serial) {
+  require @is_empty()
+  claim @is_valid()
+  claim every serial: Serial { @covers(serial) == (serial -% first <= last -% first) }
+
+  if first <= last { return @runs.put(first, last) }
+  @runs.put(first, u32.max_value())
+  @runs.put(0, last)
+}
+
 // Once there are `max_runs`, a run is stretched to reach the serial, and takes in those between.
 pub fn SerialSet.add(edit self, serial: Serial, max_runs: Size = usual_max_runs) {
   claim if (old self).is_valid() { @is_valid() }

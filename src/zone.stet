@@ -135,7 +135,22 @@ pub fn Zone.versions_with(self, serial: Serial) -> List<Version> {
   found
 }
 
-pub fn Zone.has_forgotten(self, serial: Serial) -> Bool { @forgotten_serials.has(serial) }
+pub fn Zone.has_forgotten(self, serial: Serial) -> Bool {
+  claim if @is_valid() { result == @may_have_used(serial) }
+
+  (first, last) = @unlisted_serials() else return @forgotten_serials.has(serial)
+  serial -% first <= last -% first
+}
+
+// A build from before chosen serials didn't list what it trimmed. In a zone that it left so, this
+// returns the first and last of the 2^31 serials before the oldest, which all count as forgotten.
+// They're only listed at the next trim, so that starting on such a folder needs no write.
+fn Zone.unlisted_serials(self) -> (Serial, Serial)? {
+  is_trimmed = @has_begun and @summary_at(@oldest).is_published()
+  if not is_trimmed or not @forgotten_serials.is_empty() { return none }
+  oldest = @serial_at(@oldest)
+  (oldest -% u32(serial_count / 2), oldest -% 1)
+}
 
 // Unwrapped serials rise with the versions, so a binary search finds one, and no index is needed.
 fn Zone.version_at(self, wanted: Unwrapped) -> Version? {
@@ -666,6 +681,7 @@ pub fn Zone.forget_oldest(edit self, limit: Size = 10_000) -> Size {
   claim @continues(old self)
   claim @summary == old @summary
 
+  if @unlisted_serials() is some((first, last)) { @forgotten_serials.start_with(first, last) }
   @forgotten_serials.add(@serial_at(@oldest))
   @past_summaries.remove(@oldest)
   @oldest += 1
