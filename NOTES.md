@@ -17,6 +17,7 @@
    lines that really changed.
 10. What I publish has exactly the serial that I chose, even after a restart.
 11. A jump uses up no more of the retained history than any other update.
+12. No part takes the room that I need to publish.
 
 ## Other rules
 - Each update gets a new serial, even if it's empty or its lines cancel out. Its lines apply in

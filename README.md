@@ -98,6 +98,9 @@ The server works out what changed, which here is that shop.example goes and cafe
   `--draft-time`.
 - **Parts** have an update's limits, but only `+` lines, in any order. `offset` is how many records
   the draft has already, and `ERR offset` says where to resume.
+- **Room.** A part gets `ERR unsaved` if it would take the server's data past 60% of `STET_MEMORY`.
+  That counts the zone, its history, the draft, and the part's own lines twice. So a draft always
+  leaves 15% for updates and differences. A part with no lines needs no room.
 - **`RELEASE`** makes the zone exactly the draft's records, and removes all others. It takes their
   checksum, which you should work out from your export. It counts as one update, and is never
   `large`.

@@ -72,8 +72,11 @@ pub fn add_part(_publisher: Publisher, id: Str, offset: Int, inbox: Inbox) -> Te
       fail no_room_for_lines()
     }
 
+    has_room = inbox.has_room_to_save()
     database.change(rules.no_caller(), (state, tx) => {
-      "OK {state.drafts.add(id, offset, lines, tx.now)}\n"
+      total = state.drafts.add(id, offset, lines, tx.now)
+      if not has_room { fail no_room_for_lines() }  // Any other refusal comes first.
+      "OK {total}\n"
     })
   })
 }

@@ -413,6 +413,8 @@ test "a draft ends when it's dropped or at the next BEGIN, even with memory full
     expect send_part(first, 1, lines.first_items(each(1, 100)).map(line => line[..]))
       == "ERR unsaved"
     expect send_part(first, 0, lines.map(line => line[..])) == "ERR offset 1"
+    expect send_part(first, 1, ["+ a 60 NS x"]) == "ERR exists 1"
+    expect send_part(first, 1, []) == "OK 1"
 
     if each(true, false) { expect send("registry", "DROP {first}") == "OK" } else { _ = begin() }
     expect send_part(first, 1, lines.map(line => line[..])) == "ERR gone"

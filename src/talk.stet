@@ -85,7 +85,7 @@ fn respond(edit connection: listener.Connection, caller: Caller, settings: Setti
     :status => commands.status()
     :update(base, count, chosen) => {
       publisher = caller.as_publisher()
-      lines = read_edits(edit connection, count, [:add, :remove])
+      lines = read_edits(edit connection, count, [:add, :remove], inbox.update_memory_percent)
       in_turn(() => commands.update(publisher, base, lines, chosen))
     }
     :begin => {
@@ -94,7 +94,7 @@ fn respond(edit connection: listener.Connection, caller: Caller, settings: Setti
     }
     :part(id, offset, count) => {
       publisher = caller.as_publisher()
-      lines = read_edits(edit connection, count, [:add])
+      lines = read_edits(edit connection, count, [:add], inbox.part_memory_percent)
       in_turn(() => commands.add_part(publisher, id, offset, lines))
     }
     :release(id, base, checksum, chosen) => {
@@ -117,8 +117,13 @@ fn read_line(edit connection: listener.Connection) -> Text {
 }
 
 // Reads all of the lines even if they don't fit, so that the next request can follow them.
-fn read_edits(edit connection: listener.Connection, count: EditCount, allowed: [Action]) -> Inbox {
-  var received = Inbox.new()
+fn read_edits(
+  edit connection: listener.Connection,
+  count: EditCount,
+  allowed: [Action],
+  max_memory_percent: Int,
+) -> Inbox {
+  var received = Inbox.new(max_memory_percent)
   for first in 0..count by inbox.batch_size {
     var batch = List<Edit>()
     for _ in first..min(first + inbox.batch_size, count) {

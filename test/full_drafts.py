@@ -50,7 +50,7 @@ def run_out_midway(memory, record):
         registry = Caller("registry")
         draft, records, _ = fill_a_draft(registry, record)
         assert registry.ask(f"DROP {draft}") == ["OK"]
-        before = records[: len(records) * 2 // 5]
+        before = records[: len(records) * 9 // 20]  # A full draft is 60% of memory, so this is 27%.
         for start in range(0, len(before), 1000):
             lines = [f"+ {line}" for line in before[start : start + 1000]]
             assert within_ten_seconds(lambda: registry.update(lines))[0] == "OK"
