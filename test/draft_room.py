@@ -4,7 +4,7 @@ import itertools
 import random
 import tempfile
 
-from full_drafts import UNSAVED, fill_a_draft, long_record
+from full_drafts import UNSAVED, fill_a_draft, long_record, within_ten_seconds
 from registry import MAX_EDITS, Caller, Transfer, longest_name, record_of, running_server, timed
 
 
@@ -39,6 +39,25 @@ def publish_past_a_full_draft(memory):
     with running_server(data, STET_MEMORY=memory):
         check_the_room(185_000, 3_315_000)
         assert Caller("registry").send_part(draft, len(records), []) == ["OK", str(len(records))]
+
+
+def open_past_an_overfull_draft():
+    """An earlier build let a draft fill 256M. With more memory, this one takes as large a draft."""
+    data = tempfile.mkdtemp(dir=".")
+    with running_server(data, first_serial=0, STET_MEMORY="330M"):
+        registry = Caller("registry")
+        publish_the_zone(registry)
+        draft, _, _ = fill_a_draft(registry, long_record)
+
+    with running_server(data, STET_MEMORY="256M"):
+        registry, secondary = Caller("registry"), Caller("ns0")
+        for _ in range(5):
+            reply = secondary.ask("OPEN 10")
+            assert (reply[0], reply[-1]) in [("DIFF", "2340000"), ("FULL", "6128890")], reply
+        zone = [line[2:] for line in additions(0, 160_000)]
+        assert Transfer(secondary, 10, zone[:100_000]).finish(secondary) == set(zone)
+        assert registry.ask(f"DROP {draft}") == ["OK"]
+        assert within_ten_seconds(lambda: registry.update(additions(160_000, 1))) == ["OK", "17"]
 
 
 def draw_records(rng, numbers, count):
@@ -94,6 +113,8 @@ if __name__ == "__main__":
     for memory in ["256M", "128M"]:
         with timed(f"publish past a draft that's full in {memory}"):
             publish_past_a_full_draft(memory)
+    with timed("open transfers past a draft that has filled the memory"):
+        open_past_an_overfull_draft()
     for seed in range(3):
         with timed(f"publish past parts that are drawn from seed {seed}"):
             publish_past_any_parts(seed)
