@@ -1,6 +1,7 @@
 #!/usr/bin/env python3
 """Runs the built server until its memory is full."""
 import concurrent.futures
+import itertools
 import random
 import tempfile
 import time
@@ -80,6 +81,22 @@ def publish_at_random(seed, is_alone):
     return saved, unsure
 
 
+def open_from_every_serial(first_serial):
+    """Whatever has filled the memory, each caller is offered a transfer, as one with no serial is."""
+    registry, secondary = Caller("registry"), Caller("ns0")
+    count, numbers = 1000, itertools.count()
+    while count:
+        if registry.update([f"+ last{next(numbers)} {record_of(400, 0)}" for _ in range(count)])[0] != "OK":
+            count //= 2
+
+    _, newest, checksum, size = registry.ask("STATUS")[:4]
+    for age in range(1, (int(newest) - int(first_serial)) % 2**32 + 1):
+        reply = secondary.ask(f"OPEN {(int(newest) - age) % 2**32}")
+        assert reply[0] in ("DIFF", "FULL") and reply[2:4] == [newest, checksum], reply
+        assert reply[4] == size if reply[0] == "FULL" else int(reply[4]) <= int(size)
+    assert secondary.ask(f"OPEN {newest}") == ["CURRENT", newest, checksum]
+
+
 def answer_every_request(memory, publisher_count):
     """Wherever memory runs out, each update and OPEN gets a true answer, and its connection goes on."""
     data = tempfile.mkdtemp(dir=".")
@@ -89,12 +106,15 @@ def answer_every_request(memory, publisher_count):
         secondary = Caller("ns0")
         while concurrent.futures.wait(runs, timeout=0.2).not_done:
             reply = secondary.ask(f"OPEN {first_serial}")
-            assert reply[0] in ("CURRENT", "DIFF") or reply in (UNSAVED, ["ERR", "unconfirmed"]), reply
+            assert reply[0] in ("CURRENT", "DIFF", "FULL") or reply in (UNSAVED, ["ERR", "unconfirmed"]), reply
         saved, unsure = (set().union(*sets) for sets in zip(*(run.result() for run in runs)))
 
     with running_server(data):
         secondary = Caller("ns0")
         assert saved and Transfer(secondary, 1 << 31, set()).finish(secondary) - unsure == saved
+
+    with running_server(data, STET_MEMORY=memory):
+        open_from_every_serial(first_serial)
 
 
 for memory, publisher_count in [("40M", 1), ("64M", 3)]:
