@@ -5,7 +5,7 @@
    states, even when serials wrap around, and whatever is published meanwhile.
 2. I'm never sent a record that came and went while I was away, nor any other line that I don't need.
 3. I get the smaller of the difference and the full copy, and the full copy if I'm older than the
-   retained history.
+   retained history, or the server hasn't the memory to work out my difference.
 4. A name's records are never split between pages, and I can tell if a page was damaged.
 5. My transfer ends only when I close it, open a ninth, or pass its time or `--hold-bytes`. Until
    then I can resume it, even after a restart, and its history is never trimmed.
@@ -32,9 +32,10 @@
 - An update has at most 10,000 lines, a line 4,096 bytes, a record 2,048 bytes after its name, and a
   name 256 records. An update is `large` if the names that it touches hold over about 64 MiB, before
   and after together, counting 32 bytes more for each record.
-- An update or an `OPEN` that there isn't memory for gets `ERR unsaved`, and its connection goes on.
-  Such an update's lines may not have been checked against the zone, but it's still `stale` or
-  `behind`. If memory runs out once the saving has begun, the reply is `ERR unconfirmed`.
+- An update that there isn't memory for gets `ERR unsaved`, and its connection goes on. Its lines
+  may not have been checked against the zone, but it's still `stale` or `behind`. An `OPEN` only
+  gets that reply if a bare one would. If memory runs out once the saving has begun, the reply to
+  either is `ERR unconfirmed`.
 - A release counts as one update in every rule, but is never `large`. Only the names whose records
   it changes add history. Secondaries are answered from the old zone while it's under way.
 - There's one draft, which any publisher with its id may use. It survives restarts, and secondaries

@@ -100,14 +100,12 @@ pub fn drop(_publisher: Publisher, id: Str) -> Text {
 }
 
 pub fn open(secondary: Secondary, replica: Replica?, settings: Settings) -> Text {
-  tasks.isolated(() => {
-    // Measuring a difference can take a while, so it's done on a snapshot, where nobody waits for
-    // it.
-    snapshot = database.state()
-    chosen = cores.compute(() => plans.choose(snapshot.zone, replica, settings.retention))
-      else fail Rejection.busy
-    if chosen.is_up_to_date() { return "CURRENT {describe_target(chosen, snapshot.zone)}\n" }
+  // Measuring a difference can take a while, so it's done on a snapshot, where nobody waits for it.
+  snapshot = database.state()
+  chosen = choose_within_memory(snapshot.zone, replica, settings.retention)
+  if chosen.is_up_to_date() { return "CURRENT {describe_target(chosen, snapshot.zone)}\n" }
 
+  tasks.isolated(() => {
     database.change(rules.no_caller(), (state, tx) => {
       tx.allow_when_full()  // A zone that can't grow can still be copied.
       id = tx.new_id()
@@ -116,6 +114,17 @@ pub fn open(secondary: Secondary, replica: Replica?, settings: Settings) -> Text
       "{kind} {id} {describe_target(plan, state.zone)} {plan.size}\n"
     })
   })
+}
+
+// This is isolated apart from the change, which the store may refuse to a task that has used much
+// memory. If there isn't enough to measure a difference, it chooses as it would for a bare OPEN.
+fn choose_within_memory(zone: Zone, replica: Replica?, retention: Retention) -> Plan {
+  tasks.isolated(() => {
+    cores.compute(() => plans.choose(zone, replica, retention)) else fail Rejection.busy
+  }) catch tasks.StopReport(report) {
+    if report.reason is not :memory { fail report }
+    plans.choose(zone, none, retention)
+  }
 }
 
 fn describe_target(plan: Plan, zone: Zone) -> Text {

@@ -9,6 +9,9 @@ import ./serials { Serial, Version }
 import ./sums
 import ./zone { Retention, Zone }
 
+// A batch takes several times this much memory, and the server may have little to spare.
+const usual_batch_size = 64 << 10
+
 // What a secondary says about the copy that it has.
 pub data Replica { serial: Serial, checksum: Checksum? = none }
 
@@ -45,7 +48,7 @@ pub fn choose(
   zone: Zone,
   replica: Replica?,
   retention: Retention,
-  batch_size: PageSize = pages.max_page_size,
+  batch_size: PageSize = usual_batch_size,
 ) -> Plan {
   claim if zone.is_valid() and zone.is_published() { succeeds and result.fits(zone) }
   claim if succeeds {

@@ -81,20 +81,36 @@ def publish_at_random(seed, is_alone):
     return saved, unsure
 
 
-def open_from_every_serial(first_serial):
-    """Whatever has filled the memory, each caller is offered a transfer, as one with no serial is."""
-    registry, secondary = Caller("registry"), Caller("ns0")
+def fill_the_zone(registry):
     count, numbers = 1000, itertools.count()
     while count:
         if registry.update([f"+ last{next(numbers)} {record_of(400, 0)}" for _ in range(count)])[0] != "OK":
             count //= 2
 
+
+def open_from_every_serial(first_serial):
+    """Whatever has filled the memory, each caller is offered a transfer, as one with no serial is."""
+    registry, secondary = Caller("registry"), Caller("ns0")
+    fill_the_zone(registry)
     _, newest, checksum, size = registry.ask("STATUS")[:4]
     for age in range(1, (int(newest) - int(first_serial)) % 2**32 + 1):
         reply = secondary.ask(f"OPEN {(int(newest) - age) % 2**32}")
         assert reply[0] in ("DIFF", "FULL") and reply[2:4] == [newest, checksum], reply
         assert reply[4] == size if reply[0] == "FULL" else int(reply[4]) <= int(size)
     assert secondary.ask(f"OPEN {newest}") == ["CURRENT", newest, checksum]
+
+
+def fall_back_to_a_full_copy():
+    """A name is measured whole, so the largest takes more than a full 40M can spare."""
+    with running_server(tempfile.mkdtemp(dir="."), first_serial=0, STET_MEMORY="40M"):
+        registry, secondary = Caller("registry"), Caller("ns0")
+        lines = [f"+ {name} {record_of(2048, i)}" for name in ["big", "kept", "also-kept"] for i in range(256)]
+        assert registry.update(lines) == ["OK", "1"]
+        lines = [f"{sign} big {record_of(2048, i + first)}" for sign, first in [("-", 0), ("+", 256)] for i in range(256)]
+        assert registry.update(lines) == ["OK", "2"]
+        assert secondary.ask("OPEN 1")[0] == "DIFF"
+        fill_the_zone(registry)
+        assert [secondary.ask(f"OPEN {serial}")[0] for serial in (1, 2)] == ["FULL", "DIFF"]
 
 
 def answer_every_request(memory, publisher_count):
@@ -120,6 +136,8 @@ def answer_every_request(memory, publisher_count):
 for memory, publisher_count in [("40M", 1), ("64M", 3)]:
     with timed(f"answer {publisher_count} publishing at random in {memory}"):
         answer_every_request(memory, publisher_count)
+with timed("send the full copy when a difference can't be measured"):
+    fall_back_to_a_full_copy()
 with timed("refuse an update that doesn't fit, and take a third of it"):
     refuse_and_split()
 with timed("free a full memory with --hold-bytes"):
