@@ -2,10 +2,15 @@
 """Checks that secondaries' connections leave the built server room for the publishers'."""
 import concurrent.futures
 import contextlib
+import random
+import socket
 import tempfile
+import threading
 import time
 
-from registry import SECONDARIES, Busy, Caller, running_server, timed
+from draft_room import additions, publish_the_zone
+from full_drafts import fill_a_draft, long_record
+from registry import PORT, SECONDARIES, Busy, Caller, running_server, timed, token
 
 SHOP = "+ shop.example 3600 NS ns1.host.net"
 
@@ -43,6 +48,45 @@ def publish_past_idle_secondaries():
             time.sleep(0.1)
 
 
+def keep_knocking(name, is_over):
+    """Tries to sign in again and again, and goes on sending whatever the reply is."""
+    while not is_over.wait(0.1):
+        with contextlib.suppress(OSError), socket.create_connection(("127.0.0.1", PORT)) as knock:
+            knock.sendall(f"AUTH secondary {token(name)}\n".encode())
+            while not is_over.wait(0.1):
+                knock.sendall(b"STATUS\n")
+
+
+def publish_past_any_crowd(seed, memory):
+    """There's room whoever holds the connections and whatever they do, even beside a full draft."""
+    rng, is_over = random.Random(seed), threading.Event()
+    flags = ["--connections-per-caller", str(rng.choice([20, 64, 1000]))]
+    with running_server(tempfile.mkdtemp(dir="."), flags, first_serial=0, STET_MEMORY=memory):
+        registry = Caller("registry")
+        publish_the_zone(registry)
+        fill_a_draft(registry, long_record)
+        registry.stream.close()
+
+        transfers = {name: Caller(name).ask("OPEN")[1] for name in SECONDARIES}
+        crowd = crowd_in(SECONDARIES, 20)
+        for name, caller in crowd:
+            caller.stream.write(rng.choice(["", "OPEN", "OPEN 15\n", f"PAGE {transfers[name]} .\n" * 20]))
+            caller.stream.flush()
+
+        with concurrent.futures.ThreadPoolExecutor(len(SECONDARIES)) as pool:
+            try:
+                for name in SECONDARIES:
+                    pool.submit(keep_knocking, name, is_over)
+                time.sleep(3)
+                for turn, publisher in enumerate(eight_publishers()):
+                    assert publisher.update(additions(160_000 + 1000 * turn, 1000)) == ["OK", str(17 + turn)]
+            finally:
+                is_over.set()
+
+
 if __name__ == "__main__":
     with timed("publish past idle secondaries"):
         publish_past_idle_secondaries()
+    for seed, memory in enumerate(["64M", "128M"]):
+        with timed(f"publish past a crowd in {memory}"):
+            publish_past_any_crowd(seed, memory)
