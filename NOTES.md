@@ -17,7 +17,7 @@
    lines that really changed.
 10. What I publish has exactly the serial that I chose, even after a restart.
 11. A jump uses up no more of the retained history than any other update.
-12. No part takes the room that I need to publish.
+12. No part, and no secondary's connection, takes the room that I need to publish.
 
 ## Other rules
 - Each update gets a new serial, even if it's empty or its lines cancel out. Its lines apply in
@@ -75,7 +75,9 @@
 - A publisher may learn from `ERR exists` and `ERR missing` whether a record is there.
 - The protocol is the server's own and not DNS, so BIND or NSD can't call it directly.
 - Connections are counted by role and name, so machines that share a name share its limit. One that
-  was lost counts until it times out. Several callers together can still fill the server.
+  was lost counts until it times out. Publishers together can still fill the server, and so can a
+  flood of callers that haven't signed in.
+- A secondary that gets `ERR busy` for its `AUTH` is closed at once, even if it's still sending.
 - Guesses at a token are only slowed if they're under 16 bytes and come from a public address.
 - A list of tokens may also be a JSON object from each token to its name, under the same checks.
 - A caller may be silent for 10 seconds before it signs in, and for five minutes after. A request

@@ -13,7 +13,7 @@ pub type Role = publisher | secondary
 pub type Credentials { publishers: config.Tokens, secondaries: config.Tokens }
 
 // Only signing in makes one of these.
-pub check Caller { role: Role, name: Text }
+pub check Caller { pub role: Role, name: Text }
 
 // Each of these is a permission, which the commands that need it take as a parameter.
 pub check Publisher {}

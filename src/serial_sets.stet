@@ -45,7 +45,7 @@ pub fn SerialSet.has(self, serial: Serial) -> Bool {
 
 // Gives an empty set the serials from `first` to `last`, which may wrap around.
 pub fn SerialSet.start_with(edit self, first: Serial, last: Serial) {
-  require @is_empty()
+  proved require @is_empty()
   claim @is_valid()
   claim every serial: Serial { @covers(serial) == (serial -% first <= last -% first) }
 

@@ -4,7 +4,7 @@ import net
 import tasks
 import server/listener
 import server/slots
-import ./access { Caller, Credentials }
+import ./access { Caller, Credentials, Role }
 import ./commands { Settings }
 import ./inbox { Inbox }
 import ./protocol { EditCount }
@@ -32,10 +32,39 @@ pub fn handle_connection(
     return connection.send(reason.reply())
   }
 
-  // All callers share the listener's connections, so one mustn't be able to take them all.
-  limit = slots.Limit { name: "connections", max_per_key: settings.connections_per_caller }
-  if slots.try_run(limit, caller.key(), () => serve(edit connection, caller, settings)) is none {
-    connection.send(Rejection.busy.reply())
+  if not try_serve(edit connection, caller, settings) { turn_away(edit connection, caller.role) }
+}
+
+// All callers share the listener's connections, so neither one caller nor all of the secondaries
+// may take them all. Returns false if there's no room for this one.
+fn try_serve(edit connection: listener.Connection, caller: Caller, settings: Settings) -> Bool {
+  own = slots.Limit { name: "connections", max_per_key: settings.connections_per_caller }
+  share = share_of(caller.role, options.effective_max_connections())
+  common = slots.Limit { name: "roles", max_per_key: share }
+  slots.try_run(own, caller.key(), () => {
+    slots.try_run(common, caller.role.name, () => serve(edit connection, caller, settings))
+      is not none
+  }) else false
+}
+
+// How many of the listener's connections a role may hold. Secondaries leave eight for publishers,
+// and up to eight more, since a caller takes one before it has said who it is.
+fn share_of(role: Role, total: Int) -> Int {
+  match role {
+    :publisher => total
+    :secondary => max(total - (total / 2).clamp(8, 16), 0)
+  }
+}
+
+expect [0, 9, 24, 256].map(total => share_of(:secondary, total)) == [0, 1, 12, 240]
+
+fn turn_away(edit connection: listener.Connection, role: Role) {
+  connection.send(Rejection.busy.reply())
+
+  // The listener would keep its place for as long as it went on sending, in the publishers' room.
+  if role is :secondary {
+    connection.flush()
+    Net.close(connection.socket)
   }
 }
 
