@@ -208,6 +208,7 @@ pub spec fn Zone.continues(self, earlier: Zone) -> Bool {
   @oldest >= earlier.oldest
     and @version >= earlier.version
     and @remembers_serials(earlier)
+    and @invents_no_serials(earlier)
     and (every version: Version {
       if @oldest <= version <= earlier.version {
         @summary_of(version) == earlier.summary_of(version)
@@ -247,6 +248,19 @@ spec fn Zone.remembers_serials(self, earlier: Zone) -> Bool {
         @may_have_used(serial)
       }
     })
+}
+
+// Whether a serial has only come to count as used by the trimming of a version that had it. That
+// can't be told once versions which `earlier` didn't have are trimmed too.
+spec fn Zone.invents_no_serials(self, earlier: Zone) -> Bool {
+  every serial: Serial {
+    if earlier.has_begun
+        and @oldest <= earlier.version
+        and @may_have_used(serial)
+        and not earlier.may_have_used(serial) {
+      any version: Version { version < @oldest and earlier.has_serial(version, serial) }
+    }
+  }
 }
 
 // Whether nothing has been published or trimmed since `earlier`, and each version reads as it did.
