@@ -59,9 +59,9 @@
   with it, even once it has come round again.
 - If a serial has been used more than once, the caller's checksum says which version it has. Without
   one it gets a full copy, unless all of those versions are still held and have the same checksum.
-- For that, the serials of trimmed versions are remembered, as up to 10,000 runs of consecutive
-  numbers. After that many, skipped numbers may count as used, which only shows once the serial has
-  gone all the way round.
+- For that, the serials of trimmed versions are remembered for good. A skipped number never counts
+  as used, except by README.md's rule for a folder trimmed before chosen serials, or if an earlier
+  build counted it after 10,000 jumps.
 - A full copy is in the byte order of its names. A difference is in the order that they first
   changed, and a name's removals come before its additions. A transfer with nothing to send has one
   empty page.

@@ -1,9 +1,6 @@
-// A set of serials that takes little room, however many are added.
+// A set of serials, which takes one row for each run of consecutive ones.
 import server/store
 import ./serials { Serial }
-
-// That's 27 years of a jump a day.
-const usual_max_runs = 10_000
 
 // Each row is a run of consecutive serials, from its key to its value.
 pub type SerialSet { runs: store.Table<Serial, Serial> = store.Table() }
@@ -54,23 +51,14 @@ pub fn SerialSet.start_with(edit self, first: Serial, last: Serial) {
   @runs.put(0, last)
 }
 
-// Once there are `max_runs`, a run is stretched to reach the serial, and takes in those between.
-pub fn SerialSet.add(edit self, serial: Serial, max_runs: Size = usual_max_runs) {
+pub fn SerialSet.add(edit self, serial: Serial) {
   claim if (old self).is_valid() { @is_valid() }
-
-  // No serial is ever lost, and while there's room no other is gained.
   claim every other: Serial {
-    if other == serial or (old self).covers(other) {
-      @covers(other)
-    } else {
-      not @covers(other) or (old @runs).size() >= max_runs
-    }
+    @covers(other) == (other == serial or (old self).covers(other))
   }
 
-  is_full = @runs.size() >= max_runs
   match @run_for(serial) {
-    some((first, last)) if is_full or Int(serial) - 1 <= last => @runs.put(first, max(last, serial))
-    none if is_full => @runs.put(0, serial)
+    some((first, last)) if Int(serial) - 1 <= last => @runs.put(first, max(last, serial))
     else => @runs.put(serial, serial)
   }
 }
@@ -82,8 +70,10 @@ test "consecutive serials take one row" {
   expect set.has(each(5, 99)) and not set.has(each(4, 100))
 }
 
-test "a set that's full stops growing, and loses nothing" (added: List<Serial>) {
+test "a set has just the serials that were added" (added: List<Serial>) {
   var set = SerialSet.new()
-  for serial in added { set.add(serial, max_runs: 3) }
-  expect set.runs.size() <= 4 and added.all(serial => set.has(serial))
+  for serial in added { set.add(serial) }
+  for serial in added.flat_map(middle => [middle -% 1, middle, middle +% 1]) {
+    expect set.has(serial) == added.has(serial)
+  }
 }
