@@ -335,6 +335,29 @@ test "a zone that has been emptied is still served, once all of its history has 
   })
 }
 
+// Stops the server, and returns what it says as it refuses to start with this `--first-serial`.
+fn refusal_of_first_serial(serial: Int) -> Text {
+  kill()
+  server = scenarios.start_command("--listen 127.0.0.1:8090 --first-serial {serial}")
+  expect server.wait_for_exit(5s) == 2
+  expect server.stdout().is_empty()
+  server.stderr()
+}
+
+test "a --first-serial that comes too late for an unpublished folder stops the server" {
+  with_server(() => {
+    id = begin()
+    expect refusal_of_first_serial(3_000_000_000)
+      .contains("--first-serial is 3000000000, but this folder began at serial 0. Use a new folder")
+
+    restart(["--first-serial", "0"])
+    expect send_part(id, 0, []) == "OK 0"
+    expect send("registry", "UPDATE 0 0") == "OK 1"
+    restart(["--first-serial", "3000000000"])
+    expect send("registry", "STATUS").starts_with("OK 1 ")
+  })
+}
+
 test "a caller with the empty zone's serial gets a full copy, unless its checksum says it's empty" {
   with_flags(["--first-serial", "2027010700"], () => {
     expect send_delegations("UPDATE 2027010700 2 2027010800", "+ bank ns1, + cafe ns1")
