@@ -358,6 +358,28 @@ test "a --first-serial that comes too late for an unpublished folder stops the s
   })
 }
 
+fn first_serial_flags(serial: Int?) -> List<Text> {
+  ["--data", "data"] + (serial.map(given => List<Text>() + ["--first-serial", "{given}"]) else [])
+}
+
+test "until something is published, a server that starts is at the --first-serial it was given" {
+  (first, second) = (each(none, some(7)), each(none, some(0), some(7), some(4_294_967_295)))
+  began_at = first else 0
+  with_flags(first_serial_flags(first).map(flag => flag[..]), () => {
+    request = each("STATUS", "BEGIN", "UPDATE {began_at} 1\n- a 60 NS x", "UPDATE {began_at} 0 100")
+    is_published = send("registry", request) == "OK 100"
+    if second is some(given) and given != began_at and not is_published {
+      message = refusal_of_first_serial(given)
+      expect message.contains("--first-serial is {given},")
+        and message.contains("serial {began_at}.")
+    } else {
+      restart(first_serial_flags(second))
+      expect send("registry", "STATUS")
+        .starts_with("OK {if is_published { 100 } else { began_at }} ")
+    }
+  })
+}
+
 test "a caller with the empty zone's serial gets a full copy, unless its checksum says it's empty" {
   with_flags(["--first-serial", "2027010700"], () => {
     expect send_delegations("UPDATE 2027010700 2 2027010800", "+ bank ns1, + cafe ns1")
