@@ -18,10 +18,14 @@ run, set `DATA_THERE=1`, and the server won't start if its folder is missing. On
 a draft, a build from before drafts won't open it. Once its serial has jumped or its history has been
 trimmed, nor will a build from before chosen serials.
 
+If nothing has been published in a folder and you give a `--first-serial` other than the one that
+it began at, the server exits with status 2, and you need a new folder. Once something has been
+published, the flag is ignored.
+
 | Flag | Default | What it sets |
 |-|-|-|
 | `--data` | `data` | The folder that the zone is saved in |
-| `--first-serial` | 0 | The serial of the empty zone, if the folder is new |
+| `--first-serial` | 0 | The serial of the empty zone. It's fixed at a folder's first start |
 | `--page-size` | 65536 | How many bytes of records fit in a page. A larger name gets a page of its own |
 | `--keep-serials` | 100000 | How many updates and releases back a difference may start, however far they jump |
 | `--keep-bytes` | 67108864 | Roughly how much memory that history may take. Allow for twice this |

@@ -33,7 +33,7 @@ type ConnectionCount = Int where it >= 1
 data Options is cli.Cli {
   listen: net.Address,  // where publishers and secondaries connect
   data: cli.File?,  // the folder that holds the zone (data by default)
-  first_serial: Serial = 0,  // the serial of the empty zone, if the folder is new
+  first_serial: Serial?,  // the serial of a new folder's empty zone (0 by default)
   page_size: PageSize = 65_536,  // how many bytes of records fit in a page
   keep_serials: Size = 100_000,  // how many updates back a difference may start
   keep_bytes: Size = 67_108_864,  // roughly how much memory that history may take
@@ -56,6 +56,21 @@ fn run_listener(address: net.Address, credentials: Credentials, settings: Settin
   if not has_listened { tasks.quit(1) }
 }
 
+// Gives a new zone its first serial. Fails if that was given too late, but would still matter.
+fn begin_zone(first_serial: Serial?) {
+  zone = database.state().zone
+
+  // Only a new zone needs this write, so a server with a full disk can still start and send pages.
+  if not zone.has_begun {
+    database.change(rules.no_caller(), (state, _) => state.zone.begin_at(first_serial else 0))
+  } else if not zone.is_published() and first_serial is some(given) and given != zone.serial() {
+    fail cli.invalid(
+      "zone-catch-up",
+      "--first-serial is {given}, but this folder began at serial {zone.serial()}. Use a new folder",
+    )
+  }
+}
+
 fn main() {
   system.private_file_modes()  // so that this machine's other users can't read the zone
   options = cli.read<Options>("zone-catch-up")
@@ -71,12 +86,7 @@ fn main() {
 
   data: Path = options.data?.path() else "data"
   with saved_state.Store = database.open_in(data) {
-    // Only a new zone needs this write, so a server with a full disk can still start and send
-    // pages.
-    if not database.state().zone.has_begun {
-      database.change(rules.no_caller(), (state, _) => state.zone.begin_at(options.first_serial))
-    }
-
+    begin_zone(options.first_serial)
     database.upkeep().run(() => run_listener(options.listen, credentials, settings))
   }
 }
