@@ -36,6 +36,8 @@
   may not have been checked against the zone, but it's still `stale` or `behind`. An `OPEN` only
   gets that reply if a bare one would. If memory runs out once the saving has begun, the reply to
   either is `ERR unconfirmed`.
+- An `OPEN` that needs a transfer needs a disk that it can write, and a zone that fills the memory
+  may refuse even a removal.
 - A release counts as one update in every rule, but is never `large`. Only the names whose records
   it changes add history. Secondaries are answered from the old zone while it's under way.
 - There's one draft, which any publisher with its id may use. It survives restarts, and secondaries
@@ -55,8 +57,7 @@
 - If the difference and the full copy are the same size, the difference is sent.
 - A serial that was skipped, or is from the future, gets a full copy. A caller's checksum is
   optional, and without it a copy that was never published only shows in the checksum of the result.
-- The serial of the empty zone that a folder began with gets a full copy unless a checksum comes
-  with it, even once it has come round again.
+- The empty zone's serial needs a checksum even once it has come round again.
 - If a serial has been used more than once, the caller's checksum says which version it has. Without
   one it gets a full copy, unless all of those versions are still held and have the same checksum.
 - For that, the serials of trimmed versions are remembered for good. A skipped number never counts
@@ -66,6 +67,7 @@
   changed, and a name's removals come before its additions. A transfer with nothing to send has one
   empty page.
 - Besides what open transfers need, a window of recent history is kept, whose size the operator sets.
+  `--keep-bytes` may drop even the previous serial.
 - History that's held only for an open transfer isn't offered to new ones.
 - A transfer's time runs from when it was opened, by the machine's clock, and fetching pages doesn't
   extend it. It's fixed then, whatever the clock or `--transfer-time` does later. Expiry and
@@ -77,7 +79,8 @@
 - Connections are counted by role and name, so machines that share a name share its limit. One that
   was lost counts until it times out. Publishers together can still fill the server, and so can a
   flood of callers that haven't signed in.
-- A secondary that gets `ERR busy` for its `AUTH` is closed at once, even if it's still sending.
+- A secondary's connection that there's no room for is closed straight after its `ERR busy`, even if
+  it's still sending.
 - Guesses at a token are only slowed if they're under 16 bytes and come from a public address.
 - A list of tokens may also be a JSON object from each token to its name, under the same checks.
 - A caller may be silent for 10 seconds before it signs in, and for five minutes after. A request

@@ -139,7 +139,10 @@ record. Without one, the serial goes up by one.
 - **It has to be ahead** of the current serial as DNS counts: by 1 to 2147483647, modulo 2^32. On a
   new folder, the current one is `--first-serial`.
 - **A jump is one update,** however far it goes. A caller that gives a skipped number gets a full
-  copy.
+  copy. Each jump that has been trimmed keeps a little memory for good, about 18 MB for a million,
+  which doesn't count as history.
+- **The empty zone's serial,** which is `--first-serial`, gets a full copy unless a checksum comes
+  with it. So when you move to this server, you can start from the serial that your secondaries have.
 - **If jumps bring a serial round again,** it no longer says which copy a secondary has. One that
   sends its checksum with `OPEN` is served as usual, and one that doesn't may get a full copy each
   time that it gives that serial. NOTES.md has the exact rule.
@@ -177,7 +180,8 @@ secondary.
 - **`checksum`** covers a whole zone. For each record, take the first 8 bytes of the SHA-256 of
   `name ttl TYPE data` as a big-endian number. Add those modulo 2^64, and write 16 hex digits. If
   you send yours with `OPEN` and it's wrong for that serial, you get a full copy.
-- **`size`** is the number of bytes in all the record lines. The choice is made by it.
+- **`size`** is the number of bytes in all the record lines. The choice is made by it, but an `OPEN`
+  gets the full copy if there isn't the memory to work out its difference.
 
 | `ERR` | Meaning |
 |-|-|
@@ -215,12 +219,15 @@ and drafts, and trims history.
   history is trimmed while your `OPEN` waits, you get the full copy. The stated size is what the
   record lines take. You're only found `CURRENT` if you have the newest serial and gave no wrong
   checksum.
-- **A serial that comes round again** is the exception to that choice. If you give a checksum,
+- **The empty zone's serial** is an exception to that choice. Nobody was sent that zone, so without
+  a checksum its serial always gets the full copy.
+- **A serial that comes round again** is the other exception. If you give a checksum,
   you're matched with the latest version that has both. If you don't, you get the full copy when the
   versions with that serial differ in their checksums, or when it's on the server's list of trimmed
   serials. So however old your copy is, it's never taken for a version with another checksum. It's
-  proved that each trimmed serial goes on that list. That unused serials stay off it, and so don't
-  cost you needless full copies, is only tested.
+  proved that trimming puts each trimmed serial on that list, and no skipped one. In a folder
+  trimmed before chosen serials, the list counts as having the 2147483648 before the oldest. That a
+  real folder of that kind is recognized is only tested.
 - **Updates.** A new version is the one before it with just the update's edits made. It has the
   serial that was chosen, or else the next, and is one version however far that jumps. An update is
   refused exactly when it's stale or behind, adds what's there, removes what isn't or crowds a name,
@@ -243,12 +250,12 @@ and drafts, and trims history.
 **The proofs suppose that your copy is one that this folder published.** If it came from another
 system, from a folder that was lost, or from after the backup that was restored, its serial may mean
 other records here. The same goes for a serial that has come round again, if a build from before
-chosen serials trimmed its first use. Without your checksum, you may then get a wrong difference or
-`CURRENT`, so always send it with `OPEN`.
+chosen serials trimmed its first use and the rule for such folders came too late. Without your
+checksum, you may then get a wrong difference or `CURRENT`, so always send it with `OPEN`.
 
 **Where the proofs stop.** They begin at a parsed request, and end at a page's names and records.
-They don't rule out a panic, or a refusal for lack of memory. They trust the store to give back what
-the server saved, and don't cover a folder that was altered by other means.
+They don't rule out a panic, or a refusal or a full copy for lack of memory. They trust the store to
+give back what the server saved, and don't cover a folder that was altered by other means.
 
 **Also checked at run time:** a change isn't saved if it would trim history that an open transfer
 needs, or move the zone back. A release's last step isn't taken while a name is left to do.
@@ -260,12 +267,15 @@ needs, or move the zone back. A release's last step isn't taken while a name is 
 - the text of replies, including digests and an error's line number
 - that a checksum, a zone's or a draft's, is the sum described above
 - how `--keep-bytes` and `--hold-bytes` count history, and that a name which didn't change adds none
-- that the list of trimmed serials stays small
+- that consecutive trimmed serials share a row of their list
 - that a release, or its undoing, gets to its end, and that publishers take turns, so that the draft
   which is published is the one which was checked
 - which parts are refused as `exists`, `crowded` or `large`, and that a good one is taken
 - which updates are too `large`, and that running out of memory for one gets a true reply
-- that a caller keeps to `--connections-per-caller`
+- that parts leave room for updates and differences, and that an `OPEN` gets the full copy when
+  there's no memory to work out its difference
+- that a caller keeps to `--connections-per-caller`, and that secondaries leave room for publishers
+- that a `--first-serial` which comes too late stops the server
 - that pages keep to `--page-size`, and which transfer a ninth one closes
 - that tidying does happen, on time and with memory full, that it frees an ended draft, and that an
   update or a release itself ends nobody's transfer
