@@ -48,6 +48,18 @@ def publish_past_idle_secondaries():
             time.sleep(0.1)
 
 
+def sign_in_beside_latecomers():
+    """The secondaries that are about to be turned away have connected, but not yet said who they are."""
+    with running_server(tempfile.mkdtemp(dir="."), STET_MEMORY="128M"):
+        crowd = crowd_in(SECONDARIES[:5], 64)
+        callers = [("secondary", "ns5")] * 80 + [("publisher", "registry")] * 8
+        sockets = [socket.create_connection(("127.0.0.1", PORT), timeout=120) for _ in callers]
+        for (role, name), connection in reversed(list(zip(callers, sockets))):
+            connection.sendall(f"AUTH {role} {token(name)}\n".encode())
+            assert connection.recv(99) == (b"OK\n" if role == "publisher" else b"ERR busy\n"), role
+        assert all(caller.ask("STATUS")[0] == "OK" for _, caller in crowd)
+
+
 def keep_knocking(name, is_over):
     """Tries to sign in again and again, and goes on sending whatever the reply is."""
     while not is_over.wait(0.1):
@@ -87,6 +99,8 @@ def publish_past_any_crowd(seed, memory):
 if __name__ == "__main__":
     with timed("publish past idle secondaries"):
         publish_past_idle_secondaries()
+    with timed("sign in beside secondaries that have yet to"):
+        sign_in_beside_latecomers()
     for seed, memory in enumerate(["64M", "128M"]):
         with timed(f"publish past a crowd in {memory}"):
             publish_past_any_crowd(seed, memory)
