@@ -38,11 +38,10 @@ The zone is kept in memory too. A million names with two records each took about
 Updates are refused once three quarters of memory (`STET_MEMORY`) is in use, and the largest update
 needs 200 MB free below that.
 
-**Connections.** There's room for two for each MB of `STET_MEMORY`, or for three quarters of the limit
-on open files if that's less. Secondaries together leave 16 of them free, for publishers and for
-callers that are signing in, and get `ERR busy` beyond that. With under 32 in all they leave half,
-but never fewer than eight. One public address is held to half of them once three quarters are
-taken, so a publisher shouldn't share such an address with secondaries.
+**Connections.** Two may be signed in for each MB of `STET_MEMORY`, or up to two thirds of the limit
+on open files if that's less. Secondaries together leave eight of those for publishers, and get
+`ERR busy` beyond that. Callers that are still signing in have room of their own. A busy server
+limits what one public address may hold, so a publisher shouldn't share one with secondaries.
 
 **Choosing `--hold-bytes`.** An open transfer keeps history from being trimmed, so history can reach
 `--keep-bytes` plus `--hold-bytes`, and a second's updates more, however many transfers are open.

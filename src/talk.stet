@@ -13,13 +13,15 @@ import ./rejection { Rejection }
 import ./releases { in_turn }
 
 const signed_in_idle_timeout = 5m
+const signed_in_memory = 256 << 10  // A page of the default size, and the copies made to send it.
+const kept_for_publishers = 8
 
 pub const options: listener.Options = listener.Options {
   idle_timeout: 10s,
   request_read_timeout: 2m,
   shutdown_timeout: 4s,
   files_per_connection: 0,
-  memory_per_connection: 256 << 10,  // A page of the default size, and the copies made to send it.
+  memory_per_connection: signed_in_memory / 2,  // At most half of them may be signed in.
 }
 
 pub fn handle_connection(
@@ -38,30 +40,34 @@ pub fn handle_connection(
 // All callers share the listener's connections, so neither one caller nor all of the secondaries
 // may take them all. Returns false if there's no room for this one.
 fn try_serve(edit connection: listener.Connection, caller: Caller, settings: Settings) -> Bool {
-  own = slots.Limit { name: "connections", max_per_key: settings.connections_per_caller }
-  share = share_of(caller.role, options.effective_max_connections())
-  common = slots.Limit { name: "roles", max_per_key: share }
-  slots.try_run(own, caller.key(), () => {
-    slots.try_run(common, caller.role.name, () => serve(edit connection, caller, settings))
-      is not none
-  }) else false
+  total = max_signed_in()
+  share = if caller.role is :secondary { max(total - kept_for_publishers, 0) } else { total }
+  with_slot("caller {caller.key()}", settings.connections_per_caller, () => {
+    with_slot("role {caller.role.name}", share, () => {
+      with_slot("all", total, () => {
+        serve(edit connection, caller, settings)
+        true
+      })
+    })
+  })
 }
 
-// How many of the listener's connections a role may hold. Secondaries leave eight for publishers,
-// and up to eight more, since a caller takes one before it has said who it is.
-fn share_of(role: Role, total: Int) -> Int {
-  match role {
-    :publisher => total
-    :secondary => max(total - (total / 2).clamp(8, 16), 0)
-  }
+fn with_slot<E>(key: Str, max_per_key: Int, run: fn() -> Bool fails E) -> Bool {
+  slots.try_run(slots.Limit { name: "connections", max_per_key }, key, run) else false
 }
 
-expect [0, 9, 24, 256].map(total => share_of(:secondary, total)) == [0, 1, 12, 240]
+// The listener's other connections are for callers that have yet to say who they are, which take
+// little memory. Without those, a publisher would lose its room to secondaries as they sign in.
+fn max_signed_in() -> Int {
+  signed_in = listener.Options { ..options, memory_per_connection: signed_in_memory }
+  min(signed_in.effective_max_connections(), options.effective_max_connections() * 7 / 8)
+}
 
 fn turn_away(edit connection: listener.Connection, role: Role) {
   connection.send(Rejection.busy.reply())
 
-  // The listener would keep its place for as long as it went on sending, in the publishers' room.
+  // The listener would keep its place for as long as it went on sending, which a publisher may
+  // need.
   if role is :secondary {
     connection.flush()
     Net.close(connection.socket)
