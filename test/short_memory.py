@@ -1,47 +1,11 @@
 #!/usr/bin/env python3
 """Runs the built server until its memory is full."""
 import concurrent.futures
-import itertools
 import random
 import tempfile
-import time
 
-from abandoned import HOLD, abandon_a_transfer, is_gone, replace_all, small_server
+from full_zone import UNSAVED, fill_the_zone
 from registry import MAX_EDITS, Caller, Transfer, longest_name, record_of, running_server, timed
-
-UNSAVED = ["ERR", "unsaved"]
-
-
-def recover_by_a_restart():
-    data = tempfile.mkdtemp(dir=".")
-    with small_server(data, []):
-        registry = Caller("registry")
-        transfer = abandon_a_transfer(registry)
-        turn = 0
-        while (reply := registry.update(replace_all(turn)))[0] == "OK":
-            turn += 1
-        assert reply == UNSAVED, reply
-
-    with small_server(data, HOLD):
-        registry, deadline = Caller("registry"), time.monotonic() + 10
-        while not is_gone(transfer) or (reply := registry.update(replace_all(turn))) == UNSAVED:
-            assert time.monotonic() < deadline
-            time.sleep(0.2)
-        assert reply[0] == "OK", reply
-
-
-def refuse_and_split():
-    with running_server(tempfile.mkdtemp(dir="."), STET_MEMORY="128M"):
-        registry = Caller("registry")
-        for n in range(60):
-            registry.publish(set(), [f"+ name{n} {record_of(2000, i)}" for i in range(255)])
-        status = registry.ask("STATUS")
-        lines = [f"+ name{n} {record_of(2000, 255)}" for n in range(60)]
-        reply = registry.update(lines)
-        if reply == UNSAVED:
-            assert registry.ask("STATUS") == status
-            reply = registry.update(lines[:20])
-        assert reply == ["OK", str(int(status[1]) + 1)], reply
 
 
 def draw_update(rng, prefix, full_names):
@@ -81,13 +45,6 @@ def publish_at_random(seed, is_alone):
     return saved, unsure
 
 
-def fill_the_zone(registry):
-    count, numbers = 1000, itertools.count()
-    while count:
-        if registry.update([f"+ last{next(numbers)} {record_of(400, 0)}" for _ in range(count)])[0] != "OK":
-            count //= 2
-
-
 def open_from_every_serial(first_serial):
     """Whatever has filled the memory, each caller is offered a transfer, as one with no serial is."""
     registry, secondary = Caller("registry"), Caller("ns0")
@@ -98,19 +55,6 @@ def open_from_every_serial(first_serial):
         assert reply[0] in ("DIFF", "FULL") and reply[2:4] == [newest, checksum], reply
         assert reply[4] == size if reply[0] == "FULL" else int(reply[4]) <= int(size)
     assert secondary.ask(f"OPEN {newest}") == ["CURRENT", newest, checksum]
-
-
-def fall_back_to_a_full_copy():
-    """A name is measured whole, so the largest takes more than a full 40M can spare."""
-    with running_server(tempfile.mkdtemp(dir="."), first_serial=0, STET_MEMORY="40M"):
-        registry, secondary = Caller("registry"), Caller("ns0")
-        lines = [f"+ {name} {record_of(2048, i)}" for name in ["big", "kept", "also-kept"] for i in range(256)]
-        assert registry.update(lines) == ["OK", "1"]
-        lines = [f"{sign} big {record_of(2048, i + first)}" for sign, first in [("-", 0), ("+", 256)] for i in range(256)]
-        assert registry.update(lines) == ["OK", "2"]
-        assert secondary.ask("OPEN 1")[0] == "DIFF"
-        fill_the_zone(registry)
-        assert [secondary.ask(f"OPEN {serial}")[0] for serial in (1, 2)] == ["FULL", "DIFF"]
 
 
 def answer_every_request(memory, publisher_count):
@@ -136,9 +80,3 @@ def answer_every_request(memory, publisher_count):
 for memory, publisher_count in [("40M", 1), ("64M", 3)]:
     with timed(f"answer {publisher_count} publishing at random in {memory}"):
         answer_every_request(memory, publisher_count)
-with timed("send the full copy when a difference can't be measured"):
-    fall_back_to_a_full_copy()
-with timed("refuse an update that doesn't fit, and take a third of it"):
-    refuse_and_split()
-with timed("free a full memory with --hold-bytes"):
-    recover_by_a_restart()
