@@ -143,8 +143,8 @@ record. Without one, the serial goes up by one.
 - **The empty zone's serial,** which is `--first-serial`, gets a full copy unless a checksum comes
   with it. So when you move to this server, you can start from the serial that your secondaries have.
 - **If jumps bring a serial round again,** it no longer says which copy a secondary has. One that
-  sends its checksum with `OPEN` is served as usual, and one that doesn't may get a full copy each
-  time that it gives that serial. NOTES.md has the exact rule.
+  sends its checksum with `OPEN` is served as usual. One that doesn't gets a full copy, unless all of
+  the versions with that serial are still held and have the same checksum.
 - **A build from before chosen serials didn't list what it trimmed.** So in a folder that it
   trimmed, the 2147483648 serials before the oldest one that it left all count as used, for good.
   Without a checksum, each of those gets a full copy. That oldest serial and the 2147483647 after it
