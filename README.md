@@ -153,8 +153,8 @@ record. Without one, the serial goes up by one.
 
 ## The protocol
 Requests and replies are lines of words, with one space between them. A record line is `+` or `-`,
-and then `name ttl TYPE data`. A word in brackets may be left out. test/registry.py has a whole
-secondary.
+and then `name ttl TYPE data`. A word in brackets may be left out. test/support/client.py has a
+whole secondary.
 
 | Who | Request | Reply |
 |-|-|-|

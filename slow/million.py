@@ -10,8 +10,10 @@ import tempfile
 import time
 
 sys.path.insert(0, str(pathlib.Path(__file__).parent.parent / "test"))
-from registry import Caller, Transfer, checksum, running_server, timed
-from releases import export, full_copy
+from support.client import Caller, Transfer, checksum, full_copy
+from support.records import export
+from support.server import running_server
+from support.timing import timed
 
 
 def longest_wait(release, serials):

@@ -3,7 +3,10 @@
 import tempfile
 import time
 
-from registry import Caller, Transfer, record_of, running_server, timed
+from support.client import UNSAVED, Caller, Transfer
+from support.records import record_of
+from support.server import running_server
+from support.timing import timed
 
 HOLD = ["--hold-bytes", "8388608"]
 
@@ -37,6 +40,26 @@ def keep_publishing():
         assert is_gone(transfer)
 
 
+def recover_by_a_restart():
+    data = tempfile.mkdtemp(dir=".")
+    with small_server(data, []):
+        registry = Caller("registry")
+        transfer = abandon_a_transfer(registry)
+        turn = 0
+        while (reply := registry.update(replace_all(turn)))[0] == "OK":
+            turn += 1
+        assert reply == UNSAVED, reply
+
+    with small_server(data, HOLD):
+        registry, deadline = Caller("registry"), time.monotonic() + 10
+        while not is_gone(transfer) or (reply := registry.update(replace_all(turn))) == UNSAVED:
+            assert time.monotonic() < deadline
+            time.sleep(0.2)
+        assert reply[0] == "OK", reply
+
+
 if __name__ == "__main__":
     with timed("publish 400 updates past an abandoned transfer"):
         keep_publishing()
+    with timed("free a full memory with --hold-bytes"):
+        recover_by_a_restart()

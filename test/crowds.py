@@ -8,9 +8,11 @@ import tempfile
 import threading
 import time
 
-from draft_room import additions, publish_the_zone
-from full_drafts import fill_a_draft, long_record
-from registry import PORT, SECONDARIES, Busy, Caller, running_server, timed, token
+from support.client import Busy, Caller
+from support.memory import fill_a_draft, publish_the_zone
+from support.records import additions, long_record
+from support.server import PORT, SECONDARIES, running_server, token
+from support.timing import timed
 
 SHOP = "+ shop.example 3600 NS ns1.host.net"
 

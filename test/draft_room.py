@@ -1,18 +1,14 @@
 #!/usr/bin/env python3
-"""Checks that a draft leaves the built server room for updates and differences."""
+"""Checks that a draft, and parts of any shape, leave the built server room for updates and differences."""
+import itertools
+import random
 import tempfile
 
-from full_drafts import fill_a_draft, long_record, within_ten_seconds
-from registry import Caller, Transfer, running_server, timed
-
-
-def additions(start, count):
-    return [f"+ n{n}.example 3600 NS ns1.host.net" for n in range(start, start + count)]
-
-
-def publish_the_zone(registry):
-    for start in range(0, 160_000, 10_000):
-        assert registry.update(additions(start, 10_000))[0] == "OK"
+from support.client import MAX_EDITS, UNSAVED, Caller, Transfer
+from support.memory import fill_a_draft, publish_the_zone, within_ten_seconds
+from support.records import additions, long_record, longest_name, record_of
+from support.server import running_server
+from support.timing import timed
 
 
 def check_the_room(first_new, difference_size):
@@ -58,9 +54,61 @@ def open_past_an_overfull_draft():
         assert within_ten_seconds(lambda: registry.update(additions(160_000, 1))) == ["OK", "17"]
 
 
+def draw_records(rng, numbers, count):
+    """Their memory may go on names, on records, on many small rows or on a few large ones."""
+    name_of = rng.choice([longest_name, lambda n: f"d{n}", lambda n: f"d{n // 256}.full"])
+    size = rng.choice([16, 1100, 2048, rng.randint(16, 2048)])
+    return [f"{name_of(n)} {record_of(size, n)}" for n in itertools.islice(numbers, count)]
+
+
+def press_with_parts(rng, draft, numbers):
+    """Sends ever smaller parts, until not even one line is taken."""
+    registry, count = Caller("registry"), MAX_EDITS
+    total = int(registry.ask(f"PART {draft} {2**40} 0")[2])
+    while count:
+        reply = registry.send_part(draft, total, draw_records(rng, numbers, count))
+        if reply == UNSAVED:
+            count //= 2
+        else:
+            total += count
+            assert reply == ["OK", str(total)], reply
+
+
+def stall_with_parts(rng, draft, numbers):
+    """Returns connections that have each sent all but the last line of a part."""
+    callers = []
+    for turn in range(40):
+        records = draw_records(rng, numbers, round(MAX_EDITS * 0.9**turn))
+        callers.append(Caller("registry"))
+        lines = [f"PART {draft} 0 {len(records)}", *(f"+ {record}" for record in records[1:])]
+        print(*lines, sep="\n", file=callers[-1].stream, flush=True)
+    return callers
+
+
+def publish_past_any_parts(seed):
+    """There's room whatever the parts hold, whether they're saved or still arriving."""
+    rng, numbers, data = random.Random(seed), itertools.count(), tempfile.mkdtemp(dir=".")
+    with running_server(data, first_serial=0, STET_MEMORY="128M"):
+        registry = Caller("registry")
+        publish_the_zone(registry)
+        draft = registry.ask("BEGIN")[1]
+        press_with_parts(rng, draft, numbers)
+        stalled = stall_with_parts(rng, draft, numbers)
+        check_the_room(160_000, 2_340_000)
+        for caller in stalled:
+            caller.stream.close()
+
+    with running_server(data, STET_MEMORY="128M"):
+        press_with_parts(rng, draft, numbers)
+        check_the_room(185_000, 3_315_000)
+
+
 if __name__ == "__main__":
     for memory in ["256M", "128M"]:
         with timed(f"publish past a draft that's full in {memory}"):
             publish_past_a_full_draft(memory)
     with timed("open transfers past a draft that has filled the memory"):
         open_past_an_overfull_draft()
+    for seed in range(3):
+        with timed(f"publish past parts that are drawn from seed {seed}"):
+            publish_past_any_parts(seed)

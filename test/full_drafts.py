@@ -3,32 +3,13 @@
 import tempfile
 import time
 
-from registry import Caller, checksum, longest_name, record_of, running_server, timed
-from releases import full_copy
+from support.client import UNSAVED, Caller, checksum, full_copy
+from support.memory import fill_a_draft, within_ten_seconds
+from support.records import long_record, longest_name
+from support.server import running_server
+from support.timing import timed
 
-UNSAVED = ["ERR", "unsaved"]
 SHOP = "shop.example 3600 NS ns1.host.net"
-
-
-def within_ten_seconds(request):
-    """Returns the first reply that isn't ERR unsaved."""
-    deadline = time.monotonic() + 10
-    while (reply := request()) == UNSAVED:
-        assert time.monotonic() < deadline
-        time.sleep(0.2)
-    return reply
-
-
-def fill_a_draft(registry, record):
-    """Returns the draft's id, its records and those of the part that didn't fit."""
-    draft, records = registry.ask("BEGIN")[1], []
-    while True:
-        part = [record(len(records) + n) for n in range(1000)]
-        reply = registry.send_part(draft, len(records), part)
-        if reply == UNSAVED:
-            return draft, records, part
-        records += part
-        assert reply == ["OK", str(len(records))], reply
 
 
 def end_a_full_draft(memory, record, ending):
@@ -80,10 +61,6 @@ def run_out_midway(memory, record):
     with running_server(data, flags):
         status, serial = Caller("registry").ask(f"RELEASE {draft} {serial} {checksum(after)}")
         assert status == "OK" and full_copy() == (serial, set(after))
-
-
-def long_record(n):
-    return f"name{n}.example {record_of(400, n)}"
 
 
 def long_name(n):

@@ -1,31 +1,12 @@
 #!/usr/bin/env python3
-"""Checks the ways to carry on once the zone or its history has filled the built server's memory."""
-import itertools
+"""Checks the ways to carry on once the zone has filled the built server's memory."""
 import tempfile
-import time
 
-from abandoned import HOLD, abandon_a_transfer, is_gone, replace_all, small_server
-from registry import Caller, record_of, running_server, timed
-
-UNSAVED = ["ERR", "unsaved"]
-
-
-def recover_by_a_restart():
-    data = tempfile.mkdtemp(dir=".")
-    with small_server(data, []):
-        registry = Caller("registry")
-        transfer = abandon_a_transfer(registry)
-        turn = 0
-        while (reply := registry.update(replace_all(turn)))[0] == "OK":
-            turn += 1
-        assert reply == UNSAVED, reply
-
-    with small_server(data, HOLD):
-        registry, deadline = Caller("registry"), time.monotonic() + 10
-        while not is_gone(transfer) or (reply := registry.update(replace_all(turn))) == UNSAVED:
-            assert time.monotonic() < deadline
-            time.sleep(0.2)
-        assert reply[0] == "OK", reply
+from support.client import UNSAVED, Caller
+from support.memory import fill_the_zone
+from support.records import record_of
+from support.server import running_server
+from support.timing import timed
 
 
 def refuse_and_split():
@@ -40,13 +21,6 @@ def refuse_and_split():
             assert registry.ask("STATUS") == status
             reply = registry.update(lines[:20])
         assert reply == ["OK", str(int(status[1]) + 1)], reply
-
-
-def fill_the_zone(registry):
-    count, numbers = 1000, itertools.count()
-    while count:
-        if registry.update([f"+ last{next(numbers)} {record_of(400, 0)}" for _ in range(count)])[0] != "OK":
-            count //= 2
 
 
 def fall_back_to_a_full_copy():
@@ -67,5 +41,3 @@ if __name__ == "__main__":
         fall_back_to_a_full_copy()
     with timed("refuse an update that doesn't fit, and take a third of it"):
         refuse_and_split()
-    with timed("free a full memory with --hold-bytes"):
-        recover_by_a_restart()

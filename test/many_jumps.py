@@ -2,7 +2,8 @@
 """Takes serials from a clock for 10,500 updates, sets one too high, and takes it back."""
 import time
 
-from registry import Caller, Transfer, running_server
+from support.client import Caller, Transfer
+from support.server import running_server
 
 FLAGS = ["--keep-serials", "50"]
 BANK, SHOP, CAFE = (f"+ {name}.example 3600 NS ns1.host.net" for name in ("bank", "shop", "cafe"))

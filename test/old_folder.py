@@ -8,7 +8,8 @@ import pathlib
 import shutil
 import types
 
-from registry import Caller, Transfer, running_server
+from support.client import Caller, Transfer
+from support.server import running_server
 
 TRANSFER = types.SimpleNamespace(id="066476764248f051243a865d4b951b55", serial="2")
 DRAFT = "066476764248f1ce3550450ddcf457bf"

@@ -8,7 +8,8 @@ import shutil
 import tempfile
 import time
 
-from registry import Caller, running_server
+from support.client import Caller
+from support.server import running_server
 
 CHECKSUM = "64c7b38472e6ce57"
 

@@ -6,23 +6,16 @@ import shutil
 import tempfile
 import time
 
-from registry import Caller, Transfer, checksum, longest_name, longest_record, running_server, timed
+from support.client import Caller, Transfer, checksum, full_copy
+from support.records import export, longest_name, longest_record
+from support.server import running_server
+from support.timing import timed
 
 SECOND, THIRD = "4d5283ac7962dfde", "235df12fac098c94"
 
 
-def export(host, count=100_000):
-    return [f"n{n}.example 3600 NS ns{i}.{host}" for i in (1, 2) for n in range(count)]
-
-
 def server_on(data):
     return running_server(data, ["--keep-bytes", "1048576"], first_serial=0)
-
-
-def full_copy():
-    secondary = Caller("ns0")
-    transfer = Transfer(secondary, 1 << 31, set())
-    return transfer.serial, transfer.finish(secondary)
 
 
 def release_two_exports():

@@ -4,8 +4,11 @@ import concurrent.futures
 import random
 import tempfile
 
-from full_zone import UNSAVED, fill_the_zone
-from registry import MAX_EDITS, Caller, Transfer, longest_name, record_of, running_server, timed
+from support.client import MAX_EDITS, UNSAVED, Caller, Transfer
+from support.memory import fill_the_zone
+from support.records import longest_name, record_of
+from support.server import running_server
+from support.timing import timed
 
 
 def draw_update(rng, prefix, full_names):
