@@ -1,11 +1,11 @@
 #!/usr/bin/env python3
-"""Runs the built server until its memory is full."""
+"""Checks the built server's answers to updates and to OPEN once the zone has filled its memory."""
 import concurrent.futures
+import itertools
 import random
 import tempfile
 
 from support.client import MAX_EDITS, UNSAVED, Caller, Transfer
-from support.memory import fill_the_zone
 from support.records import longest_name, record_of
 from support.server import running_server
 from support.timing import timed
@@ -48,6 +48,13 @@ def publish_at_random(seed, is_alone):
     return saved, unsure
 
 
+def fill_the_zone(registry):
+    count, numbers = 1000, itertools.count()
+    while count:
+        if registry.update([f"+ last{next(numbers)} {record_of(400, 0)}" for _ in range(count)])[0] != "OK":
+            count //= 2
+
+
 def open_from_every_serial(first_serial):
     """Whatever has filled the memory, each caller is offered a transfer, as one with no serial is."""
     registry, secondary = Caller("registry"), Caller("ns0")
@@ -80,6 +87,38 @@ def answer_every_request(memory, publisher_count):
         open_from_every_serial(first_serial)
 
 
-for memory, publisher_count in [("40M", 1), ("64M", 3)]:
-    with timed(f"answer {publisher_count} publishing at random in {memory}"):
-        answer_every_request(memory, publisher_count)
+def refuse_and_split():
+    with running_server(tempfile.mkdtemp(dir="."), STET_MEMORY="128M"):
+        registry = Caller("registry")
+        for n in range(60):
+            registry.publish(set(), [f"+ name{n} {record_of(2000, i)}" for i in range(255)])
+        status = registry.ask("STATUS")
+        lines = [f"+ name{n} {record_of(2000, 255)}" for n in range(60)]
+        reply = registry.update(lines)
+        if reply == UNSAVED:
+            assert registry.ask("STATUS") == status
+            reply = registry.update(lines[:20])
+        assert reply == ["OK", str(int(status[1]) + 1)], reply
+
+
+def fall_back_to_a_full_copy():
+    """A name is measured whole, so the largest takes more than a full 40M can spare."""
+    with running_server(tempfile.mkdtemp(dir="."), first_serial=0, STET_MEMORY="40M"):
+        registry, secondary = Caller("registry"), Caller("ns0")
+        lines = [f"+ {name} {record_of(2048, i)}" for name in ["big", "kept", "also-kept"] for i in range(256)]
+        assert registry.update(lines) == ["OK", "1"]
+        lines = [f"{sign} big {record_of(2048, i + first)}" for sign, first in [("-", 0), ("+", 256)] for i in range(256)]
+        assert registry.update(lines) == ["OK", "2"]
+        assert secondary.ask("OPEN 1")[0] == "DIFF"
+        fill_the_zone(registry)
+        assert [secondary.ask(f"OPEN {serial}")[0] for serial in (1, 2)] == ["FULL", "DIFF"]
+
+
+if __name__ == "__main__":
+    with timed("send the full copy when a difference can't be measured"):
+        fall_back_to_a_full_copy()
+    with timed("refuse an update that doesn't fit, and take a third of it"):
+        refuse_and_split()
+    for memory, publisher_count in [("40M", 1), ("64M", 3)]:
+        with timed(f"answer {publisher_count} publishing at random in {memory}"):
+            answer_every_request(memory, publisher_count)

@@ -1,9 +1,8 @@
 """Ways to use up the server's memory."""
-import itertools
 import time
 
 from support.client import UNSAVED
-from support.records import additions, record_of
+from support.records import additions
 
 
 def publish_the_zone(registry):
@@ -21,13 +20,6 @@ def fill_a_draft(registry, record):
             return draft, records, part
         records += part
         assert reply == ["OK", str(len(records))], reply
-
-
-def fill_the_zone(registry):
-    count, numbers = 1000, itertools.count()
-    while count:
-        if registry.update([f"+ last{next(numbers)} {record_of(400, 0)}" for _ in range(count)])[0] != "OK":
-            count //= 2
 
 
 def within_ten_seconds(request):

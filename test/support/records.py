@@ -23,3 +23,7 @@ def additions(start, count):
 
 def export(host, count=100_000):
     return [f"n{n}.example 3600 NS ns{i}.{host}" for i in (1, 2) for n in range(count)]
+
+
+def delegations(sign, numbers):
+    return [f"{sign} name{n}.example 86400 NS ns{i}.host{n % 977}.net" for n in numbers for i in (1, 2)]

@@ -1,5 +1,5 @@
 #!/usr/bin/env python3
-"""Checks that secondaries' connections leave the built server room for the publishers'."""
+"""Checks that neither one caller nor all of the secondaries can take the built server's connections."""
 import concurrent.futures
 import contextlib
 import random
@@ -98,6 +98,27 @@ def publish_past_any_crowd(seed, memory):
                 is_over.set()
 
 
+def connect_until_busy(name):
+    callers = []
+    with contextlib.suppress(Busy):
+        while len(callers) < 900:
+            callers.append(Caller(name))
+    assert 0 < len(callers) < 900
+    return callers
+
+
+def share_connections(hog, unfinished):
+    """Whoever takes all the connections that it can, and whatever it leaves unsent, others are served."""
+    # This much memory has room for about 500 connections.
+    with running_server(tempfile.mkdtemp(dir="."), STET_MEMORY="256M"):
+        hogged = connect_until_busy(hog)
+        for caller in hogged:
+            caller.stream.write(unfinished)
+            caller.stream.flush()
+        others = [Caller(name) for name in ["registry", *SECONDARIES] if name != hog]
+        assert all(caller.ask("STATUS")[0] == "OK" for caller in others)
+
+
 if __name__ == "__main__":
     with timed("publish past idle secondaries"):
         publish_past_idle_secondaries()
@@ -106,3 +127,6 @@ if __name__ == "__main__":
     for seed, memory in enumerate(["64M", "128M"]):
         with timed(f"publish past a crowd in {memory}"):
             publish_past_any_crowd(seed, memory)
+    with timed("serve the others while one caller hoards connections"):
+        for hog, unfinished in [("ns0", ""), ("ns0", "OPEN"), ("registry", ""), ("registry", "UPDATE 0 1\n")]:
+            share_connections(hog, unfinished)

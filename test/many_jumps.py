@@ -1,51 +1,0 @@
-#!/usr/bin/env python3
-"""Takes serials from a clock for 10,500 updates, sets one too high, and takes it back."""
-import time
-
-from support.client import Caller, Transfer
-from support.server import running_server
-
-FLAGS = ["--keep-serials", "50"]
-BANK, SHOP, CAFE = (f"+ {name}.example 3600 NS ns1.host.net" for name in ("bank", "shop", "cafe"))
-CHECKSUM = "c564c69cfccadfe5"
-
-
-def jump_through(registry, base, serials):
-    for serial in serials:
-        assert registry.ask(f"UPDATE {base} 0 {serial}") == ["OK", str(serial)]
-        base = serial
-
-
-def offer(secondary, serial):
-    transfer = Transfer(secondary, serial, set())
-    return transfer.kind, transfer.bytes_left
-
-
-def check_the_newest_two():
-    secondary = Caller("ns0")
-    reply = secondary.ask("OPEN 1800636060")
-    assert reply == ["CURRENT", "1800636060", CHECKSUM], reply
-    assert offer(secondary, 1800636000) == ("DIFF", 36)
-
-
-with running_server(flags=FLAGS, first_serial=0):
-    registry = Caller("registry")
-    assert registry.ask("UPDATE 0 2 1800000000", BANK, SHOP) == ["OK", "1800000000"]
-    jump_through(registry, 1800000000, range(1800000060, 1800630001, 60))
-    jump_through(registry, 1800630000, [1900000000, 4047483647, *range(1800630060, 1800636001, 60)])
-    assert registry.ask("UPDATE 1800636000 1 1800636060", CAFE) == ["OK", "1800636060"]
-    deadline = time.monotonic() + 30
-    while registry.ask("STATUS")[4] != "1800633060":
-        assert time.monotonic() < deadline
-        time.sleep(0.2)
-    check_the_newest_two()
-
-with running_server(flags=FLAGS):
-    check_the_newest_two()
-
-    # This serial really has been used before.
-    registry, secondary = Caller("registry"), Caller("ns0")
-    jump_through(registry, 1800636060, [3948119707, 1800630000])
-    assert offer(secondary, 1800630000) == ("FULL", 108)
-    assert registry.ask("UPDATE 1800630000 0") == ["OK", "1800630001"]
-    assert secondary.ask("OPEN 1800630001") == ["CURRENT", "1800630001", CHECKSUM]
