@@ -21,7 +21,7 @@ def longest_wait(release, serials):
     secondary, longest = Caller("ns1"), 0
     while concurrent.futures.wait([release], timeout=0.05).not_done:
         started = time.monotonic()
-        transfer = Transfer(secondary, 1 << 31, set())
+        transfer = Transfer(secondary)
         transfer.step(secondary)
         assert transfer.serial in serials and secondary.ask(f"CLOSE {transfer.id}") == ["OK"]
         longest = max(longest, time.monotonic() - started)

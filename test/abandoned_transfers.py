@@ -1,12 +1,12 @@
 #!/usr/bin/env python3
 """Checks that a transfer which is opened and left can't stop the registry publishing."""
-import tempfile
 import time
 
 from support.client import UNSAVED, Caller, Transfer
+from support.memory import once_there_is_room
 from support.records import record_of
-from support.server import running_server
-from support.timing import timed
+from support.server import new_folder, running_server
+from support.timing import timed, wait_for
 
 HOLD = ["--hold-bytes", "8388608"]
 
@@ -17,7 +17,7 @@ def small_server(data, flags):
 
 def abandon_a_transfer(registry):
     registry.publish(set(), [f"+ name{n} {record_of(400, 0)}" for n in range(1000)])
-    return Transfer(Caller("ns0"), 1 << 31, set())
+    return Transfer(Caller("ns0"))
 
 
 def replace_all(turn):
@@ -29,7 +29,7 @@ def is_gone(transfer):
 
 
 def keep_publishing():
-    with small_server(tempfile.mkdtemp(dir="."), HOLD):
+    with small_server(new_folder(), HOLD):
         registry = Caller("registry")
         transfer = abandon_a_transfer(registry)
         for turn in range(400):
@@ -41,7 +41,7 @@ def keep_publishing():
 
 
 def recover_by_a_restart():
-    data = tempfile.mkdtemp(dir=".")
+    data = new_folder()
     with small_server(data, []):
         registry = Caller("registry")
         transfer = abandon_a_transfer(registry)
@@ -51,10 +51,10 @@ def recover_by_a_restart():
         assert reply == UNSAVED, reply
 
     with small_server(data, HOLD):
-        registry, deadline = Caller("registry"), time.monotonic() + 10
-        while not is_gone(transfer) or (reply := registry.update(replace_all(turn))) == UNSAVED:
-            assert time.monotonic() < deadline
-            time.sleep(0.2)
+        registry = Caller("registry")
+        started = time.monotonic()
+        wait_for(lambda: is_gone(transfer), 10)
+        reply = once_there_is_room(lambda: registry.update(replace_all(turn)), started + 10 - time.monotonic())
         assert reply[0] == "OK", reply
 
 

@@ -5,20 +5,20 @@ import os
 
 from support.client import MAX_EDITS, Caller, Transfer, checksum
 from support.records import delegations, longest_name, longest_record
-from support.server import SECONDARIES, running_server
+from support.server import SECONDARIES, new_folder, running_server
 from support.timing import timed
 
 NAMES = int(os.environ.get("NAMES", 100_000))
 
 
 def catch_up_at_size():
-    zone = set()
-    with running_server():
+    data, zone = new_folder(), set()
+    with running_server(data):
         registry, ns0 = Caller("registry"), Caller("ns0")
         with timed(f"publish {NAMES} names"):
             registry.publish(zone, delegations("+", range(NAMES)))
         first_zone = set(zone)
-        full = Transfer(ns0, 1 << 31, set())
+        full = Transfer(ns0, 1_000_000)  # This zone has never had that serial.
         assert full.kind == "FULL" and full.step(ns0)
 
         with timed("publish 30,000 changes to names, of which 20,000 cancel out"):
@@ -27,7 +27,7 @@ def catch_up_at_size():
             registry.publish(zone, delegations("-", brief))
 
     # That server was killed, with the full copy still open.
-    with running_server() as server:
+    with running_server(data) as server:
         registry, ns0 = Caller("registry"), Caller("ns0")
         with timed("resume the full copy"):
             assert full.finish(ns0) == first_zone

@@ -4,25 +4,25 @@ import concurrent.futures
 import contextlib
 import random
 import socket
-import tempfile
 import threading
 import time
 
 from support.client import Busy, Caller
 from support.memory import fill_a_draft, publish_the_zone
-from support.records import additions, long_record
-from support.server import PORT, SECONDARIES, running_server, token
-from support.timing import timed
+from support.records import SHOP, additions, long_record
+from support.server import PORT, SECONDARIES, new_folder, running_server, token
+from support.timing import timed, wait_for
 
-SHOP = "+ shop.example 3600 NS ns1.host.net"
+
+def try_sign_in(name):
+    """Returns None for ERR busy."""
+    with contextlib.suppress(Busy):
+        return Caller(name)
 
 
 def crowd_in(names, each):
-    """Returns the connections that got OK. The others got ERR busy."""
-    callers = []
-    for name in names * each:
-        with contextlib.suppress(Busy):
-            callers.append((name, Caller(name)))
+    """Returns the name and the connection of each that got OK. Some did, and the others got ERR busy."""
+    callers = [(name, caller) for name in names * each if (caller := try_sign_in(name))]
     assert 0 < len(callers) < len(names) * each
     return callers
 
@@ -33,26 +33,21 @@ def eight_publishers():
 
 
 def publish_past_idle_secondaries():
-    with running_server(tempfile.mkdtemp(dir="."), first_serial=0, STET_MEMORY="128M"):
+    with running_server(new_folder(), first_serial=0, STET_MEMORY="128M"):
         crowd = crowd_in(SECONDARIES[:5], 64)
         time.sleep(3)
         publishers = eight_publishers()
-        assert publishers[0].ask("UPDATE 0 1", SHOP) == ["OK", "1"]
+        assert publishers[0].ask("UPDATE 0 1", f"+ {SHOP}") == ["OK", "1"]
         assert all(caller.ask("OPEN 1")[0] == "CURRENT" for _, caller in crowd)
 
         name, caller = crowd[0]
         caller.stream.close()
-        deadline = time.monotonic() + 5
-        while True:
-            with contextlib.suppress(Busy):
-                return Caller(name)
-            assert time.monotonic() < deadline
-            time.sleep(0.1)
+        wait_for(lambda: try_sign_in(name), 5)
 
 
 def sign_in_beside_latecomers():
     """The secondaries that are about to be turned away have connected, but not yet said who they are."""
-    with running_server(tempfile.mkdtemp(dir="."), STET_MEMORY="128M"):
+    with running_server(new_folder(), STET_MEMORY="128M"):
         crowd = crowd_in(SECONDARIES[:5], 64)
         callers = [("secondary", "ns5")] * 80 + [("publisher", "registry")] * 8
         sockets = [socket.create_connection(("127.0.0.1", PORT), timeout=120) for _ in callers]
@@ -75,7 +70,7 @@ def publish_past_any_crowd(seed, memory):
     """There's room whoever holds the connections and whatever they do, even beside a full draft."""
     rng, is_over = random.Random(seed), threading.Event()
     flags = ["--connections-per-caller", str(rng.choice([20, 64, 1000]))]
-    with running_server(tempfile.mkdtemp(dir="."), flags, first_serial=0, STET_MEMORY=memory):
+    with running_server(new_folder(), flags, first_serial=0, STET_MEMORY=memory):
         registry = Caller("registry")
         publish_the_zone(registry)
         fill_a_draft(registry, long_record)
@@ -98,21 +93,12 @@ def publish_past_any_crowd(seed, memory):
                 is_over.set()
 
 
-def connect_until_busy(name):
-    callers = []
-    with contextlib.suppress(Busy):
-        while len(callers) < 900:
-            callers.append(Caller(name))
-    assert 0 < len(callers) < 900
-    return callers
-
-
 def share_connections(hog, unfinished):
     """Whoever takes all the connections that it can, and whatever it leaves unsent, others are served."""
     # This much memory has room for about 500 connections.
-    with running_server(tempfile.mkdtemp(dir="."), STET_MEMORY="256M"):
-        hogged = connect_until_busy(hog)
-        for caller in hogged:
+    with running_server(new_folder(), STET_MEMORY="256M"):
+        hogged = crowd_in([hog], 900)
+        for _, caller in hogged:
             caller.stream.write(unfinished)
             caller.stream.flush()
         others = [Caller(name) for name in ["registry", *SECONDARIES] if name != hog]

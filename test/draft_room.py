@@ -2,19 +2,18 @@
 """Checks that a draft, and parts of any shape, leave the built server room for updates and differences."""
 import itertools
 import random
-import tempfile
 
 from support.client import MAX_EDITS, UNSAVED, Caller, Transfer
-from support.memory import fill_a_draft, publish_the_zone, within_ten_seconds
+from support.memory import fill_a_draft, once_there_is_room, publish_the_zone
 from support.records import additions, long_record, longest_name, record_of
-from support.server import running_server
+from support.server import new_folder, running_server
 from support.timing import timed
 
 
 def check_the_room(first_new, difference_size):
     """The difference from serial 10 can be fetched, and then 25,000 more names can be published."""
     registry, secondary = Caller("registry"), Caller("ns0")
-    transfer = Transfer(secondary, 10, set())
+    transfer = Transfer(secondary, 10)
     assert (transfer.kind, transfer.bytes_left) == ("DIFF", difference_size)
     assert transfer.finish(secondary) == {line[2:] for line in additions(100_000, first_new - 100_000)}
     for start in range(first_new, first_new + 25_000, 1000):
@@ -23,7 +22,7 @@ def check_the_room(first_new, difference_size):
 
 
 def publish_past_a_full_draft(memory):
-    data = tempfile.mkdtemp(dir=".")
+    data = new_folder()
     with running_server(data, first_serial=0, STET_MEMORY=memory):
         registry = Caller("registry")
         publish_the_zone(registry)
@@ -37,7 +36,7 @@ def publish_past_a_full_draft(memory):
 
 def open_past_an_overfull_draft():
     """An earlier build let a draft fill 256M. With more memory, this one takes as large a draft."""
-    data = tempfile.mkdtemp(dir=".")
+    data = new_folder()
     with running_server(data, first_serial=0, STET_MEMORY="330M"):
         registry = Caller("registry")
         publish_the_zone(registry)
@@ -51,7 +50,7 @@ def open_past_an_overfull_draft():
         zone = [line[2:] for line in additions(0, 160_000)]
         assert Transfer(secondary, 10, zone[:100_000]).finish(secondary) == set(zone)
         assert registry.ask(f"DROP {draft}") == ["OK"]
-        assert within_ten_seconds(lambda: registry.update(additions(160_000, 1))) == ["OK", "17"]
+        assert once_there_is_room(lambda: registry.update(additions(160_000, 1))) == ["OK", "17"]
 
 
 def draw_records(rng, numbers, count):
@@ -87,7 +86,7 @@ def stall_with_parts(rng, draft, numbers):
 
 def publish_past_any_parts(seed):
     """There's room whatever the parts hold, whether they're saved or still arriving."""
-    rng, numbers, data = random.Random(seed), itertools.count(), tempfile.mkdtemp(dir=".")
+    rng, numbers, data = random.Random(seed), itertools.count(), new_folder()
     with running_server(data, first_serial=0, STET_MEMORY="128M"):
         registry = Caller("registry")
         publish_the_zone(registry)

@@ -1,19 +1,16 @@
 #!/usr/bin/env python3
 """Fills the built server's memory with drafts and releases."""
-import tempfile
 import time
 
 from support.client import UNSAVED, Caller, checksum, full_copy
-from support.memory import fill_a_draft, within_ten_seconds
-from support.records import long_record, longest_name
-from support.server import running_server
+from support.memory import fill_a_draft, once_there_is_room
+from support.records import SHOP, long_record, longest_name
+from support.server import new_folder, running_server
 from support.timing import timed
-
-SHOP = "shop.example 3600 NS ns1.host.net"
 
 
 def end_a_full_draft(memory, record, ending):
-    with running_server(tempfile.mkdtemp(dir="."), first_serial=0, STET_MEMORY=memory):
+    with running_server(new_folder(), first_serial=0, STET_MEMORY=memory):
         registry = Caller("registry")
         assert registry.ask("UPDATE 0 1", f"+ {SHOP}") == ["OK", "1"]
         status = registry.ask("STATUS")
@@ -21,12 +18,12 @@ def end_a_full_draft(memory, record, ending):
         assert registry.ask("STATUS") == status
         assert registry.ask(f"RELEASE {draft} 1 {checksum(records)}") == UNSAVED
         assert registry.ask(ending.format(draft))[0] == "OK"
-        assert within_ten_seconds(lambda: registry.update([f"+ {line}" for line in refused])) == ["OK", "2"]
+        assert once_there_is_room(lambda: registry.update([f"+ {line}" for line in refused])) == ["OK", "2"]
 
 
 def run_out_midway(memory, record):
     """There's room for the zone and the draft, but not for the history between them."""
-    data, flags = tempfile.mkdtemp(dir="."), ["--keep-bytes", "0"]
+    data, flags = new_folder(), ["--keep-bytes", "0"]
     with running_server(data, flags, STET_MEMORY=memory):
         registry = Caller("registry")
         draft, records, _ = fill_a_draft(registry, record)
@@ -34,12 +31,12 @@ def run_out_midway(memory, record):
         before = records[: len(records) * 9 // 20]  # A full draft is 60% of memory, so this is 27%.
         for start in range(0, len(before), 1000):
             lines = [f"+ {line}" for line in before[start : start + 1000]]
-            assert within_ten_seconds(lambda: registry.update(lines))[0] == "OK"
+            assert once_there_is_room(lambda: registry.update(lines))[0] == "OK"
 
         after = [line.replace(" 1 TXT ", " 2 TXT ") for line in before]
         draft = registry.ask("BEGIN")[1]
         for start in range(0, len(after), 1000):
-            assert within_ten_seconds(lambda: registry.send_part(draft, start, after[start : start + 1000]))[0] == "OK"
+            assert once_there_is_room(lambda: registry.send_part(draft, start, after[start : start + 1000]))[0] == "OK"
         serial = registry.ask("STATUS")[1]
         request = f"RELEASE {draft} {serial} {checksum(after)}"
         started = time.monotonic()
@@ -55,7 +52,7 @@ def run_out_midway(memory, record):
         registry = Caller("registry")
         assert registry.ask("STATUS")[1:3] == [serial, checksum(before)]
         assert registry.ask(request) == UNSAVED
-        status, serial = within_ten_seconds(lambda: registry.ask(f"UPDATE {serial} 1", f"+ {SHOP}"))
+        status, serial = once_there_is_room(lambda: registry.ask(f"UPDATE {serial} 1", f"+ {SHOP}"))
         assert status == "OK" and full_copy() == (serial, {SHOP, *before})
 
     with running_server(data, flags):

@@ -1,16 +1,14 @@
 #!/usr/bin/env python3
 """Checks that the built server refuses an update that's too large to save, and takes one that fits."""
-import tempfile
-
 from support.client import MAX_EDITS, Caller
 from support.records import delegations, longest_name, longest_record, record_of
-from support.server import running_server
+from support.server import new_folder, running_server
 from support.timing import timed
 
 
 def refuse_at_the_limit():
     zone = set()
-    with running_server() as server:
+    with running_server(new_folder()) as server:
         registry = Caller("registry")
         registry.publish(zone, delegations("+", range(100_000)))
         registry.publish(zone, [f"+ {longest_name(n)} {longest_record(0)}" for n in range(MAX_EDITS)])
@@ -40,7 +38,7 @@ def refuse_large_updates(name_count, record_size, memory):
         return f"{sign} big{name} {record_of(record_size, record)}"
 
     # The zone takes under half of this memory, as the store asks.
-    with running_server(tempfile.mkdtemp(dir="."), STET_MEMORY=memory):
+    with running_server(new_folder(), STET_MEMORY=memory):
         registry = Caller("registry")
         registry.publish(set(), [edit("+", n, i) for n in range(name_count) for i in range(255)])
         status = registry.ask("STATUS")

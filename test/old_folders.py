@@ -2,22 +2,21 @@
 """Opens the folders in folders/, which were written by the last build from before chosen serials."""
 import pathlib
 import shutil
-import tempfile
-import time
 import types
 
-from support.client import Caller, Transfer
-from support.server import running_server
+from support.client import Caller, Transfer, offer
+from support.records import CAFE, SHOP
+from support.server import new_folder, running_server
+from support.timing import wait_for_trimming
 
 TRANSFER = types.SimpleNamespace(id="066476764248f051243a865d4b951b55", serial="2")
 DRAFT = "066476764248f1ce3550450ddcf457bf"
-SHOP, CAFE = (f"{name}.example 3600 NS ns1.host.net" for name in ("shop", "cafe"))
 CHECKSUM = "64c7b38472e6ce57"
 
 
 def unpack(name):
     """Returns the path of a new copy of that folder."""
-    parent = tempfile.mkdtemp(dir=".")
+    parent = new_folder()
     shutil.unpack_archive(pathlib.Path(__file__).parent / f"folders/{name}.tar.gz", parent)
     return f"{parent}/data"
 
@@ -32,21 +31,15 @@ def resume_a_transfer_and_a_draft():
         assert registry.ask("STATUS") == "OK 2 a839c7bddda099e5 108 0 1".split()
         assert registry.ask("UPDATE 2 0 2027010700") == ["OK", "2027010700"]
         assert secondary.page(TRANSFER, ".") == ([f"+ {SHOP}"], True)
-        offer = Transfer(secondary, 1, set())
-        assert (offer.kind, offer.serial, offer.bytes_left) == ("DIFF", "2027010700", 36)
+        transfer = Transfer(secondary, 1)
+        assert (transfer.kind, transfer.serial, transfer.bytes_left) == ("DIFF", "2027010700", 36)
         assert registry.ask(f"RELEASE {DRAFT} 2027010700 d8d00de8d74caaf5 2027010800") == ["OK", "2027010800"]
 
     with running_server(data, DATA_THERE="1"):
         secondary = Caller("ns0")
         assert secondary.page(TRANSFER, ".") == ([f"+ {SHOP}"], True)
-        offer = Transfer(secondary, 2, {SHOP})
-        assert (offer.kind, offer.serial, offer.finish(secondary)) == ("DIFF", "2027010800", {CAFE})
-
-
-def offer(secondary, serial):
-    reply = secondary.ask(f"OPEN {serial}")
-    assert reply[0] == "CURRENT" or secondary.ask(f"CLOSE {reply[1]}") == ["OK"], reply
-    return reply[0], reply[-1]
+        transfer = Transfer(secondary, 2, {SHOP})
+        assert (transfer.kind, transfer.serial, transfer.finish(secondary)) == ("DIFF", "2027010800", {CAFE})
 
 
 def check_the_second_serial_1():
@@ -68,11 +61,7 @@ def go_round(flags, oldest_at_last):
         assert registry.ask("UPDATE 2147483650 0 4294967295") == ["OK", "4294967295"]
         assert registry.ask("UPDATE 4294967295 0 1") == ["OK", "1"]
         check_the_second_serial_1()
-
-        deadline = time.monotonic() + 30
-        while registry.ask("STATUS")[4] != oldest_at_last:
-            assert time.monotonic() < deadline
-            time.sleep(0.2)
+        wait_for_trimming(registry, oldest_at_last)
 
     with running_server(data, flags, DATA_THERE="1"):
         check_the_second_serial_1()

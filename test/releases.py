@@ -3,12 +3,11 @@
 import concurrent.futures
 import contextlib
 import shutil
-import tempfile
 import time
 
 from support.client import Caller, Transfer, checksum, full_copy
 from support.records import export, longest_name, longest_record
-from support.server import running_server
+from support.server import new_folder, running_server
 from support.timing import timed
 
 SECOND, THIRD = "4d5283ac7962dfde", "235df12fac098c94"
@@ -23,7 +22,7 @@ def release_two_exports():
     registry, secondary = Caller("registry"), Caller("ns0")
     records = export("host.net")
     assert registry.ask(f"RELEASE {registry.send_draft(records)} 0 fd7f7cf76613be0a") == ["OK", "1"]
-    first = Transfer(secondary, 0, set())
+    first = Transfer(secondary, 0)
     assert (first.kind, first.bytes_left) == ("FULL", 7_577_780)
     assert first.finish(secondary) == set(records)
 
@@ -42,7 +41,7 @@ def keep_copying(zones):
         while status := secondary.ask("STATUS"):
             assert status[1:3] in (["2", SECOND], ["3", THIRD]), status
             try:
-                transfer = Transfer(secondary, 1 << 31, set())
+                transfer = Transfer(secondary)
                 copy = transfer.finish(secondary)
             except (AssertionError, ValueError):
                 assert not secondary.ask("STATUS")  # Only the kill may cut a copy short.
@@ -62,7 +61,7 @@ def kill_a_release(data, request, zones, seconds):
 
 
 def release_through_kills():
-    ready, third = tempfile.mkdtemp(dir="."), export("move.net")
+    ready, third = new_folder(), export("move.net")
     with server_on(ready):
         with timed("release two exports"):
             zones = {"2": release_two_exports(), "3": set(third)}
@@ -70,7 +69,7 @@ def release_through_kills():
     request = f"RELEASE {draft} 2 {THIRD}"
 
     def copy_of_ready():
-        return shutil.copytree(ready, tempfile.mkdtemp(dir="."), dirs_exist_ok=True)
+        return shutil.copytree(ready, new_folder(), dirs_exist_ok=True)
 
     with server_on(copy_of_ready()):
         started = time.monotonic()
@@ -95,7 +94,7 @@ def release_through_kills():
 
 def release_more_than_a_change_may_write():
     """A part can be too large, as an update can, but a release never is."""
-    with server_on(tempfile.mkdtemp(dir=".")):
+    with server_on(new_folder()):
         registry = Caller("registry")
         records = [f"{longest_name(n)} {longest_record(i)}" for n in range(140) for i in range(255)]
         draft = registry.send_draft(records)

@@ -3,11 +3,10 @@
 import concurrent.futures
 import itertools
 import random
-import tempfile
 
 from support.client import MAX_EDITS, UNSAVED, Caller, Transfer
 from support.records import longest_name, record_of
-from support.server import running_server
+from support.server import new_folder, running_server
 from support.timing import timed
 
 
@@ -69,7 +68,7 @@ def open_from_every_serial(first_serial):
 
 def answer_every_request(memory, publisher_count):
     """Wherever memory runs out, each update and OPEN gets a true answer, and its connection goes on."""
-    data = tempfile.mkdtemp(dir=".")
+    data = new_folder()
     with running_server(data, STET_MEMORY=memory), concurrent.futures.ThreadPoolExecutor() as pool:
         first_serial = Caller("registry").update([])[1]
         runs = [pool.submit(publish_at_random, seed, publisher_count == 1) for seed in range(publisher_count)]
@@ -81,14 +80,14 @@ def answer_every_request(memory, publisher_count):
 
     with running_server(data):
         secondary = Caller("ns0")
-        assert saved and Transfer(secondary, 1 << 31, set()).finish(secondary) - unsure == saved
+        assert saved and Transfer(secondary).finish(secondary) - unsure == saved
 
     with running_server(data, STET_MEMORY=memory):
         open_from_every_serial(first_serial)
 
 
 def refuse_and_split():
-    with running_server(tempfile.mkdtemp(dir="."), STET_MEMORY="128M"):
+    with running_server(new_folder(), STET_MEMORY="128M"):
         registry = Caller("registry")
         for n in range(60):
             registry.publish(set(), [f"+ name{n} {record_of(2000, i)}" for i in range(255)])
@@ -103,7 +102,7 @@ def refuse_and_split():
 
 def fall_back_to_a_full_copy():
     """A name is measured whole, so the largest takes more than a full 40M can spare."""
-    with running_server(tempfile.mkdtemp(dir="."), first_serial=0, STET_MEMORY="40M"):
+    with running_server(new_folder(), first_serial=0, STET_MEMORY="40M"):
         registry, secondary = Caller("registry"), Caller("ns0")
         lines = [f"+ {name} {record_of(2048, i)}" for name in ["big", "kept", "also-kept"] for i in range(256)]
         assert registry.update(lines) == ["OK", "1"]

@@ -61,8 +61,11 @@ class Caller:
 
 
 class Transfer:
-    def __init__(self, caller, serial, zone):
-        self.kind, self.id, self.serial, self.checksum, size = caller.ask(f"OPEN {serial}")
+    """Catches up from a serial, which a checksum may follow, and its records. With no serial, it gets them all."""
+
+    def __init__(self, caller, serial=None, zone=()):
+        request = "OPEN" if serial is None else f"OPEN {serial}"
+        self.kind, self.id, self.serial, self.checksum, size = caller.ask(request)
         self.zone = set(zone) if self.kind == "DIFF" else set()
         self.bytes_left = int(size)
         self.after = "."
@@ -96,5 +99,12 @@ def checksum(zone):
 
 def full_copy():
     secondary = Caller("ns0")
-    transfer = Transfer(secondary, 1 << 31, set())
+    transfer = Transfer(secondary)
     return transfer.serial, transfer.finish(secondary)
+
+
+def offer(secondary, serial):
+    """Returns the first and last words of the reply to OPEN, and closes any transfer that it opened."""
+    reply = secondary.ask(f"OPEN {serial}")
+    assert reply[0] == "CURRENT" or secondary.ask(f"CLOSE {reply[1]}") == ["OK"], reply
+    return reply[0], reply[-1]

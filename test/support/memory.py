@@ -1,11 +1,11 @@
-"""Ways to use up the server's memory."""
-import time
-
+"""Uses up the server's memory, and waits for it to be freed."""
 from support.client import UNSAVED
 from support.records import additions
+from support.timing import wait_for
 
 
 def publish_the_zone(registry):
+    """Publishes 160,000 names as 16 updates."""
     for start in range(0, 160_000, 10_000):
         assert registry.update(additions(start, 10_000))[0] == "OK"
 
@@ -22,10 +22,11 @@ def fill_a_draft(registry, record):
         assert reply == ["OK", str(len(records))], reply
 
 
-def within_ten_seconds(request):
-    """Returns the first reply that isn't ERR unsaved."""
-    deadline = time.monotonic() + 10
-    while (reply := request()) == UNSAVED:
-        assert time.monotonic() < deadline
-        time.sleep(0.2)
-    return reply
+def once_there_is_room(request, seconds=10):
+    """Repeats a request while memory is being freed, and returns its first reply that isn't ERR unsaved."""
+    def attempt():
+        reply = request()
+        assert reply, "the connection has closed"
+        return reply != UNSAVED and reply
+
+    return wait_for(attempt, seconds)

@@ -1,4 +1,6 @@
-"""Names and records for the scripts to publish."""
+"""Names and records for the scripts to publish. A record has no sign, and a line has one."""
+
+BANK, CAFE, SHOP = (f"{name}.example 3600 NS ns1.host.net" for name in ("bank", "cafe", "shop"))
 
 
 def longest_name(number):

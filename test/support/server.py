@@ -2,6 +2,7 @@
 import contextlib
 import os
 import subprocess
+import tempfile
 
 from support.timing import timed
 
@@ -13,8 +14,13 @@ def token(caller):
     return f"{caller}-0123456789abcdef"
 
 
+def new_folder():
+    return tempfile.mkdtemp(dir=".")
+
+
 @contextlib.contextmanager
-def running_server(data="data", flags=(), first_serial=2**32 - 5, **variables):
+def running_server(data, flags=(), first_serial=2**32 - 5, **variables):
+    """Kills the server when the block ends. Unless it's told otherwise, its serial soon wraps around."""
     environment = dict(
         os.environ,
         **variables,
