@@ -45,6 +45,15 @@ def publish_past_idle_secondaries():
         wait_for(lambda: try_sign_in(name), 5)
 
 
+def publish_with_few_open_files():
+    flags = ["--connections-per-caller", "1000"]
+    with running_server(new_folder(), flags, first_serial=0, max_open_files=256):
+        crowd = crowd_in(["ns0"], 256)
+        publishers = eight_publishers()
+        assert publishers[0].ask("UPDATE 0 0") == ["OK", "1"]
+        assert len(crowd) + len(publishers) <= 256 * 2 / 3
+
+
 def sign_in_beside_latecomers():
     """The secondaries that are about to be turned away have connected, but not yet said who they are."""
     with running_server(new_folder(), STET_MEMORY="128M"):
@@ -108,6 +117,8 @@ def share_connections(hog, unfinished):
 if __name__ == "__main__":
     with timed("publish past idle secondaries"):
         publish_past_idle_secondaries()
+    with timed("publish past secondaries when open files are the limit"):
+        publish_with_few_open_files()
     with timed("sign in beside secondaries that have yet to"):
         sign_in_beside_latecomers()
     for seed, memory in enumerate(["64M", "128M"]):

@@ -19,7 +19,7 @@ def new_folder():
 
 
 @contextlib.contextmanager
-def running_server(data, flags=(), first_serial=2**32 - 5, **variables):
+def running_server(data, flags=(), first_serial=2**32 - 5, max_open_files=None, **variables):
     """Kills the server when the block ends. Unless it's told otherwise, its serial soon wraps around."""
     environment = dict(
         os.environ,
@@ -28,7 +28,10 @@ def running_server(data, flags=(), first_serial=2**32 - 5, **variables):
         SECONDARIES=",".join(f"{name}:{token(name)}" for name in SECONDARIES),
     )
     flags = ["--listen", f"127.0.0.1:{PORT}", "--data", data, "--first-serial", str(first_serial), *flags]
-    server = subprocess.Popen([os.environ["PROGRAM"], *flags], env=environment, stdout=subprocess.PIPE)
+    command = [os.environ["PROGRAM"], *flags]
+    if max_open_files:
+        command = ["sh", "-c", f'ulimit -n {max_open_files} && exec "$@"', "sh", *command]  # soft and hard
+    server = subprocess.Popen(command, env=environment, stdout=subprocess.PIPE)
     try:
         with timed("start"):
             assert server.stdout.readline().startswith(b"listening")
