@@ -1,7 +1,8 @@
 // How the tests call the server, on a simulated network.
 import codec
 import sha256
-import server/scenarios { write_bytes }
+import server/scenarios { close, wait, write_bytes }
+import ./samples { delegations }
 
 pub const settings: List<Text> = [
   "PUBLISHERS=registry:registry-0123456789abcdef",
@@ -23,11 +24,38 @@ pub fn sign_in(connection: Str) {
   expect send(connection, "AUTH {role} {caller}-0123456789abcdef") == "OK"
 }
 
+// Replaces these connections with new ones, whatever has become of them.
+pub fn reconnect(connections: [Str] = ["registry", "ns1"]) {
+  for connection in connections {
+    close(connection)
+    sign_in(connection)
+  }
+}
+
+// Sends lines, and expects the server to close the connection after this one reply.
+pub fn expect_last_reply(connection: Str, request: [u8], last_reply: Str) {
+  reply = write_bytes(connection, concat([request, "\n"]), 1s)
+  expect reply.bytes() == "{last_reply}\n"
+  expect reply.is_closed()
+}
+
+// Gives the server time to trim, and returns the oldest serial that it still holds.
+pub fn oldest_held() -> Text {
+  wait(2s)
+  status = send("registry", "STATUS")
+  status.split(' ').list()[4]
+}
+
 // Publishes the lines as one update, at whatever serial the zone has.
 pub fn publish(lines: [Str]) {
   status = send("registry", "STATUS")
   heading = "UPDATE {status.split(' ').list()[1]} {lines.size}"
   expect send("registry", ([heading[..]] + lines).join("\n")).starts_with("OK ")
+}
+
+// Sends a heading, and the lines that `samples.delegations` spells out.
+pub fn send_delegations(heading: Str, short: Str) -> Text {
+  send("registry", "{heading}\n{delegations(short).join("\n")}")
 }
 
 // Begins a draft, and returns its id.

@@ -5,7 +5,11 @@ import server/scenarios {
   checkpoint, close, kill, move_clock, power_loss, send_sigterm, set_disk_fault, start, wait,
   write_bytes,
 }
-import ./client { begin, draft, fetch, fetch_rest, open, publish, send, send_part, sign_in }
+import ./client {
+  begin, draft, expect_last_reply, fetch, fetch_rest, oldest_held, open, publish, reconnect, send,
+  send_delegations, send_part, sign_in,
+}
+import ./samples { delegations, padding }
 
 with scenarios
 
@@ -18,6 +22,19 @@ fn with_flags(flags: [Str], scenario: fn()) {
 }
 
 fn with_server(scenario: fn()) { with_flags([], scenario) }
+
+// Cuts the power, and starts the server again.
+fn restart(flags: [Str] = []) {
+  power_loss()
+  start_again(flags)
+}
+
+// Starts a server that has stopped, and signs "registry" and "ns1" in again. Any flags replace the
+// earlier ones.
+fn start_again(flags: [Str] = []) {
+  start(if flags.is_empty() { [] } else { client.settings + flags.map(flag => copy flag) })
+  reconnect()
+}
 
 // ## Tokens
 
@@ -102,9 +119,7 @@ test "a caller without the right token for its role is turned away" {
       "AUTH publisher ns1-0123456789abcdef",
       "AUTH secondary registry-0123456789abcdef",
     )
-    reply = write_bytes("stranger", "{first_line}\nUPDATE 0 0\n", 1s)
-    expect reply.bytes() == "ERR denied\n"
-    expect reply.is_closed()
+    expect_last_reply("stranger", "{first_line}\nUPDATE 0 0", "ERR denied")
     expect send("registry", "UPDATE 0 0") == "OK 1"
   })
 }
@@ -114,9 +129,7 @@ test "no request gets anything from a zone before its caller has signed in" {
     publish(["+ private 60 NS x"])
     offer = open("ns1")
     request = each("STATUS", "OPEN", "OPEN 0", "PAGE {offer.id} .", "CLOSE {offer.id}")
-    reply = write_bytes("stranger", "{request}\n{request}\n", 1s)
-    expect reply.bytes() == "ERR denied\n"
-    expect reply.is_closed()
+    expect_last_reply("stranger", "{request}\n{request}", "ERR denied")
     expect fetch_rest("ns1", offer) == [["+ private 60 NS x"]]
   })
 }
@@ -187,11 +200,9 @@ test "each update gets the next serial, and survives a power failure" {
     expect send("registry", "UPDATE 0 2\n+ a 60 NS x\n+ b 60 NS x") == "OK 1"
     expect send("registry", "UPDATE 1 1\n- A. 60 NS x") == "OK 2"
 
-    power_loss()
-    start([])
-    sign_in("registry-later")
-    expect send("registry-later", "UPDATE 2 1\n- a 60 NS x") == "ERR missing 1"
-    expect send("registry-later", "UPDATE 2 1\n- b 60 NS x") == "OK 3"
+    restart()
+    expect send("registry", "UPDATE 2 1\n- a 60 NS x") == "ERR missing 1"
+    expect send("registry", "UPDATE 2 1\n- b 60 NS x") == "OK 3"
   })
 }
 
@@ -233,9 +244,7 @@ test "an update whose lines there's no memory for is still read to its end, and 
 test "a bad line closes the connection, and the lines after it aren't run" {
   with_server(() => {
     bad = each("HELLO", "UPDATE 4294967296 0", "UPDATE 0 10001", "UPDATE 0 1", "x".repeat(4_097))
-    reply = write_bytes("registry", "{bad}\nUPDATE 0 0\n", 1s)
-    expect reply.bytes() == "ERR syntax\n"
-    expect reply.is_closed()
+    expect_last_reply("registry", "{bad}\nUPDATE 0 0", "ERR syntax")
     sign_in("registry-other")
     expect send("registry-other", "UPDATE 0 0") == "OK 1"
   })
@@ -250,9 +259,7 @@ test "a line that isn't text, or a malformed checksum or cursor, closes the conn
       concat(["OPEN 0 000000000000000g"]),
       concat(["PAGE id a..b"]),
     )
-    reply = write_bytes("ns1", concat([request, "\nSTATUS\n"]), 1s)
-    expect reply.bytes() == "ERR syntax\n"
-    expect reply.is_closed()
+    expect_last_reply("ns1", concat([request, "\nSTATUS"]), "ERR syntax")
   })
 }
 
@@ -281,33 +288,15 @@ test "the status has the zone's serial, checksum and size" {
 test "serials wrap around, and a restart doesn't go back to the first" {
   with_flags(["--first-serial", "4294967295"], () => {
     expect send("registry", "UPDATE 4294967295 0") == "OK 0"
-    power_loss()
-    start([])
-    sign_in("registry-later")
-    expect send("registry-later", "UPDATE 0 0") == "OK 1"
+    restart()
+    expect send("registry", "UPDATE 0 0") == "OK 1"
   })
 }
 
 // ## A new folder
 
-// Cuts the power, and signs "registry" and "ns1" in again. Any flags replace the earlier ones.
-fn restart(flags: [Text] = []) {
-  power_loss()
-  start(if flags.is_empty() { [] } else { client.settings + flags })
-  reconnect()
-}
-
-fn reconnect() {
-  for connection in ["registry", "ns1"] {
-    close(connection)
-    sign_in(connection)
-  }
-}
-
-const small_limits = ["--first-serial", "7", "--keep-serials", "1"]
-
 test "a new folder isn't served until an update has been published, even an empty one" {
-  with_flags(small_limits, () => {
+  with_flags(["--first-serial", "7", "--keep-serials", "1"], () => {
     for request in ["OPEN", "OPEN 7", "OPEN 7 0000000000000000", "OPEN 2026010100"] {
       expect send("ns1", request) == "ERR unready"
     }
@@ -373,7 +362,7 @@ test "until something is published, a server that starts is at the --first-seria
       expect message.contains("--first-serial is {given},")
         and message.contains("serial {began_at}.")
     } else {
-      restart(first_serial_flags(second))
+      restart(first_serial_flags(second).map(flag => flag[..]))
       expect send("registry", "STATUS")
         .starts_with("OK {if is_published { 100 } else { began_at }} ")
     }
@@ -496,8 +485,7 @@ test "a part with a removal or too many lines closes its connection, and adds no
   with_server(() => {
     id = begin()
     rest = each("0 2\n+ a 60 NS x\n- a 60 NS x", "0 10001", "-1 0", "0")
-    reply = write_bytes("registry", "PART {id} {rest}\nSTATUS\n", 1s)
-    expect reply.bytes() == "ERR syntax\n" and reply.is_closed()
+    expect_last_reply("registry", "PART {id} {rest}\nSTATUS", "ERR syntax")
     sign_in("registry-other")
     expect send_part(id, 0, [], "registry-other") == "OK 0"
   })
@@ -532,8 +520,8 @@ test "whatever fails, a part is added whole or not at all, and a confirmed one i
     lines = ["+ a 60 NS x", "+ b 60 NS x"]
     reply = simulate(() => send_part(id, 0, lines))
 
-    sign_in("registry-later")
-    again = send_part(id, 0, lines, "registry-later")
+    reconnect()
+    again = send_part(id, 0, lines)
     expect if again == "OK 2" {
       reply != "OK 2"
     } else {
@@ -543,18 +531,6 @@ test "whatever fails, a part is added whole or not at all, and a confirmed one i
 }
 
 // ## Releases
-
-// Spells out lines such as "+ shop ns1", which are separated by commas.
-fn delegations(short: Str) -> List<Text> {
-  short.split(',').map(line => {
-    [sign, name, server] = line.words().list()[..] else panic("a bad line: {line}")
-    "{sign} {name}.example 3600 NS {server}.host.net"
-  })
-}
-
-fn send_delegations(heading: Str, short: Str) -> Text {
-  send("registry", "{heading}\n{delegations(short).join("\n")}")
-}
 
 test "exports are released as one serial each, and the server works out what changed" {
   with_flags(["--first-serial", "4294967294"], () => {
@@ -657,10 +633,9 @@ test "a release that's killed midway is undone, and its draft still expires" {
     expect write_bytes("registry", "{request}\n", 3s).bytes().is_empty()
     kill()
     set_disk_fault(:ok)
-    start([])
+    start_again()
     wait(1m)
     move_clock(-1h)
-    reconnect()
     expect send("registry", request) == "ERR gone"
     expect send("registry", "UPDATE 1 0") == "OK 2"
     expect fetch_rest("ns1", open("ns1")) == [["+ a 60 NS x"]]
@@ -764,8 +739,7 @@ test "updates and releases get the dates that the registry chooses, and keep the
     expect send("registry", "RELEASE {a} 2027010800 0000000000000000 2027010800") == "ERR behind"
     expect send("registry", "RELEASE {a} 2027010800 d8d00de8d74caaf5 2027010900") == "OK 2027010900"
     kill()
-    start([])
-    reconnect()
+    start_again()
     later = open("ns1", "OPEN 2027010800")
     expect (later.kind, later.serial, later.size) == ("DIFF", "2027010900", 72)
     expect fetch_rest("ns1", offer) == [delegations("- shop ns1, + shop ns9")]
@@ -808,8 +782,7 @@ test "a last word that isn't a serial closes the connection" {
   with_server(() => {
     request = each("UPDATE 0 0", draft(0, []))
     word = each("", "-1", "+1", "x", "4294967296", "1 2")
-    reply = write_bytes("registry", "{request} {word}\nSTATUS\n", 1s)
-    expect reply.bytes() == "ERR syntax\n" and reply.is_closed()
+    expect_last_reply("registry", "{request} {word}\nSTATUS", "ERR syntax")
   })
 }
 
@@ -925,11 +898,9 @@ test "a transfer resumes at its own serial, after updates and a power failure" {
     first = fetch("ns1", offer, ".")
     publish(["- a 60 NS x", "- b 60 NS x", "+ c 60 NS x", "+ d 60 NS y", "+ e 60 NS x"])
 
-    power_loss()
-    start([])
-    sign_in("ns1-later")
-    expect fetch("ns1-later", offer, ".") == first
-    expect fetch_rest("ns1-later", offer, "a") == [["+ b 60 NS x"], ["+ d 60 NS x"]]
+    restart()
+    expect fetch("ns1", offer, ".") == first
+    expect fetch_rest("ns1", offer, "a") == [["+ b 60 NS x"], ["+ d 60 NS x"]]
   })
 }
 
@@ -960,18 +931,14 @@ test "the ninth transfer still ends the first after a restart with the clock set
     earlier = List.filled_by(8, _ => open("ns1"))
     power_loss()
     move_clock(-1h)
-    start([])
-    sign_in("ns1-later")
-    later = List.filled_by(2, _ => open("ns1-later"))
-    for offer in earlier[..2] { expect send("ns1-later", "PAGE {offer.id} .") == "ERR gone" }
-    for offer in earlier[2..] + later { expect fetch("ns1-later", offer, ".").is_last }
+    start_again()
+    later = List.filled_by(2, _ => open("ns1"))
+    for offer in earlier[..2] { expect send("ns1", "PAGE {offer.id} .") == "ERR gone" }
+    for offer in earlier[2..] + later { expect fetch("ns1", offer, ".").is_last }
   })
 }
 
 // ## Differences
-
-// Makes the zone large enough that a small difference is worth sending.
-const padding = "+ padding 60 TXT {"x".repeat(200)}"
 
 test "a difference has just the net changes, across a wrap, with each name's together" {
   with_flags(["--first-serial", "4294967293", "--page-size", "1"], () => {
@@ -1048,13 +1015,6 @@ test "a caller older than the retained history gets a full copy" {
   })
 }
 
-// Gives the server time to trim, and returns the oldest serial that it still holds.
-fn oldest_held() -> Text {
-  wait(2s)
-  status = send("registry", "STATUS")
-  status.split(' ').list()[4]
-}
-
 test "history is trimmed to the window, except for what an open transfer needs" {
   with_flags(["--keep-serials", "1"], () => {
     for line in [padding, "+ a 60 NS x"] { publish([line]) }
@@ -1106,13 +1066,11 @@ test "a transfer's time isn't extended by fetching its pages, or by a restart" {
     publish([])
     offer = open("ns1")
     wait(30s)
-    power_loss()
-    start([])
-    sign_in("ns1-later")
+    restart()
     wait(25s)
-    expect fetch("ns1-later", offer, ".").is_last
+    expect fetch("ns1", offer, ".").is_last
     wait(7s)
-    expect send("ns1-later", "PAGE {offer.id} .") == "ERR gone"
+    expect send("ns1", "PAGE {offer.id} .") == "ERR gone"
   })
 }
 
@@ -1130,7 +1088,8 @@ test "an abandoned transfer expires, and lets its history go" {
 }
 
 test "a transfer ends once more than --hold-bytes has been published since its serial" {
-  with_flags(small_limits + ["--hold-bytes", "100000"], () => {
+  flags = ["--first-serial", "7", "--keep-serials", "1"]
+  with_flags(flags + ["--hold-bytes", "100000"], () => {
     publish([])
     publish(["+ a.example 3600 NS ns1.host.net"])
     early = open("ns1")
@@ -1150,10 +1109,10 @@ test "a transfer ends once more than --hold-bytes has been published since its s
     expect send("ns1", "STATUS").ends_with(" 19 1")
     expect fetch_rest("ns2", late).sum(page => page.size) == 10_011
 
-    restart(small_limits.map(flag => copy flag))
-    sign_in("ns2-later")
+    restart(flags)
+    reconnect(["ns2"])
     expect send("ns1", "PAGE {early.id} .") == "ERR gone"
-    expect not fetch("ns2-later", late, ".").is_last
+    expect not fetch("ns2", late, ".").is_last
   })
 }
 
@@ -1225,14 +1184,13 @@ test "whatever fails, an update is published whole or not at all, and a confirme
     publish([padding, "+ a 60 NS x"])
     reply = simulate(() => send("registry", "UPDATE 1 2\n- a 60 NS x\n+ b 60 NS x"))
 
-    sign_in("ns1-later")
-    full = open("ns1-later")
+    reconnect()
+    full = open("ns1")
     if full.serial == "1" {
-      expect reply != "OK 2" and fetch_rest("ns1-later", full) == [["+ a 60 NS x", padding]]
+      expect reply != "OK 2" and fetch_rest("ns1", full) == [["+ a 60 NS x", padding]]
     } else {
-      expect reply != "ERR unsaved" and fetch_rest("ns1-later", full) == [["+ b 60 NS x", padding]]
-      expect fetch_rest("ns1-later", open("ns1-later", "OPEN 1"))
-        == [["- a 60 NS x", "+ b 60 NS x"]]
+      expect reply != "ERR unsaved" and fetch_rest("ns1", full) == [["+ b 60 NS x", padding]]
+      expect fetch_rest("ns1", open("ns1", "OPEN 1")) == [["- a 60 NS x", "+ b 60 NS x"]]
     }
   })
 }
@@ -1242,13 +1200,13 @@ test "whatever fails as a transfer is opened, one that was offered can be finish
     for line in [padding, "+ a 60 NS x"] { publish([line]) }
     reply = simulate(() => send("ns1", "OPEN 1"))
 
-    for connection in ["registry-later", "ns1-later"] { sign_in(connection) }
-    expect send("registry-later", "UPDATE 2 1\n- a 60 NS x") == "OK 3"
+    reconnect()
+    expect send("registry", "UPDATE 2 1\n- a 60 NS x") == "OK 3"
     wait(2s)
     if reply.split(' ').list()[..] is [kind, id, serial, checksum, size] {
       expect (kind, serial, size) == ("DIFF", "2", "12")
       offer = client.Offer { kind, id, serial, checksum, size: 12 }
-      expect fetch_rest("ns1-later", offer) == [["+ a 60 NS x"]]
+      expect fetch_rest("ns1", offer) == [["+ a 60 NS x"]]
     }
   })
 }
@@ -1265,8 +1223,8 @@ test "whatever fails while history is trimmed, an open transfer can be finished"
       wait(1.5s)
     })
 
-    sign_in("ns1-later")
-    expect fetch_rest("ns1-later", offer) == [["+ a 60 NS x", "+ b 60 NS x"]]
+    reconnect()
+    expect fetch_rest("ns1", offer) == [["+ a 60 NS x", "+ b 60 NS x"]]
   })
 }
 
@@ -1275,10 +1233,8 @@ test "a server that restarts on a full disk still serves an open transfer" {
     publish(["+ a 60 NS x"])
     offer = open("ns1")
     set_disk_fault(:full)
-    power_loss()
-    start([])
-    sign_in("ns1-later")
-    expect fetch_rest("ns1-later", offer) == [["+ a 60 NS x"]]
+    restart()
+    expect fetch_rest("ns1", offer) == [["+ a 60 NS x"]]
   })
 }
 
