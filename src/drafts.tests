@@ -1,7 +1,7 @@
 test "the rows of ended drafts are freed in batches, and the open draft's are kept" {
   var drafts = Drafts.new()
   now = Moment.epoch()
-  lines = List.filled_by(1_500, i => records.parse_edit("+ n{i} 1 NS x") else panic("a bad edit"))
+  lines = List.filled_by(1_500, i => records.edit_of("+ n{i} 1 NS x"))
   for id in ["first", "second", "third"] {
     drafts.begin(id, now + 1s)
     expect drafts.add(id, 0, lines.map(line => line), now) == 1_500

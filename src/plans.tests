@@ -1,19 +1,14 @@
-import ./records
-
-fn Zone.update(edit self, lines: [Str]) {
-  edits = lines.map(line => records.parse_edit(line) else panic("a bad edit"))
-  @publish(@serial(), edits.map(change => change))
-}
+import ./zone { update }
 
 test "a difference keeps its order when its names change again and older history is trimmed" {
   var zone = Zone.new()
-  zone.update(["+ a 1 NS x", "+ b 1 NS x", "+ padding 1 TXT {"x".repeat(50)}"])
-  zone.update(["- b 1 NS x"])
-  zone.update(["- a 1 NS x", "+ b 1 NS y"])
+  update(edit zone, ["+ a 1 NS x", "+ b 1 NS x", "+ padding 1 TXT {"x".repeat(50)}"])
+  update(edit zone, ["- b 1 NS x"])
+  update(edit zone, ["- a 1 NS x", "+ b 1 NS y"])
   plan = choose(zone, Replica { serial: 1 }, Retention { serials: 9, bytes: 9_999 })
 
   var later = copy zone
-  later.update(["+ a 1 NS x", "- b 1 NS y"])
+  update(edit later, ["+ a 1 NS x", "- b 1 NS y"])
   _ = later.forget_oldest()
   visits = [Visit { zone: copy zone, page_size: 1 }, Visit { zone: later, page_size: 99 }]
   expect plan.fetch_all(zone, visits[..1]) is none
@@ -44,7 +39,7 @@ test "whatever an older build trimmed gets a full copy when it comes round, unli
   var earlier = Zone.new()
   earlier.begin_at(first)
   for i in 0..trimmed {
-    earlier.update(["+ n{i} 1 NS x"])
+    update(edit earlier, ["+ n{i} 1 NS x"])
     zone.trim_without_listing(edit earlier)
   }
 

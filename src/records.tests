@@ -1,3 +1,6 @@
+// For tests that edit a zone or a draft directly, with lines that are known to be good.
+pub fn edit_of(line: Str) -> Edit { parse_edit(line) else panic("a bad edit: {line}") }
+
 test "a name has one spelling" {
   expect parse_name(each("shop.example", "Shop.EXAMPLE", "shop.example.")) == "shop.example"
 }

@@ -116,7 +116,7 @@ fn Model.publish(edit self, edit state: State, flips: [Text]) {
   for line in flips {
     sign = if lines.has(line) { "-" } else { "+" }
     if sign == "-" { lines.swap_remove(line) } else { lines.add(line) }
-    edits.push(records.parse_edit("{sign} {line}") else panic("a bad edit"))
+    edits.push(records.edit_of("{sign} {line}"))
   }
 
   chosen = @draw_serial()
@@ -169,7 +169,7 @@ fn Model.begin_draft(edit self, edit state: State) {
 }
 
 fn Model.send_part(edit self, edit state: State, lines: [Text]) {
-  edits = lines.map(line => records.parse_edit("+ {line}") else panic("a bad edit"))
+  edits = lines.map(line => records.edit_of("+ {line}"))
   part: List<read Edit> = edits.map(change => change)
   if @draft_has_ended() {
     expect state.drafts.add("{@drafts_begun}", 0, part, @now) fails Rejection.gone
@@ -423,7 +423,7 @@ fn Model.pass_a_second(edit self, edit state: State) {
 fn Model.publish_in_vain(self, edit state: State) {
   line = "{names[Sim.below(@name_count)]} {sim.one_of(contents)}"
   is_there = @versions[@newest()].has(line)
-  flip = records.parse_edit("{if is_there { "-" } else { "+" }} {line}") else panic("a bad edit")
+  flip = records.edit_of("{if is_there { "-" } else { "+" }} {line}")
   serial = @serial(@newest())
   other = u32.wrap(Int(serial) + sim.one_of([1, -1]))
   expect state.zone.publish(other, [flip]) fails Rejection.stale(_)
@@ -512,8 +512,7 @@ test "the store refuses to trim what an open transfer needs" {
 
 test "a version with more history than one change may free is freed over several" {
   var state = State {}
-  edits = List.filled_by(13_000, i => records.parse_edit("+ n{i} 1 NS x") else panic("a bad edit"))
-  state.zone.publish(0, edits.map(change => change))
+  zone.update(edit state.zone, List.filled_by(13_000, i => "+ n{i} 1 NS x"))
 
   (now, nothing) = (Moment.epoch(), Retention { serials: 0, bytes: 0 })
   for _ in 0..3 {

@@ -1,9 +1,14 @@
+// Publishes the lines as one update, at whatever serial the zone has.
+pub fn update(edit zone: Zone, lines: [Text]) {
+  edits = lines.map(line => records.edit_of(line))
+  zone.publish(zone.serial(), edits.map(change => change))
+}
+
 // Publishes each text as one update, whose lines are separated by commas.
 fn zone_after(updates: [Str]) -> Zone {
   var zone = Zone.new()
-  for update in updates {
-    edits = update.split(',').map(line => records.parse_edit(line.trim()) else panic("a bad edit"))
-    zone.publish(zone.serial(), edits.map(change => change))
+  for text in updates {
+    update(edit zone, text.split(',').map(line => copy line.trim()))
   }
 
   zone
@@ -44,7 +49,7 @@ test "edits that cancel out within an update leave no history" {
 test "an update's size is its names' records, before and after" {
   zone = zone_after(["+ a 1 NS x, + a 1 NS yy, + b 1 NS x, + other 1 NS x"])
   lines = ["- a 1 NS x", "+ a 1 NS zzz", "- b 1 NS x", "+ c 1 NS x"]
-  edits = lines.map(line => records.parse_edit(line) else panic("a bad edit"))
+  edits = lines.map(line => records.edit_of(line))
   (before, after) = (["1 NS x", "1 NS yy", "1 NS x"], ["1 NS yy", "1 NS zzz", "1 NS x"])
   size = before.sum(record => record.size + 32) + after.sum(record => record.size + 32)
   expect not zone.touches_more_than(edits.map(change => change), size)
@@ -154,12 +159,9 @@ test "history is counted as no less than it holds, nor far more" (updates: List<
   var zone = Zone.new()
   for growth in updates.first_items(20) {
     name = List.filled(growth.labels, "a".repeat(growth.label_size)).join(".")
-    edits = List.filled_by(growth.count, i => {
-      line = "+ {name} {zone.version} A {i}{"x".repeat(growth.data_size)}"
-      records.parse_edit(line) else panic("a bad edit")
-    })
-
-    zone.publish(zone.serial(), edits.map(change => change)) catch Rejection.crowded(_) {}
+    data = "x".repeat(growth.data_size)
+    lines = List.filled_by(growth.count, i => "+ {name} {zone.version} A {i}{data}")
+    update(edit zone, lines) catch Rejection.crowded(_) {}
     expect zone.history_held() <= zone.summary.history_written <= 2 * zone.history_held()
   }
 }
