@@ -92,11 +92,14 @@ pub fn open(connection: Str, request: Str = "OPEN") -> Offer {
 
 pub data Page { lines: List<Text>, is_last: Bool }
 
+// The line that has to follow a page's heading and record lines.
+pub fn check_line(page: Str) -> Text { "CHECK {codec.hex(sha256.sha256("{page}\n"))}" }
+
 // Fetches a page, and checks its heading and its digest.
 pub fn fetch(connection: Str, offer: Offer, after: Str) -> Page {
   reply = send(connection, "PAGE {offer.id} {after}")
   (checked, some(trailer)) = reply.cut_last('\n') else panic("no page: {reply}")
-  expect trailer == "CHECK {codec.hex(sha256.sha256("{checked}\n"))}"
+  expect trailer == check_line(checked)
 
   lines = checked.lines()
   (heading, ending) = lines[0].cut_last(' ')

@@ -15,6 +15,12 @@ pub fn with_flags(flags: [Str], scenario: fn()) {
 
 pub fn with_server(scenario: fn()) { with_flags([], scenario) }
 
+// Runs `scenario` with just these variables and flags, and nobody signed in.
+pub fn with_settings(settings: [Text], scenario: fn()) {
+  given = settings.map(setting => setting[..])
+  scenarios.run(main, settings: given + ["--listen", "127.0.0.1:8090"], scenario)
+}
+
 // Cuts the power, and starts the server again.
 pub fn restart(flags: [Str] = []) {
   power_loss()
@@ -93,8 +99,7 @@ test "wherever a token is listed, it's refused unless it's safe, and else signs 
     return
   }
 
-  variables = ["PUBLISHERS={publishers}", "SECONDARIES={secondaries}", "--listen", "127.0.0.1:8090"]
-  scenarios.run(main, settings: variables.map(setting => setting[..]), () => {
+  with_settings(["PUBLISHERS={publishers}", "SECONDARIES={secondaries}"], () => {
     expect send("caller", "AUTH {role} {token}") == "OK"
     expect send("stranger", "AUTH {other_role} {token}") == "ERR denied"
   })

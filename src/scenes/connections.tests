@@ -2,7 +2,7 @@
 import tasks
 import server/scenarios { close, wait, write_bytes }
 import ../client { expect_last_reply, send, sign_in }
-import ../main { with_flags, with_server }
+import ../main { with_flags, with_server, with_settings }
 
 with scenarios
 
@@ -24,6 +24,18 @@ test "a caller with too many connections is turned away, and nobody else is" {
     expect replies.sorted() == ["ERR busy", "ERR busy", "OK"]
     for connection in ["ns2", "ns2-again", "registry-again"] { sign_in(connection) }
     expect send("ns1", "STATUS").starts_with("OK ")
+  })
+}
+
+test "each role counts a name's connections apart, and one that's turned away isn't served" {
+  (publisher, secondary) = ("publisher-0123456789", "secondary-0123456789")
+  variables = ["PUBLISHERS=ns1:{publisher}", "SECONDARIES=ns1:{secondary}"]
+  with_settings(variables + ["--connections-per-caller", "1"], () => {
+    expect send("publisher", "AUTH publisher {publisher}") == "OK"
+    expect send("secondary", "AUTH secondary {secondary}") == "OK"
+    expect send("publisher", "UPDATE 0 0") == "OK 1"
+    expect_last_reply("secondary-again", "AUTH secondary {secondary}\nOPEN", "ERR busy")
+    expect send("secondary", "STATUS") == "OK 1 0000000000000000 0 0 0"
   })
 }
 
