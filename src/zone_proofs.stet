@@ -1,4 +1,4 @@
-// What the history means, and the lemmas that the claims in zone.stet rest on.
+// What the history means, and the lemmas that the zone's claims rest on.
 part of zone
 
 pub spec fn Zone.is_valid(self) -> Bool {

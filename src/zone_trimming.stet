@@ -1,0 +1,76 @@
+// Trims the oldest history, and remembers which serials it had.
+part of zone
+
+// Forgets how the zone was at its oldest version. Returns how many rows that removed. If the
+// version after it changed over `limit` names, the rest are left for `free_forgotten`.
+pub fn Zone.forget_oldest(edit self, limit: Size = 10_000) -> Size {
+  require @oldest < @version
+  claim @oldest == old @oldest + 1 and @version == old @version
+  claim if (old self).is_valid() { @is_valid() }
+
+  // **Trimming.** The versions that are left read as they did before.
+  claim every name: Name, version: Version {
+    if @holds(version) { @had(name, version) == (old self).had(name, version) }
+  }
+
+  claim @continues(old self)
+  claim @summary == old @summary
+
+  if @unlisted_serials() is some((first, last)) { @forgotten_serials.start_with(first, last) }
+  @forgotten_serials.add(@serial_at(@oldest))
+  @past_summaries.remove(@oldest)
+  @oldest += 1
+  1 + @free_forgotten(limit)
+}
+
+pub fn Zone.has_forgotten_rows(self) -> Bool { not @forgotten_keys(1).is_empty() }
+
+// Returns some of the history's keys that no version which is still held reads.
+fn Zone.forgotten_keys(self, limit: Size) -> List<(Name, Version)> {
+  @past.all_by(it => it.by_version).through(@oldest).limit(limit).keys()
+}
+
+// Removes up to `limit` of the rows that are left from forgotten versions, and returns how many.
+pub fn Zone.free_forgotten(edit self, limit: Size) -> Size {
+  claim if (old self).is_valid() { @is_valid() }
+  claim if @oldest <= @version { @looks_like(old self) }
+
+  keys = @forgotten_keys(limit)
+  prove every key in keys { key.1 <= @oldest }
+  for key in keys {
+    invariant every other: (Name, Version) {
+      if other.1 > @oldest { @past.row(other) == (old @past).row(other) }
+    }
+
+    @past.remove(key)
+  }
+
+  proof {
+    if @oldest <= @version { same_records_same_size(self, old self) }
+  }
+
+  prove every name: Name, version: Version {
+    if @holds(version) { @had(name, version) == (old self).had(name, version) }
+  } by {
+    same_history(self, old self, name, version, @version)
+  }
+
+  keys.size
+}
+
+pub fn Zone.has_forgotten(self, serial: Serial) -> Bool {
+  claim if @is_valid() { result == @may_have_used(serial) }
+
+  (first, last) = @unlisted_serials() else return @forgotten_serials.has(serial)
+  serial -% first <= last -% first
+}
+
+// A build from before chosen serials didn't list what it trimmed. In a zone that it left so, this
+// returns the first and last of the 2^31 serials before the oldest, which all count as forgotten.
+// They're only listed at the next trim, so that starting on such a folder needs no write.
+fn Zone.unlisted_serials(self) -> (Serial, Serial)? {
+  is_trimmed = @has_begun and @summary_at(@oldest).is_published()
+  if not is_trimmed or not @forgotten_serials.is_empty() { return none }
+  oldest = @serial_at(@oldest)
+  (oldest -% u32(serial_count / 2), oldest -% 1)
+}
