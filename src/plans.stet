@@ -140,7 +140,7 @@ fn base_for(zone: Zone, replica: Replica, retention: Retention) -> Version? {
   }
 
   // Jumps can bring a serial round again, and then only a checksum says which copy its caller has.
-  if replica.checksum is none and zone.has_forgotten(replica.serial) { return none }
+  if replica.checksum is none and zone.has_trimmed_serial(replica.serial) { return none }
   versions = zone.versions_with(replica.serial)
   checksum = try (replica.checksum else shared_checksum(zone, versions))
   base = try versions.filter(version => zone.summary_at(version).checksum == checksum).max()

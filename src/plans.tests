@@ -9,7 +9,7 @@ test "a difference keeps its order when its names change again and older history
 
   var later = copy zone
   update(edit later, ["+ a 1 NS x", "- b 1 NS y"])
-  _ = later.forget_oldest()
+  _ = later.trim_oldest()
   visits = [Visit { zone: copy zone, page_size: 1 }, Visit { zone: later, page_size: 99 }]
   expect plan.fetch_all(zone, visits[..1]) is none
   expect plan.fetch_all(zone, visits) == [
@@ -47,7 +47,7 @@ test "whatever an older build trimmed gets a full copy when it comes round, unli
     serial = first +% u32(offset)
     var later = copy earlier
     later.go_round_to(serial)
-    while trims_again and later.oldest < later.version { _ = later.forget_oldest() }
+    while trims_again and later.oldest < later.version { _ = later.trim_oldest() }
     plan = choose(later, Replica { serial }, Retention { serials: 9, bytes: 9_999 })
     expect if offset < trimmed { plan.base is none } else { plan.is_up_to_date() }
   }

@@ -12,7 +12,7 @@ pub type Rejection =
   | crowded(line: Int)  // An update or a part gives a name too many records.
   | large  // An update or a part touches more than one change may write.
   | unsaved  // There isn't the memory or the disk for a change.
-  | unready  // No update has been published yet, so there's no zone to copy.
+  | unready  // No update or release has been published yet, so there's no zone to copy.
   | gone  // The caller has no open transfer with that id, or there's no such draft.
   | offset(total: Int)  // A part doesn't follow the records that the draft has.
   | mismatch  // A release's checksum isn't that of the draft's records.

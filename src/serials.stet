@@ -2,10 +2,11 @@
 
 pub const serial_count = 1 << 32
 
-// What callers see. It goes forward with each update, and 4294967295 is followed by 0.
+// What callers see. It goes forward with each update or release, and 4294967295 is followed by 0.
 pub type Serial = u32
 
-// Goes up by one with each update, and never wraps, so the server can compare and sort by it.
+// Goes up by one with each update or release, and never wraps, so the server can compare and sort
+// by it.
 pub type Version = Int where it >= 0
 
 // What a serial would be if it never wrapped: its version, plus all that were skipped on the way.

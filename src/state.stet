@@ -110,7 +110,7 @@ pub fn State.page(self, owner: Secondary, id: Str, after: Name?, max_size: PageS
       and result == plan.page(@zone, after, max_size).reply(id, @zone.serial_at(plan.target), after)
   }
 
-  // Nothing is sent before the first update, though an earlier release may have opened a transfer.
+  // Nothing is sent before the zone is published, though an older build may have opened a transfer.
   claim if own is not none and not @zone.is_published() { fails Rejection.unready }
 
   // Otherwise an open transfer's page is only refused if its plan refuses the cursor. So no reply
@@ -192,7 +192,7 @@ pub fn State.stage(edit self, batch_size: Size) {
     invariant if (old self).is_valid() { @zone.is_valid() and @is_staged_through(last) }
 
     drafted = @drafts.records_of(name)
-    size += footprint_of_name(name, drafted) + footprint_of_name(name, @zone.records_now(name))
+    size += footprint_of_name(name, drafted) + footprint_of_name(name, @zone.records_in_next(name))
     @zone.set_records(name, drafted)
     last = name
   }
@@ -234,7 +234,7 @@ pub fn State.needs_tidying(self, now: Moment, retention: Retention, hold_bytes: 
   @transfers.any_expired(now, @zone, hold_bytes)
     or @must_end_draft(now)
     or @drafts.has_ended_rows()
-    or @zone.has_forgotten_rows()
+    or @zone.has_unfreed_rows()
     or can_trim(@zone, @oldest_needed(), retention)
 }
 
@@ -268,13 +268,13 @@ pub fn State.tidy(
   @drafts.free_ended(max_rows.ceil_div(2))
   @transfers.close_expired(now, @zone, hold_bytes)
   oldest_needed = @oldest_needed()
-  var rows = @zone.free_forgotten(max_rows.ceil_div(2))
+  var rows = @zone.free_rows(max_rows.ceil_div(2))
   while rows < max_rows and can_trim(@zone, oldest_needed, retention) {
     invariant every version: Version {
       if (old @zone).is_in_window(version, retention) { @zone.is_in_window(version, retention) }
     }
 
     // The usual limit takes all of the largest update's rows, so trimming keeps up with updates.
-    rows += @zone.forget_oldest(2 * max_rows)
+    rows += @zone.trim_oldest(2 * max_rows)
   }
 }

@@ -312,7 +312,7 @@ fn Model.names_due(self, base: Int?, target: Int) -> List<Text> {
 }
 
 // Opens the transfer for a choice, which updates and trims may have overtaken.
-fn Model.begin(edit self, edit state: State, owner: Str) {
+fn Model.open_transfer(edit self, edit state: State, owner: Str) {
   choice = @waiting.remove(Sim.below(@waiting.size))
   is_held = (choice.base else choice.target) >= @oldest
   base: Int? = if is_held { choice.base } else { none }
@@ -469,10 +469,12 @@ test "overlapping transfers, updates, releases and trims agree with the model" (
         (age, owner) = (Sim.below(9) - 1, sim.one_of(secondaries))
         for _ in 0..if Sim.below(10) == 0 { 7 } else { 1 } {
           model.choose(state, age, sim.one_of(Check.all))
-          if not model.waiting.is_empty() and Sim.below(4) > 0 { model.begin(edit state, owner) }
+          if not model.waiting.is_empty() and Sim.below(4) > 0 {
+            model.open_transfer(edit state, owner)
+          }
         }
       }
-      7 if not model.waiting.is_empty() => model.begin(edit state, sim.one_of(secondaries))
+      7 if not model.waiting.is_empty() => model.open_transfer(edit state, sim.one_of(secondaries))
       8..=10 if not model.open.is_empty() => model.fetch(edit state, Sim.below(model.open.size))
       else => model.pass_a_second(edit state)
     }
@@ -481,7 +483,7 @@ test "overlapping transfers, updates, releases and trims agree with the model" (
   while not model.open.is_empty() { model.fetch(edit state, 0) }
 }
 
-test "a transfer that an earlier release opened on a new folder waits for the first update" {
+test "a transfer that an older build opened on a new folder waits for the first update" {
   var state = State {}
   state.zone.begin_at(7)
   owner = access.secondary("ns1")
@@ -505,7 +507,7 @@ test "the store refuses to trim what an open transfer needs" {
   before.zone.publish(0, [])
 
   var after = copy before, tx = saved_state.fake_tx("", Moment.epoch())
-  _ = after.zone.forget_oldest()
+  _ = after.zone.trim_oldest()
   saved_state.run_rules(before, after, edit tx)
   expect tx.broken_rule is not none
 }

@@ -22,7 +22,8 @@ pub data Summary {
   skipped: Unwrapped = 0,     // How many serials all versions so far have jumped over.
 }
 
-// Only the empty zone that a folder begins with wasn't. Even an empty update writes some history.
+// Whether an update or a release made this version, which is true of all but the empty zone that a
+// folder begins with. Each of those writes some history, even if it changes nothing.
 pub fn Summary.is_published(self) -> Bool { @history_written > 0 }
 
 // How far back a new difference may start. It has to be within both limits. `serials` counts the
@@ -58,10 +59,10 @@ pub type Zone {
   // A row for each version that's held, apart from the newest.
   past_summaries: store.Table<Version, Summary> = store.Table(),
   // The serials of the versions before the oldest, which a secondary may still call with.
-  forgotten_serials: SerialSet = SerialSet.new(),
+  trimmed_serials: SerialSet = SerialSet.new(),
 }
 
-pub Zone is store.Tables
+pub Zone is store.Tables { trimmed_serials as "forgotten_serials" }
 
 pub fn Zone.new() -> Zone { Zone {} }
 
@@ -76,7 +77,7 @@ pub fn Zone.begin_at(edit self, first: Serial) {
   @oldest = first
 }
 
-// Whether there has ever been an update.
+// Whether an update or a release has ever been published.
 pub fn Zone.is_published(self) -> Bool { @summary.is_published() }
 
 // ## Reading
@@ -91,7 +92,7 @@ pub fn Zone.summary_at(self, version: Version) -> Summary {
   @past_summaries.get(version) else panic("each version that's held has a summary")
 }
 
-// Roughly the memory taken by the history of the updates after this version.
+// Roughly the memory taken by the history that has been published since this version.
 pub fn Zone.history_since(self, version: Version) -> Int {
   @summary.history_written - @summary_at(version).history_written
 }
@@ -106,10 +107,11 @@ pub fn Zone.retains(self, version: Version, retention: Retention) -> Bool {
     and @history_since(version) <= retention.bytes
 }
 
-// If a version is being built, these are the records that it has so far.
-pub fn Zone.records_now(self, name: Name) -> List<Record> { @names.get(name)?.records else [] }
+// The records that a name has so far in the next version. Unless that's being built or undone, they
+// are the newest version's.
+pub fn Zone.records_in_next(self, name: Name) -> List<Record> { @names.get(name)?.records else [] }
 
-// Returns the first name after `after` that `records_now` has records for.
+// Returns the first name after `after` that `records_in_next` has records for.
 pub fn Zone.name_after(self, after: Name?) -> Name? {
   claim if result is some(next) { follows(next, after) }
   claim every name: Name {
@@ -138,7 +140,7 @@ fn Zone.records_at(self, name: Name, version: Version) -> List<Record> {
 
   changed = @next_change(name, version) else {
     proof quiet_versions_are_alike(self, name, version, @version)
-    return @records_now(name)
+    return @records_in_next(name)
   }
 
   before = @past.get((name, changed)) else panic("next_change found this row")

@@ -58,19 +58,19 @@ test "an update's size is its names' records, before and after" {
 
 test "trimming frees the history, and leaves later versions as they were" {
   var zone = zone_after(["+ a 1 NS x, + b 1 NS x", "- a 1 NS x", "+ b 1 NS y"])
-  _ = zone.forget_oldest()
+  _ = zone.trim_oldest()
   expect not zone.holds(0)
   expect zone.listing(1) == ["a 1 NS x", "b 1 NS x"]
 
-  for _ in 0..2 { _ = zone.forget_oldest() }
+  for _ in 0..2 { _ = zone.trim_oldest() }
   expect zone.listing(3) == ["b 1 NS x", "b 1 NS y"]
   expect (zone.names.size(), zone.past.size(), zone.past_summaries.size()) == (1, 0, 0)
 }
 
 // Trims as a build from before chosen serials did.
 pub fn trim_without_listing(edit zone: Zone) {
-  _ = zone.forget_oldest()
-  zone.forgotten_serials = SerialSet.new()
+  _ = zone.trim_oldest()
+  zone.trimmed_serials = SerialSet.new()
 }
 
 fn Zone.jump_to(edit self, serial: Serial) {
@@ -95,7 +95,7 @@ test "a serial is found each time that it comes round, and one that was skipped 
 
   expect zone.versions_with(10).sorted() == [1, 4]
   expect zone.versions_with(each(9, 11, 3_000_000_000, 4_000_000_001)).is_empty()
-  for _ in 0..2 { _ = zone.forget_oldest() }
+  for _ in 0..2 { _ = zone.trim_oldest() }
   expect zone.versions_with(10) == [4] and zone.serial_at(zone.oldest) == 2_000_000_000
 }
 

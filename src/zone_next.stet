@@ -43,7 +43,7 @@ pub fn Zone.set_records(edit self, name: Name, records: List<Record>) {
     @had(other, version) == (old self).had(other, version)
   }
 
-  before = @records_now(name)
+  before = @records_in_next(name)
   difference = differences.between(name, before, records)
   proof {
     if @is_valid() and has_no_repeats(records) { difference.has_the_net_size(before, records) }

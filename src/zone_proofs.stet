@@ -10,7 +10,7 @@ pub spec fn Zone.is_valid(self) -> Bool {
     and (if @next is :building(summary) { summary.size == bytes_in(@names) })
     and (every version: Version { not @holds(version) or @summary_of(version) is not none })
     and @skips_only_forward()
-    and @forgotten_serials.is_valid()
+    and @trimmed_serials.is_valid()
 }
 
 spec fn Zone.skips_only_forward(self) -> Bool {
@@ -63,6 +63,7 @@ pub spec fn Zone.had(self, name: Name, version: Version) -> [Record] {
   }
 }
 
+// The records that a name has in the newest version, whatever has been built of the next.
 spec fn Zone.has_now(self, name: Name) -> [Record] {
   if @replaced(name) is some(before) { before.records } else { @has_next(name) }
 }
@@ -73,6 +74,7 @@ spec fn Zone.replaced(self, name: Name) -> RecordSet? {
 }
 
 // The records that a name would have if the next version were published now.
+// `records_in_next` reads them.
 pub spec fn Zone.has_next(self, name: Name) -> [Record] {
   if @names.row(name) is some(set) { set.records } else { [] }
 }
@@ -227,7 +229,7 @@ pub spec fn Zone.continues(self, earlier: Zone) -> Bool {
 // Whether a version that's no longer held may have had this serial.
 // Of a past that isn't listed, all that's known is that it came before the oldest.
 pub spec fn Zone.may_have_used(self, serial: Serial) -> Bool {
-  @forgotten_serials.covers(serial)
+  @trimmed_serials.covers(serial)
     or (@has_unlisted_past()
       and @summary_of(@oldest) is some(first)
       and (Int(serial) - @oldest - first.skipped).floor_mod(4_294_967_296) > 2_147_483_647)
@@ -236,7 +238,7 @@ pub spec fn Zone.may_have_used(self, serial: Serial) -> Bool {
 // Whether versions have been trimmed, but none of their serials is listed. That's how a build from
 // before chosen serials left a zone.
 pub spec fn Zone.has_unlisted_past(self) -> Bool {
-  @has_begun and @was_published(@oldest) and @forgotten_serials.is_empty()
+  @has_begun and @was_published(@oldest) and @trimmed_serials.is_empty()
 }
 
 // Whether the serial of each version that has been trimmed is still known to have been used.
@@ -331,7 +333,7 @@ pub spec fn Zone.allows(self, earlier: [read Edit], change: Edit) -> Bool {
 }
 
 // The records that a name has partway through an update.
-spec fn Zone.draft(self, edited: Map<Name, List<Record>>, name: Name) -> [Record] {
+spec fn Zone.has_with(self, edited: Map<Name, List<Record>>, name: Name) -> [Record] {
   if edited.get(name) is some(records) { records } else { @has_now(name) }
 }
 

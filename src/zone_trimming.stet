@@ -1,9 +1,9 @@
 // Trims the oldest history, and remembers which serials it had.
 part of zone
 
-// Forgets how the zone was at its oldest version. Returns how many rows that removed. If the
-// version after it changed over `limit` names, the rest are left for `free_forgotten`.
-pub fn Zone.forget_oldest(edit self, limit: Size = 10_000) -> Size {
+// Gives up how the zone was at its oldest version. Returns how many rows that removed. If the
+// version after it changed over `limit` names, the rest are left for `free_rows`.
+pub fn Zone.trim_oldest(edit self, limit: Size = 10_000) -> Size {
   require @oldest < @version
   claim @oldest == old @oldest + 1 and @version == old @version
   claim if (old self).is_valid() { @is_valid() }
@@ -16,26 +16,27 @@ pub fn Zone.forget_oldest(edit self, limit: Size = 10_000) -> Size {
   claim @continues(old self)
   claim @summary == old @summary
 
-  if @unlisted_serials() is some((first, last)) { @forgotten_serials.start_with(first, last) }
-  @forgotten_serials.add(@serial_at(@oldest))
+  if @unlisted_serials() is some((first, last)) { @trimmed_serials.start_with(first, last) }
+  @trimmed_serials.add(@serial_at(@oldest))
   @past_summaries.remove(@oldest)
   @oldest += 1
-  1 + @free_forgotten(limit)
+  1 + @free_rows(limit)
 }
 
-pub fn Zone.has_forgotten_rows(self) -> Bool { not @forgotten_keys(1).is_empty() }
+// Whether trimmed versions have left rows that `free_rows` has yet to remove.
+pub fn Zone.has_unfreed_rows(self) -> Bool { not @unfreed_keys(1).is_empty() }
 
 // Returns some of the history's keys that no version which is still held reads.
-fn Zone.forgotten_keys(self, limit: Size) -> List<(Name, Version)> {
+fn Zone.unfreed_keys(self, limit: Size) -> List<(Name, Version)> {
   @past.all_by(it => it.by_version).through(@oldest).limit(limit).keys()
 }
 
-// Removes up to `limit` of the rows that are left from forgotten versions, and returns how many.
-pub fn Zone.free_forgotten(edit self, limit: Size) -> Size {
+// Removes up to `limit` of the rows that are left from trimmed versions, and returns how many.
+pub fn Zone.free_rows(edit self, limit: Size) -> Size {
   claim if (old self).is_valid() { @is_valid() }
   claim if @oldest <= @version { @looks_like(old self) }
 
-  keys = @forgotten_keys(limit)
+  keys = @unfreed_keys(limit)
   prove every key in keys { key.1 <= @oldest }
   for key in keys {
     invariant every other: (Name, Version) {
@@ -58,19 +59,19 @@ pub fn Zone.free_forgotten(edit self, limit: Size) -> Size {
   keys.size
 }
 
-pub fn Zone.has_forgotten(self, serial: Serial) -> Bool {
+pub fn Zone.has_trimmed_serial(self, serial: Serial) -> Bool {
   claim if @is_valid() { result == @may_have_used(serial) }
 
-  (first, last) = @unlisted_serials() else return @forgotten_serials.has(serial)
+  (first, last) = @unlisted_serials() else return @trimmed_serials.has(serial)
   serial -% first <= last -% first
 }
 
 // A build from before chosen serials didn't list what it trimmed. In a zone that it left so, this
-// returns the first and last of the 2^31 serials before the oldest, which all count as forgotten.
+// returns the first and last of the 2^31 serials before the oldest, which all count as trimmed.
 // They're only listed at the next trim, so that starting on such a folder needs no write.
 fn Zone.unlisted_serials(self) -> (Serial, Serial)? {
   is_trimmed = @has_begun and @summary_at(@oldest).is_published()
-  if not is_trimmed or not @forgotten_serials.is_empty() { return none }
+  if not is_trimmed or not @trimmed_serials.is_empty() { return none }
   oldest = @serial_at(@oldest)
   (oldest -% u32(serial_count / 2), oldest -% 1)
 }

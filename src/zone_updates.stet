@@ -15,7 +15,7 @@ pub fn Zone.check_settled(self) {
 }
 
 pub fn Zone.touches_more_than(self, edits: [read Edit], limit: Size) -> Bool {
-  records.touches_more_than(edits, limit, name => @records_now(name))
+  records.touches_more_than(edits, limit, name => @records_in_next(name))
 }
 
 // Makes the edits in order, as one new version. `base` is the serial that they were written for.
@@ -68,7 +68,7 @@ pub fn Zone.publish(edit self, base: Serial, edits: [read Edit], chosen: Serial?
           == if _rest.has(other) {
             (old self).has_now(other).has(record)
           } else {
-            (old self).draft(edited, other).has(record)
+            (old self).has_with(edited, other).has(record)
           }
       }
     }
@@ -88,7 +88,7 @@ fn Zone.edited_names(self, edits: [read Edit]) -> Map<Name, List<Record>> {
 
   claim every name: Name, record: Record {
     if succeeds and @is_valid() {
-      @draft(result, name).has(record) == @would_have(edits, name, record)
+      @has_with(result, name).has(record) == @would_have(edits, name, record)
     }
   }
 
@@ -108,13 +108,13 @@ fn Zone.edited_names(self, edits: [read Edit]) -> Map<Name, List<Record>> {
 
     invariant every name: Name, record: Record {
       if @is_valid() {
-        @draft(edited, name).has(record) == @would_have(edits[..index], name, record)
+        @has_with(edited, name).has(record) == @would_have(edits[..index], name, record)
       }
     }
 
     invariant every name: Name {
       if @is_valid() {
-        @draft(edited, name).size == @would_count(edits[..index], name)
+        @has_with(edited, name).size == @would_count(edits[..index], name)
       }
     }
 
@@ -123,7 +123,7 @@ fn Zone.edited_names(self, edits: [read Edit]) -> Map<Name, List<Record>> {
     }
 
     line = index + 1
-    edit records = edited.get_or_insert_by(change.name, () => @records_now(change.name))
+    edit records = edited.get_or_insert_by(change.name, () => @records_in_next(change.name))
     match change.action {
       :add => {
         if records.has(change.record) { fail Rejection.exists(line) }

@@ -35,7 +35,7 @@ def publish_past_a_full_draft(memory):
 
 
 def open_past_an_overfull_draft():
-    """An earlier build let a draft fill 256M. With more memory, this one takes as large a draft."""
+    """An older build let a draft fill 256M. With more memory, this one takes as large a draft."""
     data = new_folder()
     with running_server(data, first_serial=0, STET_MEMORY="330M"):
         registry = Caller("registry")
