@@ -59,6 +59,7 @@ pub type Zone {
   // A row for each version that's held, apart from the newest.
   past_summaries: store.Table<Version, Summary> = store.Table(),
   // The serials of the versions before the oldest, which a secondary may still call with.
+  // Call `complete_trimmed_serials` before using them.
   trimmed_serials: SerialSet = SerialSet.new(),
 }
 

@@ -16,7 +16,7 @@ pub fn Zone.trim_oldest(edit self, limit: Size = 10_000) -> Size {
   claim @continues(old self)
   claim @summary == old @summary
 
-  if @unlisted_serials() is some((first, last)) { @trimmed_serials.start_with(first, last) }
+  @complete_trimmed_serials()
   @trimmed_serials.add(@serial_at(@oldest))
   @past_summaries.remove(@oldest)
   @oldest += 1
@@ -59,19 +59,23 @@ pub fn Zone.free_rows(edit self, limit: Size) -> Size {
   keys.size
 }
 
+// Whether a version that has been trimmed may have had this serial.
 pub fn Zone.has_trimmed_serial(self, serial: Serial) -> Bool {
   claim if @is_valid() { result == @may_have_used(serial) }
 
-  (first, last) = @unlisted_serials() else return @trimmed_serials.has(serial)
-  serial -% first <= last -% first
+  var completed = copy self
+
+  // allow(lost-edit): A read saves nothing. The copy shares the tables' rows, so it's cheap.
+  completed.complete_trimmed_serials()
+  completed.trimmed_serials.has(serial)
 }
 
 // A build from before chosen serials didn't list what it trimmed. In a zone that it left so, this
-// returns the first and last of the 2^31 serials before the oldest, which all count as trimmed.
-// They're only listed at the next trim, so that starting on such a folder needs no write.
-fn Zone.unlisted_serials(self) -> (Serial, Serial)? {
+// lists the 2^31 serials before the oldest. It's called wherever the list is used, and not at the
+// start, so that starting on such a folder needs no write.
+fn Zone.complete_trimmed_serials(edit self) {
   is_trimmed = @has_begun and @summary_at(@oldest).is_published()
-  if not is_trimmed or not @trimmed_serials.is_empty() { return none }
+  if not is_trimmed or not @trimmed_serials.is_empty() { return }
   oldest = @serial_at(@oldest)
-  (oldest -% u32(serial_count / 2), oldest -% 1)
+  @trimmed_serials.start_with(oldest -% u32(serial_count / 2), oldest -% 1)
 }
