@@ -3,8 +3,8 @@ import error
 import net
 import tasks
 import server/listener
-import server/slots
-import ./access { Caller, Credentials, Role }
+import ./access { Caller, Credentials }
+import ./admission
 import ./commands { Settings }
 import ./inbox { Inbox }
 import ./protocol { EditCount }
@@ -13,16 +13,12 @@ import ./rejection { Rejection }
 import ./releases { in_turn }
 
 const signed_in_idle_timeout = 5m
-const signed_in_memory = 256 << 10  // A page of the default size, and the copies made to send it.
-const kept_for_publishers = 8
 
-pub const options: listener.Options = listener.Options {
+pub const options: listener.Options = admission.with_places(listener.Options {
   idle_timeout: 10s,
   request_read_timeout: 2m,
   shutdown_timeout: 4s,
-  files_per_connection: 0,
-  memory_per_connection: signed_in_memory / 2,  // At most half of them may be signed in.
-}
+})
 
 pub fn handle_connection(
   edit connection: listener.Connection,
@@ -34,44 +30,11 @@ pub fn handle_connection(
     return connection.send(reason.reply())
   }
 
-  if not try_serve(edit connection, caller, settings) { turn_away(edit connection, caller.role) }
-}
-
-// All callers share the listener's connections, so neither one caller nor all of the secondaries
-// may take them all. Returns false if there's no room for this one.
-fn try_serve(edit connection: listener.Connection, caller: Caller, settings: Settings) -> Bool {
-  total = max_signed_in()
-  share = if caller.role is :secondary { max(total - kept_for_publishers, 0) } else { total }
-  with_slot("caller {caller.key()}", settings.connections_per_caller, () => {
-    with_slot("role {caller.role.name}", share, () => {
-      with_slot("all", total, () => {
-        serve(edit connection, caller, settings)
-        true
-      })
-    })
+  is_admitted = admission.try_admit(caller, settings.connections_per_caller, () => {
+    serve(edit connection, caller, settings)
   })
-}
 
-fn with_slot<E>(key: Str, max_per_key: Int, run: fn() -> Bool fails E) -> Bool {
-  slots.try_run(slots.Limit { name: "connections", max_per_key }, key, run) else false
-}
-
-// The listener's other connections are for callers that have yet to say who they are, which take
-// little memory. Without those, a publisher would lose its room to secondaries as they sign in.
-fn max_signed_in() -> Int {
-  signed_in = listener.Options { ..options, memory_per_connection: signed_in_memory }
-  min(signed_in.effective_max_connections(), options.effective_max_connections() * 7 / 8)
-}
-
-fn turn_away(edit connection: listener.Connection, role: Role) {
-  connection.send(Rejection.busy.reply())
-
-  // The listener would keep its place for as long as it went on sending, which a publisher may
-  // need.
-  if role is :secondary {
-    connection.flush()
-    Net.close(connection.socket)
-  }
+  if not is_admitted { admission.turn_away(edit connection, caller.role) }
 }
 
 fn serve(edit connection: listener.Connection, caller: Caller, settings: Settings) {
