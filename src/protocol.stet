@@ -12,14 +12,18 @@ pub type EditCount = Int where 0 <= it <= 10_000
 
 pub type Request =
   | status
+  | change(Change)
+  | open(replica: Replica?)
+  | page(id: Text, after: Name?)
+  | close(id: Text)
+
+// A request that only a publisher may make. Each of these waits for its turn.
+pub type Change =
   | update(base: Serial, count: EditCount, chosen: Serial?)
   | begin
   | part(id: Text, offset: Int, count: EditCount)
   | release(id: Text, base: Serial, checksum: Checksum, chosen: Serial?)
   | drop(id: Text)
-  | open(replica: Replica?)
-  | page(id: Text, after: Name?)
-  | close(id: Text)
 
 // Parses the line that every connection begins with, into a role and a token.
 pub fn parse_sign_in(line: Str) -> (Role, Text)? {
@@ -28,8 +32,22 @@ pub fn parse_sign_in(line: Str) -> (Role, Text)? {
 }
 
 pub fn parse(line: Str) -> Request? {
-  match line.split(' ').list()[..] {
+  words = line.split(' ').list()
+  match words[..] {
     ["STATUS"] => :status
+    ["OPEN"] => :open(none)
+    ["OPEN", serial] => :open(Replica { serial: try parse_serial(serial) })
+    ["OPEN", serial, checksum] =>
+      :open(Replica { serial: try parse_serial(serial), checksum: try parse_checksum(checksum) })
+    ["PAGE", id, "."] => :page(id, none)
+    ["PAGE", id, after] => :page(id, try records.parse_name(after))
+    ["CLOSE", id] => :close(id)
+    else => :change(try parse_change(words))
+  }
+}
+
+fn parse_change(words: [Str]) -> Change? {
+  match words {
     ["UPDATE", base, count] => :update(try parse_serial(base), try parse_count(count), none)
     ["UPDATE", base, count, chosen] =>
       :update(try parse_serial(base), try parse_count(count), try parse_serial(chosen))
@@ -40,13 +58,6 @@ pub fn parse(line: Str) -> Request? {
     ["RELEASE", id, base, checksum, chosen] =>
       :release(id, try parse_serial(base), try parse_checksum(checksum), try parse_serial(chosen))
     ["DROP", id] => :drop(id)
-    ["OPEN"] => :open(none)
-    ["OPEN", serial] => :open(Replica { serial: try parse_serial(serial) })
-    ["OPEN", serial, checksum] =>
-      :open(Replica { serial: try parse_serial(serial), checksum: try parse_checksum(checksum) })
-    ["PAGE", id, "."] => :page(id, none)
-    ["PAGE", id, after] => :page(id, try records.parse_name(after))
-    ["CLOSE", id] => :close(id)
     else => none
   }
 }

@@ -2,7 +2,6 @@
 import error
 import tasks
 import server/rules
-import server/slots
 import ./batches
 import ./differences { Checksum }
 import ./rejection { Rejection }
@@ -12,16 +11,8 @@ import ./state { database }
 // A secondary's change may wait for one batch, which has about this many bytes of records.
 const batch_size = 256 << 10
 
-// Runs a publisher's request once those before it have ended, and any release that failed or was
-// killed has been undone.
-pub fn in_turn<R, E>(request: fn() -> R fails E) -> R {
-  slots.run_when_free("publishers", () => 1, forever, () => {
-    undo_failed()
-    request()
-  }) else fail Rejection.busy
-}
-
-fn undo_failed() {
+// Undoes the work of any release that failed or was killed. It has to be called in turn.
+pub fn undo_failed() {
   batches.run(
     batch_size,
     () => database.state().zone.next is not :unstarted,

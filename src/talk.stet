@@ -3,14 +3,14 @@ import error
 import net
 import tasks
 import server/listener
-import ./access { Caller, Credentials }
+import ./access { Caller, Credentials, Publisher }
 import ./admission
 import ./commands { Settings }
 import ./inbox { Inbox }
-import ./protocol { EditCount }
+import ./protocol { Change, EditCount }
 import ./records { Action, Edit }
 import ./rejection { Rejection }
-import ./releases { in_turn }
+import ./turns { in_turn }
 
 const signed_in_idle_timeout = 5m
 
@@ -81,33 +81,35 @@ fn sign_in(edit connection: listener.Connection, credentials: Credentials) -> Ca
 fn respond(edit connection: listener.Connection, caller: Caller, settings: Settings) -> Text {
   match protocol.parse(read_line(edit connection)) else fail Rejection.syntax {
     :status => commands.status()
-    :update(base, count, chosen) => {
-      publisher = caller.as_publisher()
-      lines = read_edits(edit connection, count, [:add, :remove], inbox.update_memory_percent)
-      in_turn(() => commands.update(publisher, base, lines, chosen))
-    }
-    :begin => {
-      publisher = caller.as_publisher()
-      in_turn(() => commands.begin(publisher, settings))
-    }
-    :part(id, offset, count) => {
-      publisher = caller.as_publisher()
-      lines = read_edits(edit connection, count, [:add], inbox.part_memory_percent)
-      in_turn(() => commands.add_part(publisher, id, offset, lines))
-    }
-    :release(id, base, checksum, chosen) => {
-      publisher = caller.as_publisher()
-      connection.flush()  // Earlier replies shouldn't wait for this one.
-      in_turn(() => commands.release(publisher, id, base, checksum, chosen))
-    }
-    :drop(id) => {
-      publisher = caller.as_publisher()
-      in_turn(() => commands.drop(publisher, id))
-    }
+    :change(change) => make_change(edit connection, caller.as_publisher(), change, settings)
     :open(replica) => commands.open(caller.as_secondary(), replica, settings)
     :page(id, after) => commands.page(caller.as_secondary(), id, after, settings)
     :close(id) => commands.close(caller.as_secondary(), id)
   }
+}
+
+fn make_change(
+  edit connection: listener.Connection,
+  publisher: Publisher,
+  change: Change,
+  settings: Settings,
+) -> Text {
+  // Its lines are read before its turn, so that a slow publisher doesn't hold up the others.
+  lines = match change {
+    :update(_, count, _) =>
+      read_edits(edit connection, count, [:add, :remove], inbox.update_memory_percent)
+    :part(_, _, count) => read_edits(edit connection, count, [:add], inbox.part_memory_percent)
+    :begin | :release(..) | :drop(_) => Inbox.new(0)
+  }
+
+  if change is :release(..) { connection.flush() }  // Earlier replies shouldn't wait for this one.
+  in_turn(() => match change {
+    :update(base, _, chosen) => commands.update(publisher, base, lines, chosen)
+    :begin => commands.begin(publisher, settings)
+    :part(id, offset, _) => commands.add_part(publisher, id, offset, lines)
+    :release(id, base, checksum, chosen) => commands.release(publisher, id, base, checksum, chosen)
+    :drop(id) => commands.drop(publisher, id)
+  })
 }
 
 fn read_line(edit connection: listener.Connection) -> Text {

@@ -3,8 +3,8 @@ import tasks
 import server/rules
 import ./batches
 import ./rejection { Rejection }
-import ./releases
 import ./state { database, rows_per_trim }
+import ./turns { in_turn }
 import ./zone { Retention }
 
 const interval = 1s
@@ -17,7 +17,7 @@ pub fn run(retention: Retention, hold_bytes: Size) {
 fn undo_failed_releases() {
   while tasks.sleep(interval) is :woke {
     if database.state().zone.next is :unstarted { continue }
-    releases.in_turn(() => {}) catch Rejection(_) { return }  // The server is stopping.
+    in_turn(() => {}) catch Rejection(_) { return }  // The server is stopping.
   }
 }
 
