@@ -30,16 +30,10 @@ pub fn status() -> Text {
   "OK {contents} {zone.serial_at(zone.oldest)} {state.transfers.count()}\n"
 }
 
-// This, `add_part` and `open` may need more memory than there is. Each is isolated, so that running
-// out fails it with a StopReport, and doesn't end the connection.
 pub fn update(_publisher: Publisher, base: Serial, inbox: Inbox, chosen: Serial?) -> Text {
-  tasks.isolated(() => {
-    edits = inbox.edits() else {
-      _ = database.state().zone.check_serials(base, chosen)
-      fail no_room_for_lines()
-    }
-
-    database.change(rules.no_caller(), (state, _) => {
+  inbox.save(
+    state => { _ = state.zone.check_serials(base, chosen) },
+    (state, edits, _) => {
       // The store would only refuse a large update once it was all in memory. One that has already
       // been applied has to be called stale, or its publisher would split it and send it again.
       _ = state.zone.check_serials(base, chosen)
@@ -47,13 +41,8 @@ pub fn update(_publisher: Publisher, base: Serial, inbox: Inbox, chosen: Serial?
       if state.zone.touches_more_than(edits, max_touched_size) { fail Rejection.large }
       state.zone.publish(base, edits, chosen)
       "OK {state.zone.serial()}\n"
-    })
-  })
-}
-
-fn no_room_for_lines() -> Rejection {
-  Log.line("can't save a change: there isn't enough memory for its lines")
-  :unsaved
+    },
+  )
 }
 
 pub fn begin(_publisher: Publisher, settings: Settings) -> Text {
@@ -66,19 +55,10 @@ pub fn begin(_publisher: Publisher, settings: Settings) -> Text {
 }
 
 pub fn add_part(_publisher: Publisher, id: Str, offset: Int, inbox: Inbox) -> Text {
-  tasks.isolated(() => {
-    lines = inbox.edits() else {
-      _ = database.state().drafts.find_at(id, offset, Clock.now())
-      fail no_room_for_lines()
-    }
-
-    has_room = inbox.has_room_to_save()
-    database.change(rules.no_caller(), (state, tx) => {
-      total = state.drafts.add(id, offset, lines, tx.now)
-      if not has_room { fail no_room_for_lines() }  // Any other refusal comes first.
-      "OK {total}\n"
-    })
-  })
+  inbox.save(
+    state => { _ = state.drafts.find_at(id, offset, Clock.now()) },
+    (state, lines, now) => "OK {state.drafts.add(id, offset, lines, now)}\n",
+  )
 }
 
 pub fn release(
@@ -105,6 +85,7 @@ pub fn open(secondary: Secondary, replica: Replica?, settings: Settings) -> Text
   chosen = choose_within_memory(snapshot.zone, replica, settings.retention)
   if chosen.is_up_to_date() { return "CURRENT {describe_target(chosen, snapshot.zone)}\n" }
 
+  // It's isolated, so that running out of memory doesn't end the connection.
   tasks.isolated(() => {
     database.change(rules.no_caller(), (state, tx) => {
       tx.allow_when_full()  // A zone that can't grow can still be copied.

@@ -1,9 +1,9 @@
-// Parses the first line of a request. README.md describes the protocol.
+// Parses the lines of a request. README.md describes the protocol.
 import codec
 import ./access { Role }
 import ./differences { Checksum }
 import ./plans { Replica }
-import ./records { Name }
+import ./records { Edit, Name }
 import ./serials { Serial }
 
 pub const max_line_size = 4_096
@@ -24,6 +24,20 @@ pub type Change =
   | part(id: Text, offset: Int, count: EditCount)
   | release(id: Text, base: Serial, checksum: Checksum, chosen: Serial?)
   | drop(id: Text)
+
+// How many record lines follow the request's first.
+pub fn Change.line_count(self) -> EditCount {
+  match self {
+    :update(_, count, _) | :part(_, _, count) => count
+    :begin | :release(..) | :drop(_) => 0
+  }
+}
+
+// Parses one of those lines. A part has only additions.
+pub fn Change.parse_edit(self, line: Str) -> Edit? {
+  parsed = try records.parse_edit(line)
+  if self is :part(..) and parsed.action is :remove { none } else { parsed }
+}
 
 // Parses the line that every connection begins with, into a role and a token.
 pub fn parse_sign_in(line: Str) -> (Role, Text)? {

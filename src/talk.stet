@@ -7,8 +7,7 @@ import ./access { Caller, Credentials, Publisher }
 import ./admission
 import ./commands { Settings }
 import ./inbox { Inbox }
-import ./protocol { Change, EditCount }
-import ./records { Action, Edit }
+import ./protocol { Change }
 import ./rejection { Rejection }
 import ./turns { in_turn }
 
@@ -95,12 +94,9 @@ fn make_change(
   settings: Settings,
 ) -> Text {
   // Its lines are read before its turn, so that a slow publisher doesn't hold up the others.
-  lines = match change {
-    :update(_, count, _) =>
-      read_edits(edit connection, count, [:add, :remove], inbox.update_memory_percent)
-    :part(_, _, count) => read_edits(edit connection, count, [:add], inbox.part_memory_percent)
-    :begin | :release(..) | :drop(_) => Inbox.new(0)
-  }
+  lines = Inbox.receive(change, () => {
+    change.parse_edit(read_line(edit connection)) else fail Rejection.syntax
+  })
 
   if change is :release(..) { connection.flush() }  // Earlier replies shouldn't wait for this one.
   in_turn(() => match change {
@@ -114,28 +110,6 @@ fn make_change(
 
 fn read_line(edit connection: listener.Connection) -> Text {
   connection.read_line(protocol.max_line_size).into_text() else fail Rejection.syntax
-}
-
-// Reads all of the lines even if they don't fit, so that the next request can follow them.
-fn read_edits(
-  edit connection: listener.Connection,
-  count: EditCount,
-  allowed: [Action],
-  max_memory_percent: Int,
-) -> Inbox {
-  var received = Inbox.new(max_memory_percent)
-  for first in 0..count by inbox.batch_size {
-    var batch = List<Edit>()
-    for _ in first..min(first + inbox.batch_size, count) {
-      change = records.parse_edit(read_line(edit connection)) else fail Rejection.syntax
-      if not allowed.has(change.action) { fail Rejection.syntax }
-      batch.push(change)
-    }
-
-    received.add(batch)
-  }
-
-  received
 }
 
 // The listener calls this whenever a connection ends, unless handle_connection returned normally.

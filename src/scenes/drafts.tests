@@ -72,6 +72,18 @@ test "a draft ends when it's dropped or at the next BEGIN, even with memory full
   })
 }
 
+test "with memory full and a failed disk, a part is only checked if its lines were given up" {
+  with_server(() => {
+    set_disk_fault(:error)
+    expect send("registry", "UPDATE 0 0") == "ERR unconfirmed"
+    runtime.simulate_memory_shortage(true)
+    lines = List.filled_by(100, i => "+ n{i} 60 NS x")
+    for (count, reply) in [(100, "ERR gone"), (1, "ERR unsaved")] {
+      expect send_part("other", 0, lines.first_items(count).map(line => line[..])) == reply
+    }
+  })
+}
+
 test "a draft's time isn't changed by its parts or a restart, and its end is final" {
   with_flags(["--draft-time", "1m"], () => {
     id = begin()
