@@ -50,48 +50,46 @@ pub fn choose(
   retention: Retention,
   batch_size: PageSize = usual_batch_size,
 ) -> Plan {
-  claim if zone.is_valid() and zone.is_published() { succeeds and result.fits(zone) }
+  // Nobody is offered a zone, or found up to date with one, before the registry has published it.
+  // From then on, everyone is.
+  claim if not zone.is_published() {
+    fails Rejection.unready
+  } else if zone.is_valid() {
+    succeeds and result.fits(zone)
+  }
+
+  // The plan leads to the newest version. It states the size of what will be sent, which is never
+  // more than a full copy.
   claim if succeeds {
     result.target == zone.version
       and result.checksum == zone.summary.checksum
       and result.size <= zone.summary.size
+      and (if zone.is_valid() { result.size == result.bytes(zone) })
   }
 
-  // Nobody is offered a zone, or found up to date with one, before the registry has published it.
-  claim if not zone.is_published() { fails Rejection.unready }
-
-  // The size that it states is the size of what will be sent.
-  claim if succeeds and zone.is_valid() { result.size == result.bytes(zone) }
-
-  // **The choice.** If a difference may be sent, it is, unless the full copy is smaller.
+  // **The choice.** It's a difference exactly when one may be sent and the full copy isn't smaller.
   claim every base: Version {
-    if succeeds and zone.is_valid() and may_start_at(zone, base, replica, retention) {
+    if succeeds and zone.is_valid() {
       difference = Plan { ..result, base }.bytes(zone)
       whole = Plan { ..result, base: none }.bytes(zone)
-      result.base == if difference <= whole { some(base) } else { none }
+      (result.base == base)
+        == (may_start_at(zone, base, replica, retention) and difference <= whole)
     }
   }
 
-  // A difference starts at the caller's own serial, and only within the retained history.
+  // This says what mustn't go wrong without `may_start_at`, so that a slip there would show.
+  // - A difference starts at the caller's own serial, and only within the retained history.
+  // - A serial alone is only taken for a copy that could have been sent, so not for the empty zone.
+  // - A caller is only up to date if it has the newest serial, and no wrong checksum.
   claim if succeeds and zone.is_valid() and result.base is some(base) {
     replica is some(given)
       and zone.has_serial(base, given.serial)
-      and zone.oldest <= base <= zone.version
       and zone.version - base <= retention.serials
-      and may_start_at(zone, base, replica, retention)
-  }
-
-  // A serial alone is only taken for a copy that could have been sent, and the empty zone that a
-  // folder begins with never is.
-  claim if succeeds and zone.is_valid() and result.base is some(base) {
-    zone.was_published(base) or replica?.checksum == zone.summary_of(base)?.checksum
-  }
-
-  // A caller is only told that it's up to date if it has the newest serial, and no wrong checksum.
-  claim if succeeds and zone.is_valid() and result.is_up_to_date() {
-    replica is some(given)
-      and given.serial == zone.serial_now()
-      and (given.checksum is none or given.checksum == zone.summary.checksum)
+      and (zone.was_published(base) or given.checksum == zone.summary_of(base)?.checksum)
+      and (if result.is_up_to_date() {
+        given.serial == zone.serial_now()
+          and (given.checksum is none or given.checksum == zone.summary.checksum)
+      })
   }
 
   if not zone.is_published() { fail Rejection.unready }
