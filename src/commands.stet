@@ -57,6 +57,7 @@ pub fn begin(_publisher: Publisher, settings: Settings) -> Text {
 pub fn add_part(_publisher: Publisher, id: Str, offset: Int, inbox: Inbox) -> Text {
   inbox.save(
     state => { _ = state.drafts.find_at(id, offset, Clock.now()) },
+    // allow(slow-guard): That the lines are additions takes one pass, and adding them takes several.
     (state, lines, now) => "OK {state.drafts.add(id, offset, lines, now)}\n",
   )
 }

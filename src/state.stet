@@ -96,6 +96,8 @@ pub fn State.open_transfer(
   }
 
   plan = chosen.or_full_copy(@zone)
+
+  // allow(slow-guard): That the id is new takes one lookup in a table, once for each transfer.
   @transfers.add(owner, id, plan, expires)
   plan
 }
