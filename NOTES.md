@@ -3,19 +3,20 @@
 ## Rules that must always hold
 1. If my copy came from this folder, a transfer gives me exactly the zone at the serial that it
    states, even when serials wrap around, and whatever is published meanwhile.
-2. I'm never sent a record that came and went while I was away, nor any other line that I don't need,
-   even across a release.
+2. I'm never sent a record that came and went while I was away, nor any other line that I don't
+   need, even across a release.
 3. I get the smaller of the difference and the full copy, and the full copy if I'm older than the
    retained history, or the server hasn't the memory to work out my difference.
 4. A name's records are never split between pages, and I can tell if a page was damaged.
 5. My transfer ends only when I close it, open a ninth while it's my oldest, or pass its time or
-   `--hold-bytes`. Until then I can resume it, even after a restart, and its history is never trimmed.
+   `--hold-bytes`. Until then I can resume it, even after a restart, and its history is never
+   trimmed.
 6. An update or a release is published whole or not at all, even if the server is killed or runs
    out of memory midway. No secondary ever sees part of one, and a confirmed one is never lost.
 7. Only a publisher can change the zone, and only a secondary can read its records, though
    `ERR exists` and `ERR missing` tell a publisher whether one is there.
-8. I'm never sent a zone, or told that I'm current, before the registry has published one. This comes
-   before rule 5.
+8. I'm never sent a zone, or told that I'm current, before the registry has published one. This
+   comes before rule 5, for a transfer that an older build opened.
 9. After a release, the zone is exactly the records that I sent.
 10. What I publish has exactly the serial that I chose, even after a restart.
 11. A jump counts for no more than any other update, in `--keep-serials`, `--keep-bytes` and
@@ -26,8 +27,8 @@
 ## Other rules
 
 ### Names and records
-- A name has letters, digits, `-`, `_` and `*`, within DNS's lengths. Its case and a final dot are
-  ignored. Names aren't checked against an origin.
+- A name has letters, digits, `-`, `_` and `*`, within DNS's lengths. Names aren't checked against
+  an origin.
 - Records are compared byte for byte, so a new TTL is a removal and an addition. A TTL has no
   leading zeros, a type is in upper case, and data is printable ASCII that isn't interpreted. The
   server makes no SOA record.
@@ -40,9 +41,9 @@
   zone or in the draft, hold over about 64 MiB, before and after together, counting 32 bytes more
   for each record.
 - A part's checks go in the order `gone`, `offset`, `large`, and then line by line.
-- An update or a part whose lines there isn't memory for is still `stale`, `behind`, `gone` or at the
-  wrong `offset` before it's `unsaved`, but its lines may not have been checked. Its connection goes
-  on.
+- An update or a part whose lines there isn't memory for is still `stale`, `behind`, `gone` or at
+  the wrong `offset` before it's `unsaved`, but its lines may not have been checked. Its connection
+  goes on.
 - A zone that fills the memory may refuse even a removal, but a draft can still be ended.
 - Secondaries and `STATUS` see nothing of a draft.
 - After a release that failed or was killed, publishers' requests other than `STATUS` wait until its
@@ -56,8 +57,8 @@
   memory if a bare one would be. If memory runs out once the saving has begun, the reply is
   `ERR unconfirmed`, as it is for an update.
 - `STATUS` counts every secondary's transfers. Closing a transfer that isn't open does nothing.
-- `--keep-bytes` may drop even the previous serial, and history that's held only for an open transfer
-  isn't offered to new ones.
+- `--keep-bytes` may drop even the previous serial, and history that's held only for an open
+  transfer isn't offered to new ones.
 - The time of a transfer or a draft runs from its `OPEN` or `BEGIN`, by the machine's clock. It's
   fixed then, whatever is fetched or sent, and whatever the clock or the flags do later. A release
   that has passed its checks is finished even if its draft's time runs out.
@@ -74,12 +75,7 @@
   from one secondary, got the publisher `ERR busy`.
 - A caller may be silent for 10 seconds before it signs in, and for five minutes after. A request
   has two minutes to arrive.
-- A request's lines may end in a carriage return and a line feed. A reply's end in a line feed alone.
+- A request's lines may end in a carriage return and a line feed. A reply's lines end in a line
+  feed alone.
 - Guesses at a token are only slowed if they're under 16 bytes and come from a public address.
 - A list of tokens may also be a JSON object from each token to its name, under the same checks.
-- The protocol is the server's own and not DNS, so BIND or NSD can't call it directly.
-
-### Older builds
-- An older build could open a transfer on a folder with no update. The transfer stays open, but its
-  `PAGE` gets `ERR unready` until the first update.
-- An older build could count a skipped serial as used after 10,000 jumps, and that stays so.
