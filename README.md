@@ -347,8 +347,8 @@ may add more history than `--hold-bytes`, which ends the transfers that are open
 **Choosing `--hold-bytes`.** An open transfer keeps history from being trimmed, so history can reach
 `--keep-bytes` plus `--hold-bytes`, and a second's updates more, however many transfers are open.
 Start with three quarters of memory, and take off the zone, the room for your largest update and
-twice `--keep-bytes`. Set `--hold-bytes` to at most half of what's left. The defaults need about 1.2
-GB with an empty zone. For a small zone in 128 MB, `--keep-bytes 1048576 --hold-bytes 8388608`
+twice `--keep-bytes`. Set `--hold-bytes` to at most half of what's left. The defaults need about
+1.2 GB with an empty zone. For a small zone in 128 MB, `--keep-bytes 1048576 --hold-bytes 8388608`
 works. Keep `--hold-bytes` above what you publish during your slowest transfer, or that one never
 finishes. If transfers have already filled the memory, restart with a lower value, which applies to
 them too.
