@@ -3,7 +3,7 @@
 import itertools
 import random
 
-from support.client import MAX_EDITS, UNSAVED, Caller, Transfer
+from support.client import MAX_EDITS, UNCONFIRMED, UNSAVED, Caller, Transfer
 from support.memory import fill_a_draft, once_there_is_room, publish_the_zone
 from support.records import additions, long_record, longest_name, record_of
 from support.server import new_folder, running_server
@@ -60,13 +60,27 @@ def draw_records(rng, numbers, count):
     return [f"{name_of(n)} {record_of(size, n)}" for n in itertools.islice(numbers, count)]
 
 
+def total_of(registry, draft):
+    reply = registry.send_part(draft, 2**40, [])
+    assert reply[:2] == ["ERR", "offset"], reply
+    return int(reply[2])
+
+
 def press_with_parts(rng, draft, numbers):
     """Sends ever smaller parts, until not even one line is taken."""
     registry, count = Caller("registry"), MAX_EDITS
-    total = int(registry.ask(f"PART {draft} {2**40} 0")[2])
+    total = total_of(registry, draft)
     while count:
-        reply = registry.send_part(draft, total, draw_records(rng, numbers, count))
+        records = draw_records(rng, numbers, count)
+        reply = registry.send_part(draft, total, records)
         if reply == UNSAVED:
+            count //= 2
+        elif reply == UNCONFIRMED:
+            # The store copies a part several times over, so one of some megabytes can run out of
+            # memory while it's being saved. The draft then has all of it or none.
+            assert sum(map(len, records)) > 1 << 20
+            before, total = total, total_of(registry, draft)
+            assert total in (before, before + count), (before, count, total)
             count //= 2
         else:
             total += count
@@ -108,6 +122,6 @@ if __name__ == "__main__":
             publish_past_a_full_draft(memory)
     with timed("open transfers past a draft that has filled the memory"):
         open_past_an_overfull_draft()
-    for seed in range(3):
+    for seed in [0, 1, 2, 148]:  # 148 nearly always draws a part that gets ERR unconfirmed.
         with timed(f"publish past parts that are drawn from seed {seed}"):
             publish_past_any_parts(seed)

@@ -4,7 +4,7 @@ import concurrent.futures
 import itertools
 import random
 
-from support.client import MAX_EDITS, UNSAVED, Caller, Transfer
+from support.client import MAX_EDITS, UNCONFIRMED, UNSAVED, Caller, Transfer
 from support.records import longest_name, record_of
 from support.server import new_folder, running_server
 from support.timing import timed
@@ -35,7 +35,7 @@ def publish_at_random(seed, is_alone):
         if reply[0] == "OK":
             saved.update(line[2:] for line in lines)
             full_names.update(line.split()[1] for line in lines if line.startswith("+ full"))
-        elif reply == ["ERR", "unconfirmed"]:
+        elif reply == UNCONFIRMED:
             unsure.update(line[2:] for line in lines)
         elif is_alone:
             assert reply == UNSAVED, reply
@@ -75,7 +75,7 @@ def answer_every_request(memory, publisher_count):
         secondary = Caller("ns0")
         while concurrent.futures.wait(runs, timeout=0.2).not_done:
             reply = secondary.ask(f"OPEN {first_serial}")
-            assert reply[0] in ("CURRENT", "DIFF", "FULL") or reply in (UNSAVED, ["ERR", "unconfirmed"]), reply
+            assert reply[0] in ("CURRENT", "DIFF", "FULL") or reply in (UNSAVED, UNCONFIRMED), reply
         saved, unsure = (set().union(*sets) for sets in zip(*(run.result() for run in runs)))
 
     with running_server(data):

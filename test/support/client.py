@@ -6,6 +6,7 @@ from support.server import PORT, token
 
 MAX_EDITS = 10_000
 UNSAVED = ["ERR", "unsaved"]
+UNCONFIRMED = ["ERR", "unconfirmed"]
 
 
 class Busy(Exception):
