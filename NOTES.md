@@ -44,6 +44,9 @@
 - An update or a part whose lines there isn't memory for is still `stale`, `behind`, `gone` or at
   the wrong `offset` before it's `unsaved`, but its lines may not have been checked. Its connection
   goes on.
+- If memory runs out once the saving has begun, an update, a part or an `OPEN` gets
+  `ERR unconfirmed`. That can happen to a part that's within its 60%, as it did to one of 5 MB in
+  128M.
 - A zone that fills the memory may refuse even a removal, but a draft can still be ended.
 - Secondaries and `STATUS` see nothing of a draft.
 - After a release that failed or was killed, publishers' requests other than `STATUS` wait until its
@@ -54,8 +57,7 @@
   changed, and a name's removals come before its additions. A transfer with nothing to send has one
   empty page.
 - An `OPEN` that needs a transfer needs a disk that it can write. It's only `unsaved` for lack of
-  memory if a bare one would be. If memory runs out once the saving has begun, the reply is
-  `ERR unconfirmed`, as it is for an update.
+  memory if a bare one would be.
 - `STATUS` counts every secondary's transfers. Closing a transfer that isn't open does nothing.
 - `--keep-bytes` may drop even the previous serial, and history that's held only for an open
   transfer isn't offered to new ones.
